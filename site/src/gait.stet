@@ -40,10 +40,31 @@ pub fn Gait.gap(self, from: Int, to: Int) -> Int {
 }
 
 pub fn Gait.is_planted(self, leg: Leg, frame: Int) -> Bool {
-  @gap(@start(leg), frame.floor_mod(@frames)) < @planted(leg)
+  (frame - @start(leg)).floor_mod(@frames) < @planted(leg)
 }
 
 pub fn Gait.hooves_down(self, frame: Int) -> Int { Leg.all.count(leg => @is_planted(leg, frame)) }
+
+// Counting the frames one by one gives the figures that the timeline shows.
+pub proof fn planted_and_swinging_add_up(gait: Gait, leg: Leg) {
+  spec down = range_list(0, gait.frames).count(frame => gait.is_planted(leg, frame))
+  spec up = range_list(0, gait.frames).count(frame => not gait.is_planted(leg, frame))
+  claim down == gait.planted(leg) and up == gait.swinging(leg) and down + up == gait.frames
+
+  counts_before(gait, leg, gait.frames)
+}
+
+// The planted frames before `end` are those from the clip's start, and those that wrapped round.
+proof fn counts_before(gait: Gait, leg: Leg, end: Int) {
+  require 0 <= end <= gait.frames
+
+  spec lift = gait.start(leg) + gait.planted(leg)
+  spec down = max(0, min(end, lift) - gait.start(leg)) + max(0, min(end, lift - gait.frames))
+  claim range_list(0, end).count(frame => gait.is_planted(leg, frame)) == down
+  claim range_list(0, end).count(frame => not gait.is_planted(leg, frame)) == end - down
+
+  if end > 0 { counts_before(gait, leg, end - 1) }
+}
 
 // The leg's clip, moved round the loop by any number of frames.
 fn Gait.later_clip(self, leg: Leg, amount: Int) -> Clip {

@@ -1,0 +1,70 @@
+// Where one hoof is on every frame, however far before or after frame 0.
+
+// `x` is along the ground and `height` is above it. `progress` is how far the hoof is through its
+// time on the ground or in the air, in thousandths.
+pub data Hoof { x: Int, height: Int, progress: Int }
+
+pub fn Hoof.is_planted(self) -> Bool { @height <= 0 }
+
+pub fn slides(before: Hoof, after: Hoof) -> Bool {
+  before.is_planted() and after.is_planted() and before.x != after.x
+}
+
+// A hoof stands at `from` for `planted` frames, and is then in the air for `swinging` frames on its
+// way to `to`, rising as high as `lift`.
+pub data Step { from: Int, to: Int, planted: Int, swinging: Int, lift: Int }
+  where planted >= 1 and swinging >= 1
+
+pub fn Step.frames(self) -> Int { @planted + @swinging }
+
+fn Step.hoof(self, frame: Int) -> Hoof {
+  claim result.is_planted() == (frame < @planted)
+  claim if result.is_planted() { result.x == @from and result.height == 0 }
+
+  if frame < @planted {
+    return Hoof { x: @from, height: 0, progress: (1000 * frame + 500) / @planted }
+  }
+
+  // The hoof eases off the ground and onto it, along a smoothstep, and its height is a parabola.
+  progress = 1000 * (frame - @planted + 1) / (@swinging + 1)
+  eased = progress * progress * (3000 - 2 * progress)
+  Hoof {
+    x: @from + (@to - @from) * eased / 1_000_000_000,
+    height: max(1, @lift * 4 * progress * (1000 - progress) / 1_000_000),
+    progress,
+  }
+}
+
+// One lap of steps, which begins on the frame `first_landing` and repeats for ever, each time
+// `distance` farther on.
+pub type Track { first_landing: Int, distance: Int, lap: List<Hoof> }
+  claim every frame in 1..@lap.size { not slides(@lap[frame - 1], @lap[frame]) }
+  // A lap ends in the air, so the hoof can't slide from one lap into the next.
+  claim @lap.size > 0 and not @lap[@lap.size - 1].is_planted()
+
+pub fn Track.new(first_landing: Int, step: Step) -> Track {
+  claim result.frames() == step.frames()
+  claim every frame: AnyFrame {
+    result.hoof(frame).is_planted()
+      == ((frame - first_landing).floor_mod(step.frames()) < step.planted)
+  }
+
+  lap = List.filled_by(step.frames(), frame => step.hoof(frame))
+  Track { first_landing, distance: step.to - step.from, lap }
+}
+
+pub fn Track.frames(self) -> Int { @lap.size }
+
+pub fn Track.hoof(self, frame: Int) -> Hoof {
+  elapsed = frame - @first_landing
+  hoof = @lap[elapsed.floor_mod(@lap.size)]
+  Hoof { ..hoof, x: hoof.x + elapsed.floor_div(@lap.size) * @distance }
+}
+
+// The frames that proofs cover, which is over a thousand years of film either side of frame 0. Far
+// enough beyond that, a distance wouldn't fit in an Int.
+pub type AnyFrame = Int where -1_000_000_000_000 <= it <= 1_000_000_000_000
+
+pub proof fn no_track_slides(track: Track, frame: AnyFrame) {
+  claim not slides(track.hoof(frame), track.hoof(frame + 1))
+}
