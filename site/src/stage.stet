@@ -1,0 +1,24 @@
+// The picture of the cow walking.
+import ./cow_drawing { CowDrawing }
+import ./playback
+import ./scenery { Scenery, view_left, view_width }
+import ./skeleton { skeleton_for }
+
+pub view Stage() {
+  <section class="stage cow-daisy" aria-label="Preview"><SideView/></section>
+}
+
+view SideView() {
+  <svg
+    id="side"
+    viewBox="{view_left} -1750 {view_width} 1880"
+    role="img"
+    aria-label="The cow from the side"
+  >
+    <g transform="scale(1 -1)">
+      <Scenery camera={playback.pose.body}/>
+      <ellipse class="shadow" cx="100" rx="1050" ry="55"/>
+      <CowDrawing skeleton={skeleton_for(playback.gait, playback.pose)}/>
+    </g>
+  </svg>
+}
