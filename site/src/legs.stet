@@ -2,10 +2,10 @@
 
 // `ahead` and `right` say where the hoof stands at rest, in millimeters from the body's middle.
 pub table Leg | label: Str   | initials: Str | ahead: Int | right: Int {
-  left_hind   | "Left hind"  | "LH"          | -560       | -150
-  left_fore   | "Left fore"  | "LF"          | 560        | -150
-  right_hind  | "Right hind" | "RH"          | -560       | 150
-  right_fore  | "Right fore" | "RF"          | 560        | 150
+  left_hind   | "Left hind"  | "LH"          | -560       | -200
+  left_fore   | "Left fore"  | "LF"          | 560        | -120
+  right_hind  | "Right hind" | "RH"          | -560       | 200
+  right_fore  | "Right fore" | "RF"          | 560        | 120
 }
 
 pub fn Leg.is_fore(self) -> Bool { self is :left_fore | :right_fore }

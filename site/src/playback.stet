@@ -1,5 +1,6 @@
 // Which frame is showing, and the clock that moves it on.
 import ./presets { Preset }
+import ./scenery { view_left }
 import ./walk { Walk }
 
 const frames_a_second = 24.0
@@ -9,6 +10,7 @@ var frame = 0
 pub live gait = Preset.walk.gait()
 live movement = Walk.steady(@gait)
 pub live pose = @movement.pose(@frame)
+pub live prints = @movement.prints(@frame, @pose.body + view_left - 100)
 
 task play {
   var last_time = await Window.next_frame(), frames_due = 0.0

@@ -1,3 +1,5 @@
 .stage { position: relative; overflow: hidden; border-radius: var(--radius); background: var(--earth) }
 svg { display: block; width: 100% }
 .shadow { fill: #4d3d1e; opacity: 0.16 }
+figure { position: relative; margin: 0 }
+figcaption { position: absolute; top: 3px; left: 12px; margin: 0; font-size: 11px; color: #63563a }

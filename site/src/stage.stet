@@ -1,11 +1,18 @@
-// The picture of the cow walking.
+// The cow from the side and from above, lined up over the same stretch of ground.
 import ./cow_drawing { CowDrawing }
 import ./playback
 import ./scenery { Scenery, view_left, view_width }
 import ./skeleton { skeleton_for }
+import ./top_view { TopView }
 
 pub view Stage() {
-  <section class="stage cow-daisy" aria-label="Preview"><SideView/></section>
+  <section class="stage cow-daisy" aria-label="Preview">
+    <SideView/>
+    <figure>
+      <TopView pose={playback.pose} prints={playback.prints} camera={playback.pose.body}/>
+      <figcaption>"From above. The lines are 1 m apart."</figcaption>
+    </figure>
+  </section>
 }
 
 view SideView() {

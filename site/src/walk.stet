@@ -6,6 +6,12 @@ import ./track { AnyFrame, Hoof, Step, Track, no_track_slides, slides }
 // `body` is how far along the ground the body's middle is.
 pub data Pose { body: Int, hooves: Legs<Hoof> }
 
+// The planted legs, in order round the patch of ground that they span.
+pub fn Pose.support(self) -> List<Leg> {
+  planted = Leg.all.filter(leg => @hooves.at(leg).is_planted()).sorted_by(leg => @hooves.at(leg).x)
+  planted.filter(leg => leg.right < 0) + planted.filter(leg => leg.right > 0).reversed()
+}
+
 pub data Print { leg: Leg, x: Int }
 
 pub type Walk { gait: Gait, tracks: Legs<Track> }

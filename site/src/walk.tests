@@ -30,3 +30,8 @@ test "no hoof goes backward or underground" (sample: AnyGait, leg: Leg, frame: i
   expect walk.hoof(leg, frame).x <= walk.hoof(leg, Int(frame) + 1).x
   expect walk.hoof(leg, frame).height >= 0
 }
+
+test "the support doesn't cross itself when a hind hoof is ahead of its fore" {
+  walk = Walk.steady(gait_of(10, [0, 2, 5, 7], [9; 4], stride: 2000))
+  expect walk.pose(0).support() == [:left_fore, :left_hind, :right_fore, :right_hind]
+}
