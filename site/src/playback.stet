@@ -1,28 +1,69 @@
 // Which frame is showing, and the clock that moves it on.
-import ./presets { Preset }
+import ./editor
+import ./gait { min_frames }
 import ./scenery { view_left }
-import ./walk { Walk }
+import ./walk { Print }
 
-const frames_a_second = 24.0
+pub table Speed | label: Str      | factor: F64 {
+  full          | "Full speed"    | 1.0
+  half          | "Half speed"    | 0.5
+  quarter       | "Quarter speed" | 0.25
+}
 
-var frame = 0
+// The playhead remembers how long the cycle was, so that it keeps its place if that's changed.
+data Playhead { cycle: Int = 0, frame: Int = 0, out_of: Int = min_frames }
 
-pub live gait = Preset.walk.gait()
-live movement = Walk.steady(@gait)
-pub live pose = @movement.pose(@frame)
-pub live prints = @movement.prints(@frame, @pose.body + view_left - 100)
+var playhead = Playhead {}
+pub var is_playing = not Window.matches_media("(prefers-reduced-motion: reduce)")
+pub var speed = Speed.full
+
+// How far down the lane the cow has come. It's added up frame by frame, since working it out from
+// the stride would make the scenery jump at every edit.
+var traveled = 0
+
+pub live shown_gait = editor.gait
+pub live frame = @playhead.frame * @shown_gait.frames / @playhead.out_of
+live film_frame = @playhead.cycle * @shown_gait.frames + @frame
+live film_pose = editor.movement.pose(@film_frame)
+
+pub live pose = @film_pose.moved_to(@traveled)
+
+pub live prints = editor.movement.prints(@film_frame, @film_pose.body + view_left - 100)
+  .map(print => Print { ..print, x: print.x - @film_pose.body + @traveled })
+
+pub fn toggle() { @is_playing = not @is_playing }
+
+pub fn set_speed(chosen: Speed) { @speed = chosen }
+
+// Pauses on a frame of this cycle, or on the nearest one that there is.
+pub fn scrub_to(wanted: Int) { step(wanted.clamp(0, @shown_gait.frames - 1) - @frame) }
+
+pub fn step(frames: Int) {
+  @is_playing = false
+  move_by(frames)
+}
+
+fn move_by(frames: Int) {
+  next = @film_frame + frames
+  out_of = @shown_gait.frames
+  @traveled += editor.movement.pose(next).body - @film_pose.body
+  @playhead = Playhead { cycle: next.floor_div(out_of), frame: next.floor_mod(out_of), out_of }
+}
 
 task play {
+  run while @is_playing
+
   var last_time = await Window.next_frame(), frames_due = 0.0
   loop {
     now = await Window.next_frame()
 
     // A hidden tab gets no frames, and shouldn't race to make up for them.
-    frames_due += min(now - last_time, 100.0) / 1000.0 * frames_a_second
+    seconds = min(now - last_time, 100.0) / 1000.0
     last_time = now
+    frames_due += seconds * 24.0 * @speed.factor
     while frames_due >= 1.0 {
       frames_due -= 1.0
-      @frame += 1
+      move_by(1)
     }
   }
 }

@@ -25,7 +25,7 @@ view SideView() {
     <g transform="scale(1 -1)">
       <Scenery camera={playback.pose.body}/>
       <ellipse class="shadow" cx="100" rx="1050" ry="55"/>
-      <CowDrawing skeleton={skeleton_for(playback.gait, playback.pose)}/>
+      <CowDrawing skeleton={skeleton_for(playback.shown_gait, playback.pose)}/>
     </g>
   </svg>
 }

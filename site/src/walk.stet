@@ -6,6 +6,12 @@ import ./track { AnyFrame, Hoof, Step, Track, no_track_slides, slides }
 // `body` is how far along the ground the body's middle is.
 pub data Pose { body: Int, hooves: Legs<Hoof> }
 
+// The same pose, somewhere else along the ground.
+pub fn Pose.moved_to(self, body: Int) -> Pose {
+  hooves = each_leg(leg => Hoof { ..@hooves.at(leg), x: @hooves.at(leg).x - @body + body })
+  Pose { body, hooves }
+}
+
 // The planted legs, in order round the patch of ground that they span.
 pub fn Pose.support(self) -> List<Leg> {
   planted = Leg.all.filter(leg => @hooves.at(leg).is_planted()).sorted_by(leg => @hooves.at(leg).x)

@@ -1,0 +1,25 @@
+.track { display: contents }
+.name { grid-column: 1; display: flex; gap: 7px; align-items: center; font-weight: 500; white-space: nowrap }
+.name::before { content: ""; box-sizing: border-box; width: 12px; height: 12px; border: 2px solid var(--leg, transparent); border-radius: 50% }
+.name.down::before { background: var(--leg) }
+.sum { font-size: 13px; color: var(--muted-foreground); white-space: nowrap }
+
+.lane {
+  position: relative;
+  display: flex;
+  height: var(--lane-height);
+  overflow: clip;
+  border-radius: 4px;
+  background: linear-gradient(to left, var(--card) 1px, var(--muted) 1px) 0 / calc(100% / var(--frames));
+}
+
+.clip { position: absolute; inset-block: 0; border-radius: 8px; background: var(--leg) }
+
+.span {
+  overflow: clip;
+  font-size: 12px;
+  line-height: var(--lane-height);
+  text-align: center;
+  background: color-mix(in srgb, #5f9c4c calc(var(--down) * 17%), var(--muted));
+  box-shadow: inset -1px 0 var(--card);
+}

@@ -1,0 +1,90 @@
+// The looping timeline: the buttons that play it, a ruler to scrub, and a lane for each leg.
+import icons { Icon }
+import ./lanes { LegLane, SupportLane, percent_of }
+import ./legs { Leg }
+import ./playback { Speed }
+
+pub view Timeline() {
+  <section class="timeline" aria-label="Timeline">
+    <Transport/>
+    <div class="tracks">
+      <Ruler frames={playback.shown_gait.frames}/>
+      for leg in Leg.all { <LegLane gait={playback.shown_gait} leg={leg}/> }
+      <SupportLane gait={playback.shown_gait}/>
+    </div>
+  </section>
+}
+
+view Transport() {
+  <div class="row transport">
+    <button class="play" on.click={playback.toggle()}>
+      if playback.is_playing {
+        <Icon name={icons.pause}/>"Pause"
+      } else {
+        <Icon name={icons.play}/>"Play"
+      }
+    </button>
+    <button
+      class="ghost icon"
+      aria-label="Previous frame"
+      data-tip="Previous frame"
+      on.click={playback.step(-1)}
+    >
+      <Icon name={icons.step_back}/>
+    </button>
+    <button
+      class="ghost icon"
+      aria-label="Next frame"
+      data-tip="Next frame"
+      on.click={playback.step(1)}
+    >
+      <Icon name={icons.step_forward}/>
+    </button>
+    <select
+      aria-label="Playback speed"
+      value={playback.speed}
+      on.change={playback.set_speed(value)}
+    >
+      for speed in Speed.all { <option value={speed.name}>{speed.label}</option> }
+    </select>
+    <span id="frame" class="muted">
+      "Frame {playback.frame + 1} of {playback.shown_gait.frames}"
+    </span>
+  </div>
+}
+
+view Ruler(frames: Int) {
+  var is_scrubbing = false
+
+  fn scrub(event: PointerEvent) {
+    if @is_scrubbing {
+      playback.scrub_to((event.x / event.width * F64(frames)).floor().to_int_clamped())
+    }
+  }
+
+  <div
+    class="ruler"
+    role="slider"
+    tabindex="0"
+    aria-label="Playhead"
+    aria-valuemin="1"
+    aria-valuemax={frames}
+    aria-valuenow={playback.frame + 1}
+    on.pointerdown={
+      @is_scrubbing = event.button == 0
+      scrub(event)
+    }
+    on.pointermove={scrub(event)}
+    on.pointerup={@is_scrubbing = false}
+    on.pointercancel={@is_scrubbing = false}
+    on.keydown.left.prevent={playback.step(-1)}
+    on.keydown.right.prevent={playback.step(1)}
+  >
+    for frame in 0..frames by frames.ceil_div(10) {
+      <span style.left="{percent_of(2 * frame + 1, 2 * frames)}%">"{frame + 1}"</span>
+    }
+    <div class="playhead" style.left="{percent_of(2 * playback.frame + 1, 2 * frames)}%">
+      "{playback.frame + 1}"
+    </div>
+  </div>
+}
