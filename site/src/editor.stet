@@ -1,6 +1,51 @@
-// The gait that's being edited.
+// The gait that's being edited, and the gesture that's changing it.
+import ./gait { Gait }
+import ./grip { Grip }
 import ./presets { Preset }
 import ./walk { Walk }
 
-pub var gait = Preset.walk.gait()
-pub live movement = Walk.steady(@gait)
+// A drag works from the gait as it was at the press, so going too far and back loses nothing.
+data Drag { grip: Grip, before: Gait, pointer: Int, pressed_x: F64 }
+
+var saved = Preset.walk.gait()
+var drag: Drag? = none
+
+// What a gesture has made so far. It's shown at once, and saved only when the gesture ends.
+var draft: Gait? = none
+
+pub live current = @draft else @saved
+pub live movement = Walk.steady(@current)
+
+pub fn set_gait(changed: Gait) {
+  @draft = changed
+  finish_gesture()
+}
+
+pub fn finish_gesture() {
+  if @draft is some(draft) { @saved = draft }
+  cancel_gesture()
+}
+
+pub fn cancel_gesture() {
+  @draft = none
+  @drag = none
+}
+
+pub fn grab(held: Grip, before: Gait, event: PointerEvent) {
+  if event.button != 0 { return }
+
+  // A second finger takes over from the first, and keeps what that one has done.
+  finish_gesture()
+  @drag = Drag { grip: held, before, pointer: event.id, pressed_x: event.x }
+}
+
+pub fn drag_to(event: PointerEvent) {
+  if @drag is some(drag) and drag.pointer == event.id {
+    frames = (event.x - drag.pressed_x) / event.width * F64(drag.before.frames)
+    @draft = drag.grip.move(drag.before, frames.round().to_int_clamped())
+  }
+}
+
+pub fn let_go(event: PointerEvent) {
+  if @drag?.pointer == event.id { finish_gesture() }
+}

@@ -10,10 +10,26 @@
   height: var(--lane-height);
   overflow: clip;
   border-radius: 4px;
+  cursor: grab;
+  touch-action: pan-y;
   background: linear-gradient(to left, var(--card) 1px, var(--muted) 1px) 0 / calc(100% / var(--frames));
 }
 
 .clip { position: absolute; inset-block: 0; border-radius: 8px; background: var(--leg) }
+.lane:active { cursor: grabbing }
+.lane:hover .clip { filter: brightness(1.12) }
+
+/* The handles are as wide as grip.stet takes them to be. */
+.clip::before, .clip::after {
+  content: "";
+  position: absolute;
+  inset-block: 0;
+  width: min(14px, 33.3%);
+  background: linear-gradient(#fffc, #fffc) center / 2px 45% no-repeat;
+  cursor: ew-resize;
+}
+
+.clip::after { right: 0 }
 
 .span {
   overflow: clip;

@@ -1,5 +1,7 @@
 // The rows of the timeline. Each has a name, a lane that spans the cycle, and a summary.
+import ./editor
 import ./gait { Gait }
+import ./grip { Grip, grip_at }
 import ./legs { Leg }
 import ./playback
 
@@ -8,7 +10,7 @@ pub fn percent_of(part: Int, whole: Int) -> F64 { 100.0 * F64(part) / F64(whole)
 pub view LegLane(gait: Gait, leg: Leg) {
   <div class="track leg-{leg.name}">
     <span class="name" class.down={playback.pose.hooves.at(leg).is_planted()}>{leg.label}</span>
-    <div class="lane" style.--frames={gait.frames}>
+    <Lane gait={gait} leg={leg} label="{leg.label} clip">
       // The copy that's a cycle earlier shows whatever part of the clip has wrapped round.
       for cycle in [-1, 0] {
         <div
@@ -17,15 +19,15 @@ pub view LegLane(gait: Gait, leg: Leg) {
           style.width="{percent_of(gait.planted(leg), gait.frames)}%"
         ></div>
       }
-    </div>
+    </Lane>
     <span class="sum">"{gait.planted(leg)} down + {gait.swinging(leg)} up = {gait.frames}"</span>
   </div>
 }
 
 pub view SupportLane(gait: Gait) {
-  <div class="track all-four">
+  <div class="track">
     <span class="name">"All four"</span>
-    <div class="lane" style.--frames={gait.frames}>
+    <Lane gait={gait} leg={none} label="All four clips">
       for i, span in gait.support_spans() key i {
         <span
           class="span"
@@ -35,7 +37,52 @@ pub view SupportLane(gait: Gait) {
           "{span.hooves_down}"
         </span>
       }
-    </div>
+    </Lane>
     <span class="sum">"hooves on the ground"</span>
+  </div>
+}
+
+// A lane that moves one leg's clip, or all four if it has no leg.
+view Lane(gait: Gait, leg: Leg?, label: Str, children: view()) {
+  fn press(event: PointerEvent) {
+    held = leg.map(it => grip_at(gait, it, event.x, event.width)) else Grip.all_four
+    editor.grab(held, playback.shown_gait, event)
+  }
+
+  fn nudge(event: KeyEvent) {
+    if event.alt or event.ctrl or event.meta { return }
+    whole = leg.map(it => Grip.clip(it)) else Grip.all_four
+    (held, frames) = match event.key {
+      "ArrowLeft" => (whole, -1)
+      "ArrowRight" => (whole, 1)
+      "ArrowDown" => (Grip.lift(leg else return), -1)
+      "ArrowUp" => (Grip.lift(leg else return), 1)
+      else => return
+    }
+
+    event.prevent_default()
+    event.stop_propagation()
+    editor.set_gait(held.move(playback.shown_gait, frames))
+  }
+
+  first = leg else Leg.left_hind
+
+  <div
+    class="lane"
+    style.--frames={gait.frames}
+    role="slider"
+    tabindex="0"
+    aria-label={label}
+    aria-valuemin="1"
+    aria-valuemax={gait.frames}
+    aria-valuenow={gait.start(first) + 1}
+    aria-valuetext="{first.label} lands on frame {gait.start(first) + 1} and stays for {gait.planted(first)}"
+    on.pointerdown={press(event)}
+    on.pointermove={editor.drag_to(event)}
+    on.pointerup={editor.let_go(event)}
+    on.pointercancel={editor.cancel_gesture()}
+    on.keydown={if event.key == "Escape" { editor.cancel_gesture() } else { nudge(event) }}
+  >
+    children()
   </div>
 }

@@ -1,5 +1,6 @@
 // Steps and questions that the page tests share.
 import test_tabs { BrowserTab, css, open_tab }
+import ./legs { Leg }
 
 // Opens the page, and stops it on its first frame.
 pub fn open_paused() -> BrowserTab {
@@ -14,4 +15,28 @@ pub fn text_of(tab: BrowserTab, selector: Str) -> Text { tab.texts(css(selector)
 
 pub fn attribute_of(tab: BrowserTab, selector: Str, name: Str) -> Text {
   tab.attribute(css(selector), name) else panic("it has no such attribute")
+}
+
+// Each clip's first frame and its length, from the top lane down, as in "1+21 9+21 17+21 25+21".
+pub fn clips_of(tab: BrowserTab) -> Text {
+  clips = Leg.all.map(leg => {
+    spoken = attribute_of(tab, ".leg-{leg.name} .lane", "aria-valuetext")
+    spoken.replace("{leg.label} lands on frame ", "").replace(" and stays for ", "+")
+  })
+
+  clips.join(" ")
+}
+
+// Presses on a lane and moves along it without letting go. The positions are in frames.
+pub fn hold_lane(tab: BrowserTab, lane: Str, from: F64, to: F64) {
+  frames = tab.attribute(lane, "aria-valuemax")?.to_float() else panic("a lane has a length")
+  frame_width = tab.bounding_box(lane).width / frames
+  tab.point_at(lane, from * frame_width, 15.0)
+  tab.pointer_down()
+  tab.point_at(lane, to * frame_width, 15.0)
+}
+
+pub fn drag_lane(tab: BrowserTab, lane: Str, from: F64, to: F64) {
+  hold_lane(tab, lane, from, to)
+  tab.pointer_up()
 }

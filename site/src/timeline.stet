@@ -50,6 +50,9 @@ view Transport() {
     <span id="frame" class="muted">
       "Frame {playback.frame + 1} of {playback.shown_gait.frames}"
     </span>
+    <small class="muted end">
+      "A clip is a hoof's time on the ground. Drag it, or either end."
+    </small>
   </div>
 }
 
