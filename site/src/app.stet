@@ -1,4 +1,6 @@
 import widgets/tooltips
+import ./name_card { NameCard }
+import ./playback
 import ./stage { Stage }
 import ./timeline { Timeline }
 
@@ -6,6 +8,7 @@ view Page() {
   <div class="app">
     <header class="row"><h1>"Four Legged Gait Editor"</h1></header>
     <main><Stage/><Timeline/></main>
+    <aside><NameCard gait={playback.shown_gait} rate={24}/></aside>
     <tooltips.Tooltips/>
   </div>
 }

@@ -27,11 +27,20 @@ pub fn Walk.steady(gait: Gait) -> Walk {
 }
 
 fn steady_step(gait: Gait, leg: Leg) -> Step {
-  (start, planted) = (gait.start(leg), gait.planted(leg))
+  from = landing_spot(gait, leg)
+  Step {
+    from,
+    to: from + gait.stride,
+    planted: gait.planted(leg),
+    swinging: gait.swinging(leg),
+    lift: lift_for(gait),
+  }
+}
 
-  // A hoof lands where it will be under its hip or shoulder halfway through its time on the ground.
-  from = (body_at(gait, start) + body_at(gait, start + planted - 1)).floor_div(2) + leg.ahead
-  Step { from, to: from + gait.stride, planted, swinging: gait.swinging(leg), lift: lift_for(gait) }
+// A hoof lands where it will be under its hip or shoulder halfway through its time on the ground.
+pub fn landing_spot(gait: Gait, leg: Leg) -> Int {
+  last = gait.start(leg) + gait.planted(leg) - 1
+  (body_at(gait, gait.start(leg)) + body_at(gait, last)).floor_div(2) + leg.ahead
 }
 
 fn body_at(gait: Gait, frame: Int) -> Int { (frame * gait.stride).floor_div(gait.frames) }
