@@ -11,3 +11,6 @@
 .leg-right_fore { --leg: #bb5d0a }
 
 .cow-daisy { --hide: #fcfaf4; --patch: #38353a; --muzzle: #efb3a8 }
+
+label.inline { display: flex; gap: 12px; align-items: center; justify-content: space-between }
+label.inline select { width: auto }

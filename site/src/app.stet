@@ -1,4 +1,6 @@
 import widgets/tooltips
+import ./controls { Controls }
+import ./editor
 import ./name_card { NameCard }
 import ./playback
 import ./stage { Stage }
@@ -8,7 +10,7 @@ view Page() {
   <div class="app">
     <header class="row"><h1>"Four Legged Gait Editor"</h1></header>
     <main><Stage/><Timeline/></main>
-    <aside><NameCard gait={playback.shown_gait} rate={24}/></aside>
+    <aside><NameCard gait={playback.shown_gait} rate={editor.frame_rate}/><Controls/></aside>
     <tooltips.Tooltips/>
   </div>
 }

@@ -1,6 +1,7 @@
 // The gait that's being edited, and the gesture that's changing it.
-import ./gait { Gait }
+import ./gait { Frames, Gait }
 import ./grip { Grip }
+import ./measures { FrameRate }
 import ./presets { Preset }
 import ./walk { Walk }
 
@@ -13,12 +14,30 @@ var drag: Drag? = none
 // What a gesture has made so far. It's shown at once, and saved only when the gesture ends.
 var draft: Gait? = none
 
+// The gait before its cycle's length was last changed.
+var before_retiming: Gait? = none
+
+pub var frame_rate: FrameRate = 24
+
 pub live current = @draft else @saved
 pub live movement = Walk.steady(@current)
 
 pub fn set_gait(changed: Gait) {
   @draft = changed
   finish_gesture()
+}
+
+pub fn set_frame_rate(rate: FrameRate) { @frame_rate = rate }
+
+pub fn preview_gait(changed: Gait) { @draft = changed }
+
+// Retiming rounds to whole frames, and rounding at each of many small changes would turn a walk
+// into a trot. So until the clips are edited, every change starts again from the same gait.
+pub fn preview_length(shown: Gait, frames: Frames) {
+  earlier = Gait { ..(@before_retiming else shown), stride: shown.stride }
+  source = if earlier.retimed(shown.frames) == shown { earlier } else { shown }
+  @before_retiming = source
+  preview_gait(source.retimed(frames))
 }
 
 pub fn finish_gesture() {

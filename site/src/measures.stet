@@ -1,9 +1,22 @@
 // The figures that an animator or a herdsman would check a gait by.
-import ./gait { Gait, rounded_div }
+import ./gait { Gait, Stride, max_stride, min_stride, rounded_div }
 import ./legs { Leg }
 import ./walk { landing_spot }
 
-pub type FrameRate = Int where 12 <= it <= 60
+pub const frame_rates = [12, 24, 25, 30]
+pub type FrameRate = Int where frame_rates.has(it)
+
+// How far the body can pass over a planted hoof before the leg runs out of length.
+const max_sweep = 1250
+
+pub fn meters(millimeters: Int) -> Text { "{(F64(millimeters) / 1000.0).to_fixed(2)} m" }
+
+// The longest stride that all four legs can reach with these clips, in whole centimeters.
+pub fn longest_stride(gait: Gait) -> Stride {
+  longest_clip = Leg.all.map(leg => gait.planted(leg)).max() else panic("there are four legs")
+  if longest_clip == 1 { return max_stride }
+  min(max_stride, max_sweep * gait.frames / (longest_clip - 1) / 10 * 10)
+}
 
 pub fn cycle_seconds(gait: Gait, rate: FrameRate) -> F64 { F64(gait.frames) / F64(rate) }
 

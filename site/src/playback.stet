@@ -60,7 +60,7 @@ task play {
     // A hidden tab gets no frames, and shouldn't race to make up for them.
     seconds = min(now - last_time, 100.0) / 1000.0
     last_time = now
-    frames_due += seconds * 24.0 * @speed.factor
+    frames_due += seconds * F64(editor.frame_rate) * @speed.factor
     while frames_due >= 1.0 {
       frames_due -= 1.0
       move_by(1)

@@ -1,3 +1,4 @@
+import ./measures { longest_stride }
 import ./presets { Preset }
 import ./samples { AnyGait }
 import ./walk { Walk }
@@ -6,16 +7,26 @@ fn skeleton_at(gait: Gait, frame: Int) -> Skeleton {
   skeleton_for(gait, Walk.steady(gait).pose(frame))
 }
 
+fn is_stretched(gait: Gait, leg: Leg, frame: Int) -> Bool {
+  limb = skeleton_at(gait, frame).limbs.at(leg)
+  bones = if leg.is_fore() { fore_bones } else { hind_bones }
+  not limb.top.distance_to(limb.middle).is_near(bones.upper, 0.01)
+    or not limb.middle.distance_to(limb.fetlock).is_near(bones.lower, 0.01)
+}
+
 test "no preset stretches a bone" {
   gait = each(Preset.all).gait()
   for frame in 0..gait.frames {
-    for leg in Leg.all {
-      limb = skeleton_at(gait, frame).limbs.at(leg)
-      bones = if leg.is_fore() { fore_bones } else { hind_bones }
-      expect limb.top.distance_to(limb.middle).is_near(bones.upper, 0.01)
-      expect limb.middle.distance_to(limb.fetlock).is_near(bones.lower, 0.01)
-    }
+    expect not Leg.all.any(leg => is_stretched(gait, leg, frame))
   }
+}
+
+test "a planted leg isn't stretched by a stride that's said to be in reach" (
+  sample: AnyGait,
+  leg: Leg,
+) {
+  gait = Gait { ..sample.gait(), stride: longest_stride(sample.gait()) }
+  for frame in 0..gait.planted(leg) { expect not is_stretched(gait, leg, gait.start(leg) + frame) }
 }
 
 test "any gait can be drawn, with each toe where its hoof is" (

@@ -1,4 +1,5 @@
 // The cow from the side and from above, lined up over the same stretch of ground.
+import ./controls { ReachWarning }
 import ./cow_drawing { CowDrawing }
 import ./playback
 import ./scenery { Scenery, view_left, view_width }
@@ -12,6 +13,7 @@ pub view Stage() {
       <TopView pose={playback.pose} prints={playback.prints} camera={playback.pose.body}/>
       <figcaption>"From above. The lines are 1 m apart."</figcaption>
     </figure>
+    <ReachWarning/>
   </section>
 }
 
