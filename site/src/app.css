@@ -13,5 +13,5 @@ h1 { margin: 0 18px 0 0; font-size: 19px }
 main { display: grid; gap: 12px; grid-template-columns: minmax(0, 1fr) }
 
 aside { border: 1px solid var(--border); border-radius: var(--radius); background: var(--card) }
-aside > :global(section) { padding: 12px 16px }
+aside > :global(section) { --gap: 8px; padding: 12px 16px }
 aside > :global(section + section) { border-top: 1px solid var(--border) }

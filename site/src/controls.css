@@ -1,4 +1,3 @@
-section { --gap: 8px }
 .presets { display: grid; grid-template-columns: repeat(3, 1fr); gap: 5px; margin-bottom: 2px }
 .presets [aria-pressed=true] { background: var(--primary); color: var(--primary-foreground) }
 

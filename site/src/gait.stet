@@ -39,6 +39,9 @@ pub fn Gait.gap(self, from: Int, to: Int) -> Int {
   if to >= from { to - from } else { to - from + @frames }
 }
 
+// How many frames after one hoof another one lands.
+pub fn Gait.lag(self, from: Leg, to: Leg) -> Int { @gap(@start(from), @start(to)) }
+
 pub fn Gait.is_planted(self, leg: Leg, frame: Int) -> Bool {
   (frame - @start(leg)).floor_mod(@frames) < @planted(leg)
 }
@@ -130,13 +133,12 @@ pub fn Gait.with_landing_moved(self, leg: Leg, amount: Int) -> Gait {
 pub fn Gait.retimed(self, frames: Frames) -> Gait {
   // Rounding the gaps between landings, and not the landings themselves, gives the same rhythm
   // wherever in the loop the clips happen to lie.
-  first = @start(:left_hind)
   clips = each_leg(leg => Clip {
-    start: rounded_div(@gap(first, @start(leg)) * frames, @frames).floor_mod(frames),
+    start: rounded_div(@lag(:left_hind, leg) * frames, @frames).floor_mod(frames),
     planted: rounded_div(@planted(leg) * frames, @frames).clamp(1, frames - 1),
   })
 
-  Gait { frames, stride: @stride, clips }.shifted(rounded_div(first * frames, @frames))
+  Gait { frames, stride: @stride, clips }.shifted(rounded_div(@start(:left_hind) * frames, @frames))
 }
 
 // Divides to the nearest whole number, and rounds a half up.

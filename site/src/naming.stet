@@ -59,8 +59,8 @@ fn symmetrical_pattern(gait: Gait) -> Pattern {
     return :pace
   }
 
-  left_is_lateral = lag(gait, :left_hind, :left_fore) < lag(gait, :left_hind, :right_fore)
-  right_is_lateral = lag(gait, :right_hind, :right_fore) < lag(gait, :right_hind, :left_fore)
+  left_is_lateral = gait.lag(:left_hind, :left_fore) < gait.lag(:left_hind, :right_fore)
+  right_is_lateral = gait.lag(:right_hind, :right_fore) < gait.lag(:right_hind, :left_fore)
   four_beat_pattern(left_is_lateral, right_is_lateral, is_running(gait))
 }
 
@@ -92,10 +92,7 @@ fn asymmetrical_pattern(gait: Gait) -> Pattern {
   if has_diagonal_pair { :canter } else { :transverse_gallop }
 }
 
-// How many frames after one hoof another one lands.
-fn lag(gait: Gait, from: Leg, to: Leg) -> Int { gait.gap(gait.start(from), gait.start(to)) }
-
-fn frames_apart(gait: Gait, a: Leg, b: Leg) -> Int { min(lag(gait, a, b), lag(gait, b, a)) }
+fn frames_apart(gait: Gait, a: Leg, b: Leg) -> Int { min(gait.lag(a, b), gait.lag(b, a)) }
 
 // Landings within 8% of a cycle count as one beat.
 fn together(gait: Gait, a: Leg, b: Leg) -> Bool {
@@ -112,7 +109,7 @@ pub fn is_running(gait: Gait) -> Bool { Leg.all.sum(leg => gait.planted(leg)) < 
 
 // The leading leg of a pair is the one that lands second, and so farther ahead.
 fn lead_of(gait: Gait, left: Leg, right: Leg) -> Side {
-  if lag(gait, left, right) <= lag(gait, right, left) { :right } else { :left }
+  if gait.lag(left, right) <= gait.lag(right, left) { :right } else { :left }
 }
 
 fn limp_in(gait: Gait, left: Leg, right: Leg) -> Limp? {
@@ -158,6 +155,6 @@ pub proof fn only_a_spared_leg_is_called_lame(gait: Gait) {
 // The legs in the order that they land, from the left hind. Those that share a frame share a list.
 pub fn beats_of(gait: Gait) -> List<List<Leg>> {
   List
-    .filled_by(gait.frames, frame => Leg.all.filter(leg => lag(gait, :left_hind, leg) == frame))
+    .filled_by(gait.frames, frame => Leg.all.filter(leg => gait.lag(:left_hind, leg) == frame))
     .filter(beat => not beat.is_empty())
 }

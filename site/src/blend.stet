@@ -1,0 +1,47 @@
+// The gaits that lie between two others.
+import ./gait { Clip, Gait, rounded_div }
+import ./legs { Leg, each_leg }
+
+pub type Percent = Int where 0 <= it <= 100
+
+// The left hind keeps its place in the loop, and the other legs move relative to it. So at 100% the
+// result is the target, with all four of its clips shifted to line up with the first gait.
+pub fn blend(from: Gait, to: Gait, percent: Percent) -> Gait {
+  frames = mix(from.frames, to.frames, percent)
+
+  // Times are worked out in ticks so small that a frame of either gait is a whole number of them.
+  ticks = from.frames * to.frames
+  clips = each_leg(leg => {
+    lag = blended_lag(from, to, percent, leg)
+    planted = mix(from.planted(leg) * to.frames, to.planted(leg) * from.frames, percent)
+    Clip {
+      start: rounded_div(lag * frames, ticks).floor_mod(frames),
+      planted: rounded_div(planted * frames, ticks).clamp(1, frames - 1),
+    }
+  })
+
+  mixed = Gait { frames, stride: mix(from.stride, to.stride, percent), clips }
+  mixed.shifted(rounded_div(from.start(:left_hind) * frames, from.frames))
+}
+
+fn mix(from: Int, to: Int, percent: Percent) -> Int {
+  claim min(from, to) <= result <= max(from, to)
+
+  from + rounded_div((to - from) * percent, 100)
+}
+
+// How many ticks after the left hind a leg lands. The right fore is timed from the left fore, or
+// the two could go opposite ways round the loop and hop together in the middle of the blend.
+fn blended_lag(from: Gait, to: Gait, percent: Percent, leg: Leg) -> Int {
+  if leg == :left_hind { return 0 }
+  anchor = if leg == :right_fore { Leg.left_fore } else { Leg.left_hind }
+  first = from.lag(anchor, leg) * to.frames
+  last = to.lag(anchor, leg) * from.frames
+  change = shorter_way(last - first, from.frames * to.frames)
+  blended_lag(from, to, percent, anchor) + mix(first, first + change, percent)
+}
+
+// The smallest move, forward or back, that gets to the same place on a loop as `change` does.
+pub fn shorter_way(change: Int, loop_length: Int) -> Int {
+  (change + loop_length / 2).floor_mod(loop_length) - loop_length / 2
+}

@@ -1,0 +1,29 @@
+import ./presets { Preset }
+import ./samples { AnyGait, gait_of }
+
+test "a blend runs from the first gait to the target" (first: AnyGait, second: AnyGait) {
+  (from, to) = (first.gait(), second.gait())
+  expect blend(from, to, 0) == from
+  whole = blend(from, to, 100)
+  expect whole == to.shifted(whole.start(:left_hind) - to.start(:left_hind))
+}
+
+test "a gait that's blended with a shifted copy doesn't change" (
+  sample: AnyGait,
+  shift: i8,
+  percent: Percent,
+) {
+  expect blend(sample.gait(), sample.gait().shifted(shift), percent) == sample.gait()
+}
+
+test "a clip goes the shorter way round the loop" {
+  from = gait_of(20, [0, 18, 10, 8], [12; 4], stride: 1000)
+  to = gait_of(40, [0, 12, 20, 32], [16; 4], stride: 2000)
+  expect blend(from, to, 50) == gait_of(30, [0, 3, 15, 18], [15; 4], stride: 1500)
+}
+
+test "the fore legs keep alternating when each has half the loop to go" {
+  uneven_trot = gait_of(18, [0, 8, 9, 1], [8; 4])
+  halfway = blend(uneven_trot, Preset.pace.gait(), 50)
+  expect halfway.lag(:left_fore, :right_fore) == 10
+}
