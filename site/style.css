@@ -11,6 +11,8 @@
 .leg-right_fore { --leg: #bb5d0a }
 
 .cow-daisy { --hide: #fcfaf4; --patch: #38353a; --muzzle: #efb3a8 }
+.cow-clover { --hide: #fbf4e6; --patch: #98492b; --muzzle: #efb3a8 }
+.cow-bess { --hide: #d9aa6e; --patch: #b9834c; --muzzle: #6b5a52 }
 
 label.inline { display: flex; gap: 12px; align-items: center; justify-content: space-between }
 label.inline select { width: auto }

@@ -1,16 +1,8 @@
-.app {
-  display: grid;
-  grid-template-columns: minmax(0, 1fr) 330px;
-  gap: 12px 18px;
-  align-items: start;
-  max-width: 1700px;
-  margin-inline: auto;
-  padding: 12px 18px;
-}
+/* The pictures grow with the page's width, so that's held to what the window's height has room for. */
+.app { max-width: max(1100px, (100dvh - 360px) * 2.23 + 384px); margin-inline: auto; padding: 10px 18px }
 
-header { grid-column: 1 / -1; --gap: 6px }
-h1 { margin: 0 18px 0 0; font-size: 19px }
-main { display: grid; gap: 12px; grid-template-columns: minmax(0, 1fr) }
+.workspace { display: grid; grid-template-columns: minmax(0, 1fr) 330px; gap: 12px; margin: 10px 0 0; padding: 0 }
+.pictures { display: grid; grid-template: auto 1fr / minmax(0, 1fr); gap: 12px }
 
 aside { border: 1px solid var(--border); border-radius: var(--radius); background: var(--card) }
 aside > :global(section) { --gap: 8px; padding: 12px 16px }

@@ -1,7 +1,9 @@
+import widgets/tabs
 import widgets/tooltips
 import ./blend_panel { BlendPanel }
 import ./controls { Controls }
 import ./editor
+import ./header { Header }
 import ./name_card { NameCard }
 import ./playback
 import ./stage { Stage }
@@ -9,11 +11,17 @@ import ./timeline { Timeline }
 
 view Page() {
   <div class="app">
-    <header class="row"><h1>"Four Legged Gait Editor"</h1></header>
-    <main><Stage/><Timeline/></main>
-    <aside>
-      <NameCard gait={playback.shown_gait} rate={editor.frame_rate}/><Controls/><BlendPanel/>
-    </aside>
+    <Header/>
+    <main>
+      <tabs.Panel id="cows" class="workspace">
+        <div class="pictures"><Stage/><Timeline/></div>
+        <aside>
+          <NameCard gait={playback.shown_gait} rate={editor.frame_rate}/>
+          <Controls/>
+          <BlendPanel/>
+        </aside>
+      </tabs.Panel>
+    </main>
     <tooltips.Tooltips/>
   </div>
 }

@@ -1,14 +1,79 @@
-// What the animator has made.
+// What the animator has made: a gait for each cow in her film. The browser keeps this.
+import json { Json }
 import ./blend { Percent, blend }
 import ./gait { Gait }
+import ./measures { FrameRate }
 import ./presets { Preset }
 
-// How a cow moves: her own gait, blended some of the way toward a target.
-pub data Role { own: Gait, target: Preset, percent: Percent = 0 }
+pub table Cow | label: Str {
+  daisy       | "Daisy"
+  clover      | "Clover"
+  bess        | "Bess"
+}
 
-pub fn Role.gait(self) -> Gait { blend(@own, @target.gait(), @percent) }
+// A cow that's a target stands for her own gait, before any blend, so targets can't form a circle.
+pub type Target = preset(Preset) | cow(Cow)
+
+pub fn Target.label(self) -> Text {
+  match self {
+    :preset(preset) => preset.label
+    :cow(cow) => "{cow.label}'s own gait"
+  }
+}
+
+pub fn targets_for(cow: Cow) -> List<Target> {
+  others = Cow.all.filter(other => other != cow)
+  Preset.all.map(preset => Target.preset(preset)) + others.map(other => Target.cow(other))
+}
+
+// How a cow moves: her own gait, blended some of the way toward a target.
+pub data Role { own: Gait, target: Target, percent: Percent = 0 }
+
+pub data Film { frame_rate: FrameRate, daisy: Role, clover: Role, bess: Role }
+pub Film is Json
+
+pub fn Film.new() -> Film {
+  Film {
+    frame_rate: 24,
+    daisy: Role { own: Preset.walk.gait(), target: :preset(:trot) },
+    clover: Role { own: Preset.hind_limp.gait(), target: :cow(:daisy) },
+    bess: Role { own: Preset.trot.gait(), target: :preset(:gallop) },
+  }
+}
+
+pub fn Film.role(self, cow: Cow) -> Role {
+  match cow {
+    :daisy => @daisy
+    :clover => @clover
+    :bess => @bess
+  }
+}
+
+pub fn Film.with_role(self, cow: Cow, role: Role) -> Film {
+  claim every other: Cow {
+    result.role(other) == if other == cow { role } else { @role(other) }
+  }
+
+  match cow {
+    :daisy => Film { ..self, daisy: role }
+    :clover => Film { ..self, clover: role }
+    :bess => Film { ..self, bess: role }
+  }
+}
+
+pub fn Film.target_gait(self, cow: Cow) -> Gait {
+  match @role(cow).target {
+    :preset(preset) => preset.gait()
+    :cow(other) => @role(other).own
+  }
+}
+
+pub fn Film.gait(self, cow: Cow) -> Gait {
+  blend(@role(cow).own, @target_gait(cow), @role(cow).percent)
+}
 
 // An edit applies to the blend that's on show, so the result becomes the cow's own gait.
-pub fn Role.edited(self, changed: Gait) -> Role {
-  if changed == @gait() { self } else { Role { own: changed, target: @target } }
+pub fn Film.with_gait(self, cow: Cow, changed: Gait) -> Film {
+  if changed == @gait(cow) { return self }
+  @with_role(cow, Role { ..@role(cow), own: changed, percent: 0 })
 }

@@ -40,3 +40,5 @@ pub fn drag_lane(tab: BrowserTab, lane: Str, from: F64, to: F64) {
   hold_lane(tab, lane, from, to)
   tab.pointer_up()
 }
+
+pub fn choose_cow(tab: BrowserTab, name: Str) { tab.click(css("[role=tab]", showing: name)) }

@@ -21,7 +21,7 @@ pub var speed = Speed.full
 // the stride would make the scenery jump at every edit.
 var traveled = 0
 
-pub live shown_gait = editor.current
+pub live shown_gait = editor.current.gait(editor.cow)
 pub live frame = @playhead.frame * @shown_gait.frames / @playhead.out_of
 live film_frame = @playhead.cycle * @shown_gait.frames + @frame
 live film_pose = editor.movement.pose(@film_frame)

@@ -1,13 +1,14 @@
 // The cow from the side and from above, lined up over the same stretch of ground.
 import ./controls { ReachWarning }
 import ./cow_drawing { CowDrawing }
+import ./editor
 import ./playback
 import ./scenery { Scenery, view_left, view_width }
 import ./skeleton { skeleton_for }
 import ./top_view { TopView }
 
 pub view Stage() {
-  <section class="stage cow-daisy" aria-label="Preview">
+  <section class="stage cow-{editor.cow.name}" aria-label="Preview">
     <SideView/>
     <figure>
       <TopView pose={playback.pose} prints={playback.prints} camera={playback.pose.body}/>
@@ -22,7 +23,7 @@ view SideView() {
     id="side"
     viewBox="{view_left} -1750 {view_width} 1880"
     role="img"
-    aria-label="The cow from the side"
+    aria-label="{editor.cow.label} from the side"
   >
     <g transform="scale(1 -1)">
       <Scenery camera={playback.pose.body}/>

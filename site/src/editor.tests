@@ -1,0 +1,85 @@
+import test_tabs { open_tab }
+import ./pages { choose_cow, clips_of, hold_lane, open_paused, text_of }
+
+with test_tabs
+
+const walk_clips = "1+21 9+21 17+21 25+21"
+
+test "each cow keeps her own gait, even after a reload" {
+  tab = open_paused()
+  expect text_of(tab, "[role=tab]") == "Daisy Walk | Clover Walk, limping | Bess Trot"
+  choose_cow(tab, "Clover")
+  expect text_of(tab, "#soundness") == "with a slight limp on the left hind"
+  tab.press_in("Left hind clip", "down")
+  tab.reload()
+  expect clips_of(tab) == walk_clips
+  tab.type("Blend toward", "Clover's own gait")
+  tab.type("Amount of blend", "100")
+  expect clips_of(tab) == "1+21 10+25 17+26 28+25"
+  expect text_of(tab, "#soundness") == "with a marked limp on the left hind"
+}
+
+test "a whole drag is one step, and undoing it turns to that cow" {
+  tab = open_paused()
+  hold_lane(tab, "Left hind clip", 10.0, 12.0)
+  tab.point_at("Left hind clip", tab.bounding_box("Left hind clip").width / 2.0, 10.0)
+  tab.pointer_up()
+  choose_cow(tab, "Bess")
+  tab.click("Undo")
+  expect clips_of(tab) == walk_clips and tab.is_disabled("Undo")
+  tab.click("Redo")
+  expect clips_of(tab) == "7+21 9+21 17+21 25+21" and tab.is_disabled("Redo")
+}
+
+test "a slider's whole drag is one step" {
+  tab = open_paused()
+  tab.point_at("Stride length", 20.0, 10.0)
+  tab.pointer_down()
+  for x in [60.0, 150.0, 310.0] { tab.point_at("Stride length", x, 10.0) }
+  tab.pointer_up()
+  expect tab.value("Stride length") == "3600"
+  tab.click("Undo")
+  expect tab.value("Stride length") == "1500" and tab.is_disabled("Undo")
+}
+
+test "turning to another cow in the middle of a drag leaves her alone" {
+  tab = open_paused()
+  hold_lane(tab, "Left hind clip", 10.0, 12.0)
+  tab.press_in("Daisy Walk", "end")
+  tab.point_at("Left hind clip", 400.0, 10.0)
+  tab.pointer_up()
+  expect clips_of(tab) == "1+8 10+8 10+8 1+8"
+}
+
+test "a second finger takes over from the first" {
+  tab = open_paused()
+  frame = tab.bounding_box("Left hind clip").width / 32.0
+  tab.finger_down("Left hind clip", 5.0 * frame, 10.0)
+  tab.finger_move("Left hind clip", 8.0 * frame, 10.0)
+  tab.finger_down("Left fore clip", 20.0 * frame, 10.0, finger: 2)
+  tab.finger_move("Left hind clip", 12.0 * frame, 10.0)
+  tab.finger_up()
+  tab.finger_move("Left fore clip", 22.0 * frame, 10.0, finger: 2)
+  tab.finger_up(finger: 2)
+  expect clips_of(tab) == "4+21 11+21 17+21 25+21"
+}
+
+test "neither Undo nor a drag that's under way erases another tab's work" {
+  first = open_paused()
+  first.type("Stride length", "1400")
+  hold_lane(first, "Left hind clip", 10.0, 12.0)
+  second = open_paused()
+  second.press_in("Right fore clip", "up")
+  first.pointer_up()
+  expect clips_of(first) == "1+21 9+21 17+21 25+22" and clips_of(second) == clips_of(first)
+  expect first.is_disabled("Undo")
+}
+
+test "a saved clip that doesn't fit its cycle isn't loaded" {
+  tab = open_tab("/")
+  tab.press_in("Left hind clip", "down")
+  stored = tab.stored(:local, "film") else panic("the edit was saved")
+  tab.store(:local, "film", stored.replace(`"planted":20`, `"planted":32`))
+  tab.reload()
+  expect clips_of(tab) == walk_clips
+}
