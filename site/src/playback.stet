@@ -1,8 +1,9 @@
 // Which frame is showing, and the clock that moves it on.
 import ./editor
+import ./footing { keep_footing }
 import ./gait { min_frames }
 import ./scenery { view_left }
-import ./walk { Print }
+import ./walk { Pose, Print }
 
 pub table Speed | label: Str      | factor: F64 {
   full          | "Full speed"    | 1.0
@@ -21,17 +22,28 @@ pub var speed = Speed.full
 // the stride would make the scenery jump at every edit.
 var traveled = 0
 
+// The pose that the clock last showed. It's none during a pause, when an edit shows exactly.
+var played: Pose? = none
+
 pub live shown_gait = editor.current.gait(editor.cow)
 pub live frame = @playhead.frame * @shown_gait.frames / @playhead.out_of
 live film_frame = @playhead.cycle * @shown_gait.frames + @frame
 live film_pose = editor.movement.pose(@film_frame)
+live exact_pose = @film_pose.moved_to(@traveled)
 
-pub live pose = @film_pose.moved_to(@traveled)
+pub live pose = @played else @exact_pose
 
 pub live prints = editor.movement.prints(@film_frame, @film_pose.body + view_left - 100)
   .map(print => Print { ..print, x: print.x - @film_pose.body + @traveled })
 
-pub fn toggle() { @is_playing = not @is_playing }
+pub fn toggle() {
+  if @is_playing { pause() } else { @is_playing = true }
+}
+
+fn pause() {
+  @is_playing = false
+  @played = none
+}
 
 pub fn set_speed(chosen: Speed) { @speed = chosen }
 
@@ -39,7 +51,7 @@ pub fn set_speed(chosen: Speed) { @speed = chosen }
 pub fn scrub_to(wanted: Int) { step(wanted.clamp(0, @shown_gait.frames - 1) - @frame) }
 
 pub fn step(frames: Int) {
-  @is_playing = false
+  pause()
   move_by(frames)
 }
 
@@ -50,9 +62,16 @@ fn move_by(frames: Int) {
   @playhead = Playhead { cycle: next.floor_div(out_of), frame: next.floor_mod(out_of), out_of }
 }
 
+fn play_one_frame() {
+  shown = copy @pose
+  move_by(1)
+  @played = keep_footing(shown, @exact_pose)
+}
+
 task play {
   run while @is_playing
 
+  @played = @pose
   var last_time = await Window.next_frame(), frames_due = 0.0
   loop {
     now = await Window.next_frame()
@@ -63,7 +82,7 @@ task play {
     frames_due += seconds * F64(editor.frame_rate) * @speed.factor
     while frames_due >= 1.0 {
       frames_due -= 1.0
-      move_by(1)
+      play_one_frame()
     }
   }
 }

@@ -1,0 +1,56 @@
+import test_tabs { BrowserTab, css, open_tab, wait }
+import ./legs { Leg }
+import ./pages { attribute_of, choose_cow, open_paused }
+
+with test_tabs
+
+// The two numbers in an element's `translate`.
+fn place_of(tab: BrowserTab, selector: Str) -> (Int, Int) {
+  (inside, _) = attribute_of(tab, selector, "transform").replace("translate(", "").cut(')')
+  numbers = inside.split(' ').list().filter_map(word => word.to_int())
+  (numbers[0], numbers[1])
+}
+
+// How far a drawn toe is past one of the lines on the ground, or none if it's in the air.
+fn footing_of(tab: BrowserTab, leg: Leg) -> Int? {
+  (x, height) = place_of(tab, ".leg-{leg.name} .hoof")
+  (line, _) = place_of(tab, "#top > g:first-child")
+  if height == 0 { (x - line).floor_mod(1000) } else { none }
+}
+
+test "no drawn hoof slides over the drawn ground, even as she's edited in mid stride" {
+  tab = open_tab("/")
+  var before = Leg.all.map(leg => footing_of(tab, leg)), times_compared = 0
+  for moment in 0..90 {
+    match moment {
+      10..=25 => tab.type("Stride length", "{1000 + 30 * moment}")
+      30..=40 => tab.press_in("All four clips", "right")
+      50..=70 => tab.type("Amount of blend", "{moment}")
+      else => {}
+    }
+
+    wait(16ms)
+    now = Leg.all.map(leg => footing_of(tab, leg))
+    for i, footing in now {
+      if footing is none or before[i] is none { continue }
+      expect footing == before[i]
+      times_compared += 1
+    }
+
+    before = now
+  }
+
+  expect times_compared > 150
+}
+
+test "the prints are a stride apart, and end under the hoof that has just landed" {
+  tab = open_paused()
+  choose_cow(tab, "Clover")
+
+  // The left hind is 10.5 frames from mid stance, at 1300 mm in 36 frames, and her hip is at -560.
+  expect place_of(tab, ".foot.planted.leg-left_hind") == (-181, -200)
+  expect place_of(tab, ".leg-left_hind .hoof") == (-111, 0)
+  expect tab.count(css(".print.leg-left_hind")) == 3
+  prints = [1, 2, 3].map(n => place_of(tab, ".print:nth-of-type({n})"))
+  expect prints == [(-181, -200), (-1481, -200), (-2781, -200)]
+}
