@@ -1,6 +1,8 @@
 // The controls that blend toward another gait.
+import icons { Icon }
 import ./editor
 import ./film { Role, targets_for }
+import ./playback
 import ./slider { Slider }
 
 pub view BlendPanel() {
@@ -19,12 +21,33 @@ pub view BlendPanel() {
     </label>
     <Slider
       label="Amount of blend"
-      reading="{editor.role.percent}%"
-      amount={editor.role.percent}
+      reading="{playback.shown_percent}%"
+      amount={playback.shown_percent}
       min="0"
       max="100"
       on.slide={editor.preview_role(Role { ..editor.role, percent: value })}
     />
-    <small class="muted">"Edit a blend, and it becomes her own gait."</small>
+    <button
+      on.click={
+        if editor.is_in_transition {
+          editor.set_transition(false)
+        } else {
+          playback.play_transition()
+        }
+      }
+    >
+      if editor.is_in_transition {
+        <Icon name={icons.square}/>"End the transition"
+      } else {
+        <Icon name={icons.arrow_right_left}/>"Play as a transition"
+      }
+    </button>
+    <small class="muted">
+      if editor.is_in_transition {
+        "She changes gait and back, a stride at a time."
+      } else {
+        "Edit a blend, and it becomes her own gait."
+      }
+    </small>
   </section>
 }

@@ -1,4 +1,4 @@
-import test_tabs
+import test_tabs { wait }
 import ./pages { clips_of, drag_lane, open_paused, text_of }
 
 with test_tabs
@@ -22,4 +22,32 @@ test "editing a blend makes it her own gait, but a mere click on a clip doesn't"
   expect tab.value("Amount of blend") == "50"
   drag_lane(tab, "Left hind clip", 5.0, 6.0)
   expect tab.value("Amount of blend") == "0" and clips_of(tab) == "2+14 10+14 14+14 23+14"
+}
+
+test "a transition goes to the target and back by itself, and changes nothing that's saved" {
+  set_time_limit(120s)
+  tab = open_paused()
+  tab.set_frame_rate(12)
+  tab.click("Play as a transition")
+
+  // Its cycles last 32, 29, 26, 24 and 21 frames, and then 18 four times.
+  wait(3s)
+  expect tab.value("Amount of blend") == "40" and tab.value("Cycle length") == "26"
+  wait(3s)
+  expect tab.value("Amount of blend") == "100" and text_of(tab, "#gait-name") == "Trot"
+  drag_lane(tab, "Left hind clip", 4.0, 4.2)
+  wait(3s)
+  expect tab.value("Amount of blend") == "80"
+  tab.click("End the transition")
+  expect clips_of(tab) == "1+21 9+21 17+21 25+21" and tab.is_disabled("Undo")
+}
+
+test "an edit ends a transition, and applies to the gait that was showing" {
+  tab = open_paused()
+  tab.set_frame_rate(12)
+  tab.click("Play as a transition")
+  wait(6s)
+  tab.press_in("Left hind clip", "up")
+  wait(6s)
+  expect clips_of(tab) == "1+9 10+8 10+8 1+8" and tab.is_visible("Play as a transition")
 }

@@ -22,16 +22,31 @@ var before_retiming: Gait? = none
 
 pub var cow = Cow.daisy
 
+// Whether she's changing into her target and back. Any edit to her gait puts an end to that.
+pub var is_in_transition = false
+
 pub live current = @draft else @saved.value
 pub live role = @current.role(@cow)
 pub live frame_rate = @current.frame_rate
-pub live movement = Walk.steady(@current.gait(@cow))
+
+pub live movement = if @is_in_transition {
+  Walk.transition(@role.own, @current.target_gait(@cow))
+} else {
+  Walk.steady(@current.gait(@cow))
+}
+
 pub live can_undo = @history.can_undo()
 pub live can_redo = @history.can_redo()
 
 pub fn choose(chosen: Cow) {
   finish_gesture()
   @cow = chosen
+  @is_in_transition = false
+}
+
+pub fn set_transition(is_on: Bool) {
+  finish_gesture()
+  @is_in_transition = is_on
 }
 
 pub fn set_gait(changed: Gait) {
@@ -49,9 +64,14 @@ pub fn set_frame_rate(rate: FrameRate) {
   finish_gesture()
 }
 
-pub fn preview_role(changed: Role) { @draft = @saved.value.with_role(@cow, changed) }
+pub fn preview_role(changed: Role) { preview(@saved.value.with_role(@cow, changed)) }
 
-pub fn preview_gait(changed: Gait) { @draft = @saved.value.with_gait(@cow, changed) }
+pub fn preview_gait(changed: Gait) { preview(@saved.value.with_gait(@cow, changed)) }
+
+fn preview(changed: Film) {
+  @draft = changed
+  @is_in_transition = false
+}
 
 // Retiming rounds to whole frames, and rounding at each of many small changes would turn a walk
 // into a trot. So until the clips are edited, every change starts again from the same gait.
@@ -87,7 +107,8 @@ pub fn grab(held: Grip, before: Gait, event: PointerEvent) {
 pub fn drag_to(event: PointerEvent) {
   if @drag is some(drag) and drag.pointer == event.id {
     frames = (event.x - drag.pressed_x) / event.width * F64(drag.before.frames)
-    preview_gait(drag.grip.move(drag.before, frames.round().to_int_clamped()))
+    moved = drag.grip.move(drag.before, frames.round().to_int_clamped())
+    if moved != drag.before or @draft is not none { preview_gait(moved) }
   }
 }
 
@@ -110,6 +131,7 @@ pub fn redo_step() {
 // Turns to the cow that changes, so that nothing is undone out of sight.
 fn restore(restored: Film) {
   @cow = Cow.all.first_where(it => restored.role(it) != @saved.value.role(it)) else @cow
+  @is_in_transition = false
   @saved.set(restored)
 }
 

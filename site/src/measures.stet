@@ -1,7 +1,7 @@
 // The figures that an animator or a herdsman would check a gait by.
 import ./gait { Gait, Stride, max_stride, min_stride, rounded_div }
 import ./legs { Leg }
-import ./walk { landing_spot }
+import ./steps { steady_step }
 
 pub const frame_rates = [12, 24, 25, 30]
 pub type FrameRate = Int where frame_rates.has(it)
@@ -27,7 +27,7 @@ pub fn meters_a_second(gait: Gait, rate: FrameRate) -> F64 {
 // Where a hind hoof lands, measured from the nearest print of a fore hoof. A sound cow "tracks up",
 // which is to step in that print, and a lame one falls short of it.
 pub fn tracking(gait: Gait, hind: Leg, fore: Leg) -> Text {
-  past = (landing_spot(gait, hind) - landing_spot(gait, fore)).floor_mod(gait.stride)
+  past = (steady_step(gait, hind).from - steady_step(gait, fore).from).floor_mod(gait.stride)
   short = gait.stride - past
   centimeters = rounded_div(min(past, short), 10)
   if centimeters <= 2 { return "in the fore print" }

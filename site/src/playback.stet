@@ -3,7 +3,7 @@ import ./editor
 import ./footing { keep_footing }
 import ./gait { min_frames }
 import ./scenery { view_left }
-import ./walk { Pose, Print }
+import ./walk { Pose, Print, transition_percent }
 
 pub table Speed | label: Str      | factor: F64 {
   full          | "Full speed"    | 1.0
@@ -25,9 +25,17 @@ var traveled = 0
 // The pose that the clock last showed. It's none during a pause, when an edit shows exactly.
 var played: Pose? = none
 
-pub live shown_gait = editor.current.gait(editor.cow)
+live route = editor.movement.route
+pub live shown_gait = @route.gait_in(@playhead.cycle)
+
+pub live shown_percent = if editor.is_in_transition {
+  transition_percent(@playhead.cycle)
+} else {
+  editor.role.percent
+}
+
 pub live frame = @playhead.frame * @shown_gait.frames / @playhead.out_of
-live film_frame = @playhead.cycle * @shown_gait.frames + @frame
+live film_frame = @route.first_frame(@playhead.cycle) + @frame
 live film_pose = editor.movement.pose(@film_frame)
 live exact_pose = @film_pose.moved_to(@traveled)
 
@@ -45,6 +53,13 @@ fn pause() {
   @played = none
 }
 
+// Starts in the last cycle before the gait begins to change, so that there's little to wait for.
+pub fn play_transition() {
+  editor.set_transition(true)
+  @playhead.cycle = 1
+  @is_playing = true
+}
+
 pub fn set_speed(chosen: Speed) { @speed = chosen }
 
 // Pauses on a frame of this cycle, or on the nearest one that there is.
@@ -57,9 +72,13 @@ pub fn step(frames: Int) {
 
 fn move_by(frames: Int) {
   next = @film_frame + frames
-  out_of = @shown_gait.frames
-  @traveled += editor.movement.pose(next).body - @film_pose.body
-  @playhead = Playhead { cycle: next.floor_div(out_of), frame: next.floor_mod(out_of), out_of }
+  cycle = @route.cycle_at(next)
+  @traveled += @route.body_at(next) - @film_pose.body
+  @playhead = Playhead {
+    cycle,
+    frame: next - @route.first_frame(cycle),
+    out_of: @route.gait_in(cycle).frames,
+  }
 }
 
 fn play_one_frame() {

@@ -53,6 +53,13 @@ pub fn Track.new(first_landing: Int, step: Step) -> Track {
   Track { first_landing, distance: step.to - step.from, lap }
 }
 
+pub fn Track.add(edit self, step: Step) {
+  claim @frames() == old @frames() + step.frames()
+
+  @lap.append(List.filled_by(step.frames(), frame => step.hoof(frame)))
+  @distance += step.to - step.from
+}
+
 pub fn Track.frames(self) -> Int { @lap.size }
 
 pub fn Track.hoof(self, frame: Int) -> Hoof {

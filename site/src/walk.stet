@@ -1,7 +1,10 @@
 // Turns a gait into movement: where the body and the hooves are on each frame.
+import ./blend { Percent, blend }
 import ./gait { Gait }
 import ./legs { Leg, Legs, each_leg }
-import ./track { AnyFrame, Hoof, Step, Track, no_track_slides, slides }
+import ./route { Route }
+import ./steps { changing_track, steady_step }
+import ./track { AnyFrame, Hoof, Track, no_track_slides }
 
 // `body` is how far along the ground the body's middle is.
 pub data Pose { body: Int, hooves: Legs<Hoof> }
@@ -20,38 +23,46 @@ pub fn Pose.support(self) -> List<Leg> {
 
 pub data Print { leg: Leg, x: Int }
 
-pub type Walk { gait: Gait, tracks: Legs<Track> }
+pub type Walk { pub readonly route: Route, tracks: Legs<Track> }
+  // Each leg's steps fill the lap exactly, so no leg ever drifts out of time with the body.
+  claim every leg: Leg { @tracks.at(leg).frames() == @route.frames }
 
 pub fn Walk.steady(gait: Gait) -> Walk {
-  Walk { gait, tracks: each_leg(leg => Track(gait.start(leg), steady_step(gait, leg))) }
-}
+  // A hoof is down just when its clip says.
+  claim every leg: Leg {
+    every frame: AnyFrame {
+      result.hoof(leg, frame).is_planted() == gait.is_planted(leg, frame)
+    }
+  }
 
-fn steady_step(gait: Gait, leg: Leg) -> Step {
-  from = landing_spot(gait, leg)
-  Step {
-    from,
-    to: from + gait.stride,
-    planted: gait.planted(leg),
-    swinging: gait.swinging(leg),
-    lift: lift_for(gait),
+  Walk {
+    route: Route([gait]),
+    tracks: each_leg(leg => Track(gait.start(leg), steady_step(gait, leg))),
   }
 }
 
-// A hoof lands where it will be under its hip or shoulder halfway through its time on the ground.
-pub fn landing_spot(gait: Gait, leg: Leg) -> Int {
-  last = gait.start(leg) + gait.planted(leg) - 1
-  (body_at(gait, gait.start(leg)) + body_at(gait, last)).floor_div(2) + leg.ahead
+// How far a transition has gone in each of its cycles. It comes back, so that it can loop. A
+// step can straddle two cycles, so it rests at each gait until every leg has settled.
+const transition_percents: List<Percent> = [
+  0, 0, 20, 40, 60, 80, 100, 100, 100, 100, 80, 60, 40, 20, 0, 0,
+]
+
+// After this many cycles, a transition has settled into its target and hasn't begun to come back.
+pub const one_way_cycles = 8
+
+pub fn transition_percent(cycle: Int) -> Percent {
+  transition_percents[cycle.floor_mod(transition_percents.size)]
 }
 
-fn body_at(gait: Gait, frame: Int) -> Int { (frame * gait.stride).floor_div(gait.frames) }
-
-// Hooves skim the ground at a walk, and are tucked up at a gallop.
-fn lift_for(gait: Gait) -> Int { 40 + gait.stride * gait.stride / 40_000 }
+pub fn Walk.transition(from: Gait, to: Gait) -> Walk {
+  route = Route(transition_percents.map(percent => blend(from, to, percent)))
+  Walk { route, tracks: each_leg(leg => changing_track(route, leg)) }
+}
 
 pub fn Walk.hoof(self, leg: Leg, frame: Int) -> Hoof { @tracks.at(leg).hoof(frame) }
 
 pub fn Walk.pose(self, frame: Int) -> Pose {
-  Pose { body: body_at(@gait, frame), hooves: each_leg(leg => @hoof(leg, frame)) }
+  Pose { body: @route.body_at(frame), hooves: each_leg(leg => @hoof(leg, frame)) }
 }
 
 // The prints that have been made by this frame, as far back along the ground as `from`.
@@ -75,8 +86,4 @@ pub proof fn a_planted_hoof_never_slides(walk: Walk, leg: Leg, frame: AnyFrame) 
   claim before.x == after.x or before.height > 0 or after.height > 0
 
   no_track_slides(walk.tracks.at(leg), frame)
-}
-
-pub proof fn a_hoof_is_down_just_when_its_clip_says(gait: Gait, leg: Leg, frame: AnyFrame) {
-  claim Walk.steady(gait).hoof(leg, frame).is_planted() == gait.is_planted(leg, frame)
 }

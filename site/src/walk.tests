@@ -1,3 +1,4 @@
+import ./presets { Preset }
 import ./samples { AnyGait, gait_of }
 
 // The body moves 100 mm a frame. The left hind is down on frames 8, 9, 0, 1, 2, 3 and 4.
@@ -34,4 +35,38 @@ test "no hoof goes backward or underground" (sample: AnyGait, leg: Leg, frame: i
 test "the support doesn't cross itself when a hind hoof is ahead of its fore" {
   walk = Walk.steady(gait_of(10, [0, 2, 5, 7], [9; 4], stride: 2000))
   expect walk.pose(0).support() == [:left_fore, :left_hind, :right_fore, :right_hind]
+}
+
+test "a transition from a gait to itself is the steady walk" (sample: AnyGait, frame: i16) {
+  gait = sample.gait()
+  expect Walk.transition(gait, gait).pose(frame) == Walk.steady(gait).pose(frame)
+}
+
+test "in a transition, a leg takes one step for each cycle and keeps up" (
+  from: AnyGait,
+  to: AnyGait,
+  leg: Leg,
+) {
+  walk = Walk.transition(from.gait(), to.gait())
+  var landings = 0
+  for frame in 0..walk.route.frames {
+    (before, hoof) = (walk.hoof(leg, frame - 1), walk.hoof(leg, frame))
+    if hoof.is_planted() and not before.is_planted() { landings += 1 }
+    expect before.x <= hoof.x
+    expect (hoof.x - leg.ahead - walk.route.body_at(frame)).abs() <= max(from.stride, to.stride)
+  }
+
+  expect landings == transition_percents.size
+}
+
+// This is what lets an exported transition be cut between the two gaits' exported loops.
+test "a transition begins in one gait's pose and arrives in the other's" (
+  first: AnyGait,
+  to: Preset,
+) {
+  from = first.gait()
+  walk = Walk.transition(from, to.gait())
+  expect walk.pose(0) == Walk.steady(from).pose(0)
+  arrival = walk.pose(walk.route.first_frame(one_way_cycles))
+  expect arrival.moved_to(0) == Walk.steady(blend(from, to.gait(), 100)).pose(0)
 }
