@@ -2,10 +2,13 @@
 import icons { Icon }
 import widgets/tabs
 import ./editor
+import ./export_dialog { ExportDialog }
 import ./film { Cow }
 import ./naming { name_of }
 
 pub view Header() {
+  var is_exporting = false
+
   <header class="row">
     <h1>"Four Legged Gait Editor"</h1>
     <tabs.Tabs
@@ -37,8 +40,12 @@ pub view Header() {
       >
         <Icon name={icons.redo_2}/>
       </button>
+      <button class="primary" on.click={@is_exporting = true}>
+        <Icon name={icons.download}/>"Export"
+      </button>
     </div>
   </header>
+  if @is_exporting { <ExportDialog on.close={@is_exporting = false}/> }
 }
 
 view CowLabel(cow: Cow) {

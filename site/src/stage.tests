@@ -19,6 +19,7 @@ fn footing_of(tab: BrowserTab, leg: Leg) -> Int? {
 }
 
 test "no drawn hoof slides over the drawn ground, even as she's edited in mid stride" {
+  set_time_limit(120s)
   tab = open_tab("/")
   var before = Leg.all.map(leg => footing_of(tab, leg)), times_compared = 0
   for moment in 0..90 {

@@ -2,9 +2,9 @@
 
 // `x` is along the ground and `height` is above it. `progress` is how far the hoof is through its
 // time on the ground or in the air, in thousandths.
-pub data Hoof { x: Int, height: Int, progress: Int }
+pub data Hoof { x: Int, height: Int, progress: Int } where height >= 0
 
-pub fn Hoof.is_planted(self) -> Bool { @height <= 0 }
+pub fn Hoof.is_planted(self) -> Bool { @height == 0 }
 
 pub fn slides(before: Hoof, after: Hoof) -> Bool {
   before.is_planted() and after.is_planted() and before.x != after.x
@@ -19,7 +19,7 @@ pub fn Step.frames(self) -> Int { @planted + @swinging }
 
 fn Step.hoof(self, frame: Int) -> Hoof {
   claim result.is_planted() == (frame < @planted)
-  claim if result.is_planted() { result.x == @from and result.height == 0 }
+  claim if result.is_planted() { result.x == @from }
 
   if frame < @planted {
     return Hoof { x: @from, height: 0, progress: (1000 * frame + 500) / @planted }

@@ -81,8 +81,8 @@ pub fn Walk.prints(self, frame: Int, from: Int) -> List<Print> {
 }
 
 pub proof fn a_planted_hoof_never_slides(walk: Walk, leg: Leg, frame: AnyFrame) {
-  spec before = walk.pose(frame).hooves.at(leg)
-  spec after = walk.pose(frame + 1).hooves.at(leg)
+  spec before = walk.hoof(leg, frame)
+  spec after = walk.hoof(leg, frame + 1)
   claim before.x == after.x or before.height > 0 or after.height > 0
 
   no_track_slides(walk.tracks.at(leg), frame)

@@ -1,0 +1,91 @@
+// Shows the hoof positions frame by frame, and offers them as a file.
+import browser
+import icons { Icon }
+import extra/data_table
+import widgets/dialog
+import ./editor
+import ./legs { Leg }
+import ./shot { Shot, ShotFrame, StrideCount }
+import ./walk { one_way_cycles }
+
+pub view ExportDialog(on.close) {
+  var strides: StrideCount? = if editor.is_in_transition { one_way_cycles } else { 1 }
+  live exported = @strides.map(count => Shot(editor.movement, count, editor.frame_rate))
+
+  fn download(text: Text?, extension: Str) {
+    contents = text else return
+    Files.download(File([contents], "{editor.cow.name}-hooves.{extension}"))
+  }
+
+  <dialog.Dialog class="export" aria-labelledby="export-title" on.close={on.close()}>
+    <div class="stack">
+      <h2 id="export-title">"{editor.cow.label}'s hoof positions"</h2>
+      <div class="row">
+        <label class="inline">"Strides" <input inputmode="numeric" value={edit @strides}/></label>
+        <span id="export-summary" role="status" class.danger={@exported is none}>
+          {@exported.map(it => summary(it)) else "Enter a whole number from 1 to 100."}
+        </span>
+      </div>
+      <FrameTable frames={@exported?.frames else []}/>
+      <small class="muted">
+        "Each hoof has its distance forward (x) and its height (z), in meters. The files also have "
+        "its distance to her left (y)."
+      </small>
+      <div class="row">
+        <button class="ghost end" on.click={on.close()}>"Close"</button>
+        <button disabled={@exported is none} on.click={download(@exported?.as_json(), "json")}>
+          "Download JSON"
+        </button>
+        <button
+          class="primary"
+          disabled={@exported is none}
+          on.click={download(@exported?.as_csv(), "csv")}
+        >
+          <Icon name={icons.download}/>"Download CSV"
+        </button>
+      </div>
+    </div>
+  </dialog.Dialog>
+}
+
+fn summary(exported: Shot) -> Text {
+  seconds = F64(exported.frames.size) / F64(exported.frames_per_second)
+  distance = exported.strides.sum(stride => stride.length)
+  "{exported.frames.size} frames at {exported.frames_per_second} fps: {distance} m in {seconds.to_fixed(2)} s"
+}
+
+fn table_columns() -> List<data_table.Column> {
+  frame = data_table.column("frame", "Frame", sortable: false, width: 70, numeric: true)
+  body = data_table.column("body_x", "Body", sortable: false, width: 80, numeric: true)
+  hooves = Leg.all.map(
+    leg => data_table.column(
+      leg.name,
+      leg.label,
+      sortable: false,
+      width: 150,
+      numeric: true,
+      has_data: false,
+    )
+  )
+  [frame, body] + hooves
+}
+
+view FrameTable(frames: List<ShotFrame>) {
+  live table = data_table.table(frames, row => "{row.frame}", table_columns(), is_paged: false)
+
+  <data_table.Table table={@table} label="Hoof positions" class="positions" cards={false}>
+    view cell(row, field) {
+      if Leg.from_name(field) is some(leg) {
+        hoof = row.hooves.at(leg)
+        <span class="position leg-{leg.name}" class.planted={hoof.planted}>
+          "{hoof.x} "
+          <small>
+            if hoof.planted { "planted" } else { "↑ {hoof.z}" }
+          </small>
+        </span>
+      } else {
+        "{@table.cell_text(row, field)}"
+      }
+    }
+  </data_table.Table>
+}

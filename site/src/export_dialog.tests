@@ -1,0 +1,79 @@
+import json
+import test_tabs { BrowserTab, css }
+import ./pages { choose_cow, open_paused, text_of }
+
+with test_tabs
+
+fn download_json(tab: BrowserTab) -> Shot {
+  tab.click("Download JSON")
+  json.decode<Shot>(tab.downloads()[0].body)
+}
+
+test "the table and the CSV file have a row for each frame" {
+  tab = open_paused()
+  tab.type("Stride length", "1600")
+  tab.click("Next frame")
+  tab.click("Export")
+  tab.type("Strides", "2")
+  expect text_of(tab, "#export-summary") == "64 frames at 24 fps: 3.200 m in 2.67 s"
+
+  // The body moves 50 mm a frame. The left fore is a third through a swing from -140 to 1460.
+  expect tab.texts(css("tbody tr"))
+    .has("1 0.000 -0.060 planted 0.274 ↑ 0.092 -0.860 planted 0.660 planted")
+  tab.click("Download CSV")
+  file = tab.downloads()[0]
+  lines = file.text().lines()
+  expect file.name == "daisy-hooves.csv" and lines.size == 65
+  expect lines[0].starts_with(
+    "frame,seconds,body_x,left_hind_x,left_hind_y,left_hind_z,left_hind_planted,left_fore_x,"
+  )
+  expect lines[1]
+    == "1,0.0000,0.000,-0.060,0.200,0.000,1,0.274,0.120,0.092,0,-0.860,-0.200,0.000,1,0.660,-0.120,0.000,1"
+  expect lines[33]
+    == "33,1.3333,1.600,1.540,0.200,0.000,1,1.874,0.120,0.092,0,0.740,-0.200,0.000,1,2.260,-0.120,0.000,1"
+}
+
+test "the JSON file is of the chosen cow, at the chosen rate" {
+  tab = open_paused()
+  choose_cow(tab, "Clover")
+  tab.type("Frame rate", "25 fps")
+  tab.click("Export")
+  file = download_json(tab)
+  expect tab.downloads()[0].name == "clover-hooves.json"
+  expect file.strides.map(stride => stride.gait) == ["Walk with a slight limp on the left hind"]
+  expect file.frames.size == 36 and file.frames[25].seconds == 1.0
+  expect Leg.all.map(leg => file.frames.count(frame => frame.hooves.at(leg).planted))
+    == [22, 25, 26, 25]
+}
+
+test "a transition is exported from her own gait to the target" {
+  set_time_limit(120s)
+  tab = open_paused()
+  tab.click("Play as a transition")
+  tab.click("Export")
+  file = download_json(tab)
+  expect file.strides.map(stride => stride.first_frame) == [1, 33, 65, 94, 120, 144, 165, 183]
+  expect file.strides[0].gait == "Walk with no limp" and file.strides[7].gait == "Trot with no limp"
+  expect text_of(tab, "#export-summary") == "200 frames at 24 fps: 14.400 m in 8.33 s"
+}
+
+test "there's nothing to download until the number of strides makes sense" {
+  set_time_limit(120s)
+  tab = open_paused()
+  tab.click("Export")
+  for typed in ["", "0", "101", "2.5", "two"] {
+    tab.type("Strides", typed)
+    expect tab.is_disabled("Download CSV") and tab.is_disabled("Download JSON")
+    expect text_of(tab, "#export-summary") == "Enter a whole number from 1 to 100."
+  }
+}
+
+test "the longest export is whole" {
+  set_time_limit(120s)
+  tab = open_paused()
+  tab.type("Cycle length", "64")
+  tab.click("Export")
+  tab.type("Strides", "100")
+  tab.click("Download CSV")
+  expect tab.downloads()[0].text().lines().size == 6401
+}

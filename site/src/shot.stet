@@ -1,0 +1,93 @@
+// The hoof positions that are exported. They're in meters, with x forward, y to the cow's left and
+// z up. Frames count from 1, as they do on the timeline.
+import csv
+import fields
+import json { Json }
+import ./legs { Leg, Legs, each_leg }
+import ./measures { FrameRate }
+import ./naming { name_of }
+import ./track { Hoof }
+import ./walk { Walk }
+
+pub type Meters = Decimal(3)
+pub type StrideCount = Int where 1 <= it <= 100
+
+pub data HoofPosition { x: Meters, y: Meters, z: Meters, planted: Bool }
+pub data ShotFrame { frame: Int, seconds: F64, body_x: Meters, hooves: Legs<HoofPosition> }
+pub data ShotStride { first_frame: Int, frames: Int, length: Meters, gait: Text }
+
+pub data Shot { frames_per_second: Int, strides: List<ShotStride>, frames: List<ShotFrame> }
+pub Shot is Json
+pub ShotFrame is fields.Fields
+
+pub fn Shot.new(walk: Walk, strides: StrideCount, rate: FrameRate) -> Shot {
+  Shot {
+    frames_per_second: rate,
+    strides: List.filled_by(strides, cycle => stride_of(walk, cycle)),
+    frames: frames_of(walk, u16(walk.route.first_frame(strides)), rate),
+  }
+}
+
+fn stride_of(walk: Walk, cycle: Int) -> ShotStride {
+  gait = walk.route.gait_in(cycle)
+  ShotStride {
+    first_frame: walk.route.first_frame(cycle) + 1,
+    frames: gait.frames,
+    length: Meters.units(gait.stride),
+    gait: "{name_of(gait).title()} {name_of(gait).soundness()}",
+  }
+}
+
+fn frames_of(walk: Walk, count: u16, rate: FrameRate) -> List<ShotFrame> {
+  claim result.size == count
+
+  // A hoof that's exported as planted on two frames running has the same position on both.
+  claim every i in 1..result.size {
+    every leg: Leg {
+      if result[i - 1].hooves.at(leg).planted and result[i].hooves.at(leg).planted {
+        result[i - 1].hooves.at(leg) == result[i].hooves.at(leg)
+      }
+    }
+  }
+
+  List.filled_by(count, frame => ShotFrame {
+    frame: frame + 1,
+    seconds: (F64(frame) / F64(rate)).round_to(4),
+    body_x: Meters.units(walk.route.body_at(frame)),
+    hooves: each_leg(leg => position_of(leg, walk.hoof(leg, frame))),
+  })
+}
+
+fn position_of(leg: Leg, hoof: Hoof) -> HoofPosition {
+  HoofPosition {
+    x: Meters.units(hoof.x),
+    y: Meters.units(-leg.right),
+    z: Meters.units(hoof.height),
+    planted: hoof.is_planted(),
+  }
+}
+
+pub fn Shot.as_csv(self) -> Text {
+  var writer = csv.Writer.for_programs(',')
+  for heading in ["frame", "seconds", "body_x"] { writer.write_cell(heading) }
+  for leg in Leg.all {
+    for heading in ["x", "y", "z", "planted"] { writer.write_cell("{leg.name}_{heading}") }
+  }
+
+  writer.end_row()
+  for frame in @frames { writer.write_row(cells_of(frame)) }
+
+  writer.take_text()
+}
+
+fn cells_of(frame: ShotFrame) -> List<Text> {
+  var cells: List<Text> = ["{frame.frame}", frame.seconds.to_fixed(4), "{frame.body_x}"]
+  for leg in Leg.all {
+    hoof = frame.hooves.at(leg)
+    cells.append(["{hoof.x}", "{hoof.y}", "{hoof.z}", if hoof.planted { "1" } else { "0" }])
+  }
+
+  cells
+}
+
+pub fn Shot.as_json(self) -> Text { json.encode(self) }
