@@ -1,5 +1,5 @@
 /* The pictures grow with the page's width, so that's held to what the window's height has room for. */
-.app { max-width: max(1100px, (100dvh - 360px) * 2.23 + 384px); margin-inline: auto; padding: 10px 18px }
+.app { max-width: max(1100px, (100dvh - 360px) * 2.15 + 384px); margin-inline: auto; padding: 10px 18px }
 
 .workspace { display: grid; grid-template-columns: minmax(0, 1fr) 330px; gap: 12px; margin: 10px 0 0; padding: 0 }
 .pictures { display: grid; grid-template: auto 1fr / minmax(0, 1fr); gap: 12px }

@@ -3,7 +3,7 @@
 
 .reach {
   position: absolute;
-  top: 10px;
+  top: 46px;
   left: 10px;
   display: flex;
   flex-wrap: wrap;

@@ -50,7 +50,7 @@ pub view ReachWarning() {
   live longest = longest_stride(playback.shown_gait)
 
   if playback.shown_gait.stride > @longest {
-    <p class="reach" role="status">
+    <p class="reach light" role="status">
       "Her legs can't reach this far."
       <button
         class="small"

@@ -2,7 +2,10 @@
 import ./editor
 import ./footing { keep_footing }
 import ./gait { min_frames }
+import ./hoofbeats
+import ./legs { Leg }
 import ./scenery { view_left }
+import ./track { Hoof }
 import ./walk { Pose, Print, transition_percent }
 
 pub table Speed | label: Str      | factor: F64 {
@@ -43,6 +46,14 @@ pub live pose = @played else @exact_pose
 
 pub live prints = editor.movement.prints(@film_frame, @film_pose.body + view_left - 100)
   .map(print => Print { ..print, x: print.x - @film_pose.body + @traveled })
+
+// Where a hoof was on each frame of the past cycle, measured from the body now.
+pub fn path_of(leg: Leg) -> List<Hoof> {
+  List.filled_by(@shown_gait.frames + 1, i => {
+    hoof = editor.movement.hoof(leg, @film_frame - @shown_gait.frames + i)
+    Hoof { ..hoof, x: hoof.x - @film_pose.body }
+  })
+}
 
 pub fn toggle() {
   if @is_playing { pause() } else { @is_playing = true }
@@ -85,6 +96,9 @@ fn play_one_frame() {
   shown = copy @pose
   move_by(1)
   @played = keep_footing(shown, @exact_pose)
+  for leg in @pose.support() {
+    if not shown.hooves.at(leg).is_planted() { hoofbeats.strike(@shown_gait, leg) }
+  }
 }
 
 task play {

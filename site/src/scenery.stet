@@ -10,7 +10,7 @@ pub view Scenery(camera: Int) {
     <stop offset="0.3" stop-color="#f6f3df"/>
     <stop offset="1" stop-color="#b9def0"/>
   </linearGradient>
-  <rect fill="url(#sky)" x={view_left} width={view_width} height="1800"/>
+  <rect fill="url(#sky)" x={view_left} width={view_width} height="1850"/>
   <Repeating camera={camera / 30} spacing={3900}>
     <path
       class="cloud"

@@ -3,3 +3,10 @@ svg { display: block; width: 100% }
 .shadow { fill: #4d3d1e; opacity: 0.16 }
 figure { position: relative; margin: 0 }
 figcaption { position: absolute; top: 3px; left: 12px; margin: 0; font-size: 11px; color: #63563a }
+
+.hoof-path { fill: var(--leg); stroke: white; stroke-width: 5 }
+.hoof-path polyline { fill: none; stroke: var(--leg); stroke-width: 10 }
+
+.aids { --gap: 6px; position: absolute; top: 10px; left: 10px; background: none }
+.aids button { background: #fffc }
+.aids [aria-pressed=true] { background: var(--primary); color: var(--primary-foreground) }

@@ -55,3 +55,20 @@ test "the prints are a stride apart, and end under the hoof that has just landed
   prints = [1, 2, 3].map(n => place_of(tab, ".print:nth-of-type({n})"))
   expect prints == [(-181, -200), (-1481, -200), (-2781, -200)]
 }
+
+test "a hoof's path has a dot for each frame, and peaks halfway between its prints" {
+  tab = open_paused()
+  tab.type("Stride length", "1600")
+  expect tab.count(css(".hoof-path")) == 0
+  tab.click("Hoof paths")
+  expect tab.count(css(".hoof-path.leg-left_hind [cx='-1660'][cy='0']")) == 21
+  expect attribute_of(tab, ".hoof-path.leg-left_hind [cx='-860']", "cy") == "104"
+}
+
+test "she walks on with the sound turned on" {
+  tab = open_paused()
+  tab.click("Hoofbeats")
+  tab.click("Play")
+  wait(790ms)
+  expect tab.attribute("Hoofbeats", "aria-pressed") == "true" and tab.is_visible("Frame 19 of 32")
+}

@@ -6,14 +6,14 @@ import ./walk { Pose, Print }
 // A cloven hoof, with its toes to the right.
 const claws = "M -62 -7 C -85 -75 35 -75 76 -11 Z M -62 7 C -85 75 35 75 76 11 Z"
 
-pub view TopView(pose: Pose, prints: [Print], camera: Int) {
+pub view TopView(pose: Pose, prints: [Print]) {
   <svg
     id="top"
     viewBox="{view_left} -390 {view_width} 800"
     role="img"
     aria-label="The hooves and their prints from above"
   >
-    <Repeating camera={camera} spacing={1000}><path class="grid" d="M 0 -390 v 800"/></Repeating>
+    <Repeating camera={pose.body} spacing={1000}><path class="grid" d="M 0 -390 v 800"/></Repeating>
     <Silhouette/>
     for i, print in prints key i {
       <path
