@@ -2,6 +2,9 @@
 .edged { stroke-width: 22 }
 .unedged { stroke: none }
 
+/* This covers the hairline where a haunch meets the rest of its leg. */
+.unedged .haunch { stroke: var(--hide); stroke-width: 6 }
+
 .hide { fill: var(--hide) }
 .far .hide { fill: color-mix(in srgb, var(--hide) 76%, #3d3a45) }
 .patch { fill: var(--patch) }

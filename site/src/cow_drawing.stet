@@ -1,4 +1,5 @@
 // The cow from her right side, in millimeters with y up. Her colors are CSS variables.
+import ./leg_outline { band_path, haunch_path, leg_path }
 import ./legs { Leg }
 import ./point { Point }
 import ./skeleton { Limb, Skeleton }
@@ -27,9 +28,9 @@ pub view CowDrawing(skeleton: Skeleton) {
 }
 
 view Body(skeleton: Skeleton, carried: Str) {
-  <path class="hide trunk" transform={carried} d={trunk_path(skeleton.arch)}/>
+  <path class="hide" transform={carried} d={trunk_path(skeleton.arch)}/>
   for leg in [Leg.right_hind, Leg.right_fore] {
-    <path class="hide" d={haunch_path(leg, skeleton.limbs.at(leg))}/>
+    <path class="hide haunch" d={haunch_path(leg, skeleton.limbs.at(leg))}/>
   }
 }
 
@@ -103,72 +104,13 @@ view Head(nod: F64) {
 }
 
 view LowerLeg(leg: Leg, limb: Limb) {
-  band = limb.fetlock.direction_to(limb.middle)
-  (low, high) = (limb.fetlock.plus(band.times(55.0)), limb.fetlock.plus(band.times(125.0)))
-
   <g class="leg-{leg.name}">
     <path class="hide" d={leg_path(leg, limb)}/>
-    <path class="band" d="{outline([(low, 46.0), (high, 46.0)])} Z"/>
+    <path class="band" d={band_path(limb)}/>
     <path
       class="hoof"
-      transform="translate({limb.toe.svg()}) rotate({(0.0 - limb.tilt).to_fixed(0)})"
+      transform="translate({limb.toe.svg()}) rotate({-limb.tilt})"
       d="M 0 0 L -45 85 L -135 70 L -140 0 Z"
     />
   </g>
-}
-
-fn top_width(leg: Leg) -> F64 {
-  if leg.is_fore() { 100.0 } else { 150.0 }
-}
-
-fn haunch_path(leg: Leg, limb: Limb) -> Text {
-  root = if leg.is_fore() {
-    (limb.pivot.plus(Point(0.0, -40.0)), 210.0)
-  } else {
-    (limb.pivot.plus(Point(-80.0, -20.0)), 255.0)
-  }
-
-  "{outline([root, (limb.top, top_width(leg))])} Z"
-}
-
-fn leg_path(leg: Leg, limb: Limb) -> Text {
-  // The point of the hock juts out behind the joint.
-  middle = if leg.is_fore() {
-    (limb.middle, 66.0)
-  } else {
-    (limb.middle.plus(Point(-20.0, 8.0)), 84.0)
-  }
-
-  outline([
-    (limb.top, top_width(leg)),
-    (limb.top.halfway_to(limb.middle), 0.56 * top_width(leg)),
-    middle,
-    (limb.middle.halfway_to(limb.fetlock), 33.0),
-    (limb.fetlock, 52.0),
-    (limb.toe.plus(Point(-84.0, 66.0).turned(-limb.tilt)), 44.0),
-  ])
-}
-
-// An open path down one side of a chain of points and up the other. Each point comes with the
-// distance from it to the edge.
-fn outline(chain: [(Point, F64)]) -> Text {
-  var front = List<Point>(), back = List<Point>()
-  for i, (center, width) in chain {
-    along = chain[max(0, i - 1)].0.direction_to(chain[min(chain.size - 1, i + 1)].0)
-    across = along.turned(90.0).times(width)
-    front.push(center.plus(across))
-    back.push(center.minus(across))
-  }
-
-  "M {rounded(front)} L {rounded(back.reversed())}"
-}
-
-// A curve from the first point to the last, which cuts the corner at each of the others.
-fn rounded(points: [Point]) -> Text {
-  var path = points[0].svg()
-  for i in 1..points.size - 1 {
-    path.add(" Q {points[i].svg()} {points[i].halfway_to(points[i + 1]).svg()}")
-  }
-
-  "{path} L {points[points.size - 1].svg()}"
 }
