@@ -1,6 +1,7 @@
 import widgets/tabs
 import widgets/tooltips
 import ./blend_panel { BlendPanel }
+import ./commands { Help }
 import ./controls { Controls }
 import ./editor
 import ./header { Header }
@@ -10,7 +11,7 @@ import ./stage { Stage }
 import ./timeline { Timeline }
 
 view Page() {
-  <div class="app">
+  <div class="app" on.keydown={commands.press(event)}>
     <Header/>
     <main>
       <tabs.Panel id="cows" class="workspace">
@@ -22,6 +23,7 @@ view Page() {
         </aside>
       </tabs.Panel>
     </main>
+    <Help/>
     <tooltips.Tooltips/>
   </div>
 }

@@ -1,6 +1,7 @@
 // The bar along the top: a tab for each cow, and the buttons that act on the whole film.
 import icons { Icon }
 import widgets/tabs
+import ./commands
 import ./editor
 import ./export_dialog { ExportDialog }
 import ./film { Cow }
@@ -39,6 +40,9 @@ pub view Header() {
         on.click={editor.redo_step()}
       >
         <Icon name={icons.redo_2}/>
+      </button>
+      <button class="ghost icon" aria-label="Help" data-tip="Help" on.click={commands.open_help()}>
+        <Icon name={icons.circle_question_mark}/>
       </button>
       <button class="primary" on.click={@is_exporting = true}>
         <Icon name={icons.download}/>"Export"
