@@ -7,3 +7,9 @@
 aside { border: 1px solid var(--border); border-radius: var(--radius); background: var(--card) }
 aside > :global(section) { --gap: 8px; padding: 12px 16px }
 aside > :global(section + section) { border-top: 1px solid var(--border) }
+
+@media (width < 980px) {
+  .app { padding-inline: 10px }
+  .workspace { grid-template-columns: minmax(0, 1fr) }
+  .pictures { display: contents }
+}

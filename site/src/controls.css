@@ -16,3 +16,7 @@
   color: #5c4100;
   box-shadow: 0 1px 4px #0003;
 }
+
+@media (width < 640px) {
+  .reach { top: auto; bottom: 4px; left: 4px; margin-right: 4px; padding: 3px 4px 3px 8px; font-size: 12px }
+}

@@ -31,8 +31,8 @@ pub view ExportDialog(on.close) {
         "Each hoof has its distance forward (x) and its height (z), in meters. The files also have "
         "its distance to her left (y)."
       </small>
-      <div class="row">
-        <button class="ghost end" on.click={on.close()}>"Close"</button>
+      <div class="row buttons">
+        <button class="ghost" on.click={on.close()}>"Close"</button>
         <button disabled={@exported is none} on.click={download(@exported?.as_json(), "json")}>
           "Download JSON"
         </button>

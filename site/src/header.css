@@ -16,3 +16,9 @@ h1 { margin: 0 22px 0 0; font-size: 19px }
 .who { display: grid; min-width: 6em; line-height: 1.15; text-align: start }
 .who b { font-weight: 600 }
 .who small { font-size: 11.5px; font-weight: 400; color: var(--muted-foreground) }
+
+@media (width < 900px) {
+  h1 { margin: 0; flex: 1; font-size: 16px; line-height: 1.1 }
+  .cows { order: 1; width: 100%; gap: 10px }
+  .who { min-width: 5.2em }
+}

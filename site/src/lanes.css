@@ -39,3 +39,8 @@
   background: color-mix(in srgb, #5f9c4c calc(var(--down) * 17%), var(--muted));
   box-shadow: inset -1px 0 var(--card);
 }
+
+@media (width < 640px) {
+  .name { gap: 4px; font-size: 12px }
+  .sum { display: none }
+}

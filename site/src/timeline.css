@@ -38,3 +38,10 @@
   height: calc(5 * (var(--lane-height) + var(--lane-gap)) + 4px);
   background: var(--foreground);
 }
+
+@media (width < 640px) {
+  .timeline { padding-inline: 10px }
+  .tracks { --lane-height: 36px; grid-template-columns: auto minmax(0, 1fr); column-gap: 8px }
+  #frame { display: none }
+  .transport .end { margin: 0 }
+}
