@@ -14,6 +14,9 @@ view Page() {
   <div class="app" on.keydown={commands.press(event)}>
     <Header/>
     <main>
+      if editor.is_save_unreadable {
+        <p class="alert warning" role="alert">"Your saved gaits couldn't be read, so the cows have started over."</p>
+      }
       <tabs.Panel id="cows" class="workspace">
         <div class="pictures"><Stage/><Timeline/></div>
         <aside>

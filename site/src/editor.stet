@@ -35,6 +35,7 @@ pub live movement = if @is_in_transition {
   Walk.steady(@current.gait(@cow))
 }
 
+pub live is_save_unreadable = @saved.is_unreadable
 pub live can_undo = @history.can_undo()
 pub live can_redo = @history.can_redo()
 

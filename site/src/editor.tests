@@ -81,5 +81,6 @@ test "a saved clip that doesn't fit its cycle isn't loaded" {
   stored = tab.stored(:local, "film") else panic("the edit was saved")
   tab.store(:local, "film", stored.replace(`"planted":20`, `"planted":32`))
   tab.reload()
+  expect tab.is_visible("Your saved gaits couldn't be read, so the cows have started over.")
   expect clips_of(tab) == walk_clips
 }
