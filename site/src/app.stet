@@ -15,7 +15,9 @@ view Page() {
     <Header/>
     <main>
       if editor.is_save_unreadable {
-        <p class="alert warning" role="alert">"Your saved gaits couldn't be read, so the cows have started over."</p>
+        <p class="alert warning" role="alert">
+          "Your saved gaits couldn't be read, so the cows have started over."
+        </p>
       }
       <tabs.Panel id="cows" class="workspace">
         <div class="pictures"><Stage/><Timeline/></div>

@@ -69,11 +69,14 @@ pub fn Film.target_gait(self, cow: Cow) -> Gait {
 }
 
 pub fn Film.gait(self, cow: Cow) -> Gait {
-  blend(@role(cow).own, @target_gait(cow), @role(cow).percent)
+  role = @role(cow)
+  if role.percent == 0 { role.own } else { blend(role.own, @target_gait(cow), role.percent) }
 }
 
 // An edit applies to the blend that's on show, so the result becomes the cow's own gait.
 pub fn Film.with_gait(self, cow: Cow, changed: Gait) -> Film {
+  claim result.gait(cow) == changed
+
   if changed == @gait(cow) { return self }
   @with_role(cow, Role { ..@role(cow), own: changed, percent: 0 })
 }

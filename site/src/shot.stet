@@ -40,6 +40,9 @@ fn stride_of(walk: Walk, cycle: Int) -> ShotStride {
 
 fn frames_of(walk: Walk, count: u16, rate: FrameRate) -> List<ShotFrame> {
   claim result.size == count
+  claim every i, row in result {
+    every leg: Leg { row.hooves.at(leg).planted == walk.hoof(leg, i).is_planted() }
+  }
 
   // A hoof that's exported as planted on two frames running has the same position on both.
   claim every i in 1..result.size {
