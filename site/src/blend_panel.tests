@@ -51,3 +51,12 @@ test "an edit ends a transition, and applies to the gait that was showing" {
   wait(6s)
   expect clips_of(tab) == "1+9 10+8 10+8 1+8" and tab.is_visible("Play as a transition")
 }
+
+test "a transition starts from her own gait, wherever the slider was" {
+  tab = open_paused()
+  tab.type("Amount of blend", "50")
+  tab.click("Play as a transition")
+  expect clips_of(tab) == "1+21 9+21 17+21 25+21" and tab.value("Amount of blend") == "0"
+  tab.click("End the transition")
+  expect tab.value("Amount of blend") == "50"
+}

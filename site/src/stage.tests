@@ -72,3 +72,13 @@ test "she walks on with the sound turned on" {
   wait(790ms)
   expect tab.attribute("Hoofbeats", "aria-pressed") == "true" and tab.is_visible("Frame 19 of 32")
 }
+
+test "the lane, the prints and a planted hoof all go by together" {
+  tab = open_paused()
+  for _ in 0..8 { tab.click("Next frame") }
+
+  // That's a quarter of a 1500 mm stride, and the left hind landed at -92.
+  expect place_of(tab, "g:has(> g > .pebble)") == (-375, 0)
+  expect place_of(tab, ".foot.leg-left_hind") == (-467, -200)
+  expect place_of(tab, ".print:nth-of-type(2)") == (-1967, -200)
+}

@@ -1,4 +1,4 @@
-import test_tabs { open_blank_tab, wait }
+import test_tabs { css, open_blank_tab, wait }
 import ./pages { attribute_of, open_paused, text_of }
 
 with test_tabs
@@ -48,4 +48,23 @@ test "scrubbing pauses, follows the pointer, and stops at the end of the ruler" 
   tab.pointer_up()
   tab.point_at("Playhead", 10.0, 10.0)
   expect text_of(tab, "#frame") == "Frame 32 of 32"
+}
+
+test "it plays at the film's frame rate" {
+  tab = open_paused()
+  tab.type("Frame rate", "12 fps")
+  tab.click("Play")
+  wait(1060ms)
+  expect text_of(tab, "#frame") == "Frame 13 of 32"
+}
+
+test "the playhead and the counts of hooves line up with the frames" {
+  tab = open_paused()
+  for _ in 0..6 { tab.press_in("Playhead", "right") }
+
+  lane = tab.bounding_box("All four clips")
+  playhead = tab.bounding_box(css(".playhead"))
+  expect ((playhead.x + playhead.width / 2.0 - lane.x) / lane.width * 32.0).is_near(6.5, 0.05)
+  lengths = tab.bounding_boxes(css(".span")).map(box => (box.width / lane.width * 32.0).round())
+  expect lengths == [5.0, 3.0, 5.0, 3.0, 5.0, 3.0, 5.0, 3.0]
 }
