@@ -10,12 +10,14 @@ test "each cow keeps her own gait, even after a reload" {
   expect text_of(tab, "[role=tab]") == "Daisy Walk | Clover Walk, limping | Bess Trot"
   choose_cow(tab, "Clover")
   expect text_of(tab, "#soundness") == "with a slight limp on the left hind"
+  expect text_of(tab, ".tracking")
+    == "20 cm short of the fore print | 16 cm short of the fore print"
   tab.press_in("Left hind clip", "down")
   tab.reload()
   expect clips_of(tab) == walk_clips
   tab.type("Blend toward", "Clover's own gait")
   tab.type("Amount of blend", "100")
-  expect clips_of(tab) == "1+21 10+25 17+26 28+25"
+  expect clips_of(tab) == "1+21 10+25 18+26 28+25"
   expect text_of(tab, "#soundness") == "with a marked limp on the left hind"
 }
 

@@ -6,7 +6,7 @@ import ./legs { each_leg }
 pub table Preset | label: Str | frames: Frames | stride: Stride | starts: [Int; 4]
     | planted: [Int; 4] {
   walk      | "Walk"      | 32 | 1500 | [0, 8, 16, 24] | [21, 21, 21, 21]
-  hind_limp | "Hind limp" | 36 | 1300 | [0, 9, 16, 27] | [22, 25, 26, 25]
+  hind_limp | "Hind limp" | 36 | 1300 | [0, 9, 17, 27] | [22, 25, 26, 25]
   fore_limp | "Fore limp" | 36 | 1300 | [0, 8, 18, 28] | [25, 26, 25, 22]
   amble     | "Amble"     | 20 | 1800 | [0, 5, 10, 15] | [9, 9, 9, 9]
   trot      | "Trot"      | 18 | 2100 | [0, 9, 9, 0]   | [8, 8, 8, 8]
