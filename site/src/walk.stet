@@ -85,5 +85,6 @@ pub proof fn a_planted_hoof_never_slides(walk: Walk, leg: Leg, frame: AnyFrame) 
   spec after = walk.hoof(leg, frame + 1)
   claim before.x == after.x or before.height > 0 or after.height > 0
 
+  // It holds however the walk was made, since the Track type allows nothing else.
   no_track_slides(walk.tracks.at(leg), frame)
 }
