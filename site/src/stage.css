@@ -20,5 +20,5 @@ figcaption { position: absolute; top: 3px; left: 12px; margin: 0; font-size: 11p
 
 /* She stays in sight while the controls scroll under her. */
 @media (width < 640px) and (height >= 640px) {
-  .stage { position: sticky; top: 4px; z-index: 2 }
+  .stage { position: sticky; top: 0; z-index: 2 }
 }
