@@ -96,6 +96,8 @@ fn frames_apart(gait: Gait, a: Leg, b: Leg) -> Int { min(gait.lag(a, b), gait.la
 
 // Landings within 8% of a cycle count as one beat.
 fn together(gait: Gait, a: Leg, b: Leg) -> Bool {
+  claim result == is_one_beat(gait, a, b)
+
   100 * frames_apart(gait, a, b) <= 8 * gait.frames
 }
 
@@ -150,6 +152,41 @@ pub proof fn only_a_spared_leg_is_called_lame(gait: Gait) {
     not limp.leg.is_fore()
       and gait.planted(limp.leg) < max(gait.planted(:left_hind), gait.planted(:right_hind))
   }
+}
+
+// README.md's borders are written out again from here on, so that the code's can't move alone.
+pub proof fn limps_are_graded_from_5_13_and_22_percent(gait: Gait) {
+  claim name_of(gait).fore_limp?.severity == grade(gait, :left_fore, :right_fore)
+  claim name_of(gait).hind_limp?.severity == grade(gait, :left_hind, :right_hind)
+}
+
+spec fn grade(gait: Gait, left: Leg, right: Leg) -> Severity? {
+  spared = (gait.planted(left) - gait.planted(right)).abs()
+  if 100 * spared >= 22 * gait.frames { return :severe }
+  if 100 * spared >= 13 * gait.frames { return :marked }
+  if 100 * spared >= 5 * gait.frames { return :slight }
+  none
+}
+
+pub proof fn landings_within_8_percent_are_one_beat(gait: Gait) {
+  spec pattern = name_of(gait).pattern
+  spec hinds = is_one_beat(gait, :left_hind, :right_hind)
+  spec fores = is_one_beat(gait, :left_fore, :right_fore)
+  spec left_diagonal = is_one_beat(gait, :right_hind, :left_fore)
+  spec right_diagonal = is_one_beat(gait, :left_hind, :right_fore)
+  claim (pattern is :half_bound | :bound | :pronk) == hinds
+  claim (pattern is :bound | :pronk) == (hinds and fores)
+  claim if pattern is :trot { left_diagonal and right_diagonal }
+  claim if pattern is :canter { left_diagonal or right_diagonal }
+  claim if pattern is :pace {
+    is_one_beat(gait, :left_hind, :left_fore) and is_one_beat(gait, :right_hind, :right_fore)
+  }
+}
+
+// The landings may be close across the end of the loop.
+spec fn is_one_beat(gait: Gait, a: Leg, b: Leg) -> Bool {
+  apart = (gait.start(a) - gait.start(b)).abs()
+  100 * apart <= 8 * gait.frames or 100 * apart >= 92 * gait.frames
 }
 
 // The legs in the order that they land, from the left hind. Those that share a frame share a list.

@@ -1,3 +1,4 @@
+import ./gait { Frames }
 import ./presets { Preset }
 import ./samples { AnyGait, gait_of }
 
@@ -38,6 +39,34 @@ test "the borders between patterns" {
   expect title([0, 46, 25, 21], 30) == "Pace" and title([0, 45, 25, 20], 30) == "Diagonal walk"
   expect title([0, 12, 25, 37], 25) == "Walk" and title([0, 12, 25, 37], 24) == "Amble"
   expect title([0, 12, 18, 37], 33) == "Walk" and title([0, 12, 17, 37], 33) == "Irregular"
+}
+
+fn pattern_of(frames: Frames, starts: [Int], planted: [Int]) -> Pattern {
+  name_of(gait_of(frames, starts, planted)).pattern
+}
+
+// Each pair of rows is a border, and then the nearest that any cycle comes on its other side.
+test pattern_of {
+  25, [0, 10, 12, 23], [15; 4]          => :trot       // The diagonals are 8% apart.
+  62, [0, 26, 31, 57], [40; 4]          => :walk       // 8.06%
+  25, [0, 6, 9, 19], [16; 4]            => :walk       // The hinds are 36% apart.
+  64, [0, 16, 23, 48], [40; 4]          => :irregular  // 35.94%
+  64, [0, 16, 32, 48], [32; 4]          => :walk       // The hooves are down for 50% of the time.
+  64, [0, 16, 32, 48], [32, 32, 32, 31] => :amble      // 49.61%
+}
+
+fn severity_if_spared(spared: Int, frames: Frames) -> Severity? {
+  name_of(gait_of(frames, [0, 2, 4, 6], [3, 3, 3 + spared, 3])).hind_limp?.severity
+}
+
+// No cycle comes nearer than these to each border, on either side.
+test severity_if_spared {
+  3, 61  => none     // 4.92%
+  3, 60  => :slight  // 5%
+  7, 54  => :slight  // 12.96%
+  3, 23  => :marked  // 13.04%
+  9, 41  => :marked  // 21.95%
+  11, 50 => :severe  // 22%
 }
 
 test "a limp is graded by how much sooner the hoof comes up" {
