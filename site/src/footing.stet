@@ -21,6 +21,16 @@ pub fn keep_footing(shown: Pose, wanted: Pose) -> Pose {
       or result.hooves.at(leg) == wanted.hooves.at(leg)
   }
 
+  // A hoof that would slide stays down if it's within 20 cm, and otherwise takes an extra step.
+  claim every leg: Leg {
+    if slides(shown.hooves.at(leg), wanted.hooves.at(leg)) {
+      result.hooves.at(leg).is_planted()
+        == ((wanted.hooves.at(leg).x - shown.hooves.at(leg).x).abs() <= 200)
+    }
+  }
+
+  claim result.body == wanted.body
+
   Pose { ..wanted, hooves: each_leg(leg => follow(shown.hooves.at(leg), wanted.hooves.at(leg))) }
 }
 
