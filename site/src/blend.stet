@@ -1,12 +1,42 @@
 // The gaits that lie between two others.
-import ./gait { Clip, Gait, rounded_div }
+import ./gait { Clip, Gait, rounded_div, shifting_keeps_the_rhythm }
 import ./legs { Leg, each_leg }
+import ./naming { name_of }
 
 pub type Percent = Int where 0 <= it <= 100
 
 // The left hind keeps its place in the loop, and the other legs move relative to it. So at 100% the
 // result is the target, with all four of its clips shifted to line up with the first gait.
 pub fn blend(from: Gait, to: Gait, percent: Percent) -> Gait {
+  mixed = mix_rhythms(from.rhythm(), to.rhythm(), percent)
+  mixed.shifted(rounded_div(from.start(:left_hind) * mixed.frames, from.frames))
+}
+
+pub proof fn only_rhythms_are_blended(from: Gait, to: Gait, percent: Percent) {
+  claim blend(from, to, percent).rhythm()
+    == mix_rhythms(from.rhythm(), to.rhythm(), percent).rhythm()
+
+  spec mixed = mix_rhythms(from.rhythm(), to.rhythm(), percent)
+  shifting_keeps_the_rhythm(mixed, rounded_div(from.start(:left_hind) * mixed.frames, from.frames))
+}
+
+pub proof fn shifting_keeps_a_blends_name(
+  from: Gait,
+  to: Gait,
+  percent: Percent,
+  from_shift: Int,
+  to_shift: Int,
+) {
+  claim name_of(blend(from.shifted(from_shift), to.shifted(to_shift), percent))
+    == name_of(blend(from, to, percent))
+
+  shifting_keeps_the_rhythm(from, from_shift)
+  shifting_keeps_the_rhythm(to, to_shift)
+  only_rhythms_are_blended(from, to, percent)
+  only_rhythms_are_blended(from.shifted(from_shift), to.shifted(to_shift), percent)
+}
+
+fn mix_rhythms(from: Gait, to: Gait, percent: Percent) -> Gait {
   frames = mix(from.frames, to.frames, percent)
 
   // Times are worked out in ticks so small that a frame of either gait is a whole number of them.
@@ -20,8 +50,7 @@ pub fn blend(from: Gait, to: Gait, percent: Percent) -> Gait {
     }
   })
 
-  mixed = Gait { frames, stride: mix(from.stride, to.stride, percent), clips }
-  mixed.shifted(rounded_div(from.start(:left_hind) * frames, from.frames))
+  Gait { frames, stride: mix(from.stride, to.stride, percent), clips }
 }
 
 fn mix(from: Int, to: Int, percent: Percent) -> Int {

@@ -1,5 +1,5 @@
-import test_tabs { wait }
-import ./pages { clips_of, drag_lane, open_paused, text_of }
+import test_tabs { BrowserTab, wait }
+import ./pages { choose_cow, clips_of, drag_lane, open_paused, text_of }
 
 with test_tabs
 
@@ -59,4 +59,42 @@ test "a transition starts from her own gait, wherever the slider was" {
   expect clips_of(tab) == "1+21 9+21 17+21 25+21" and tab.value("Amount of blend") == "0"
   tab.click("End the transition")
   expect tab.value("Amount of blend") == "50"
+}
+
+// What the card calls the chosen cow at each quarter of her blend, ending with none.
+fn names_along_the_blend(tab: BrowserTab) -> List<Text> {
+  var names = List<Text>()
+  for percent in [100, 75, 50, 25, 0] {
+    tab.type("Amount of blend", "{percent}")
+    names.push(text_of(tab, "#gait-name, #soundness"))
+  }
+
+  names
+}
+
+test "shifting a cow, or the cow that she blends toward, renames none of her blends" {
+  tab = open_paused()
+  tab.type("Blend toward", "Bess's own gait")
+  names = names_along_the_blend(tab)
+  expect names[0] == "Trot | with no limp" and names[4] == "Walk | with no limp"
+  for _ in 0..11 { tab.press_in("All four clips", "right") }
+  expect names_along_the_blend(tab) == names and clips_of(tab) == "12+21 20+21 28+21 4+21"
+  choose_cow(tab, "Bess")
+  for _ in 0..3 { tab.press_in("All four clips", "left") }
+  expect clips_of(tab) == "16+8 7+8 7+8 16+8"
+  choose_cow(tab, "Daisy")
+  expect names_along_the_blend(tab) == names
+}
+
+test "shifting a blend keeps its name, and makes it the gait that others blend toward" {
+  tab = open_paused()
+  tab.type("Amount of blend", "100")
+  choose_cow(tab, "Clover")
+  tab.type("Amount of blend", "100")
+  expect text_of(tab, "#gait-name") == "Walk"
+  choose_cow(tab, "Daisy")
+  tab.press_in("All four clips", "right")
+  expect text_of(tab, "#gait-name") == "Trot"
+  choose_cow(tab, "Clover")
+  expect text_of(tab, "#gait-name") == "Trot"
 }

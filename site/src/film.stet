@@ -1,8 +1,10 @@
 // What the animator has made: a gait for each cow in her film. The browser keeps this.
 import json { Json }
-import ./blend { Percent, blend }
-import ./gait { Gait }
+import ./blend { Percent, blend, only_rhythms_are_blended }
+import ./gait { Gait, shifting_keeps_the_rhythm }
+import ./grip { Grip }
 import ./measures { FrameRate }
+import ./naming { name_of }
 import ./presets { Preset }
 
 pub table Cow | label: Str {
@@ -79,4 +81,36 @@ pub fn Film.with_gait(self, cow: Cow, changed: Gait) -> Film {
 
   if changed == @gait(cow) { return self }
   @with_role(cow, Role { ..@role(cow), own: changed, percent: 0 })
+}
+
+// Dragging the bottom lane of the cow `moved` changes no cow's name, however far she's blended. But
+// if `moved` is a blend herself, this edit makes that her own gait, which others may blend toward.
+pub proof fn shifting_a_cow_keeps_the_names(
+  film: Film,
+  moved: Cow,
+  amount: Int,
+  cow: Cow,
+  percent: Percent,
+) {
+  spec after = film.with_gait(moved, Grip.all_four.move(film.gait(moved), amount))
+  claim name_of(after.gait(moved)) == name_of(film.gait(moved))
+  claim if film.role(moved).percent == 0 {
+    name_of(after.gait(cow)) == name_of(film.gait(cow))
+      and name_of(blend(after.role(cow).own, after.target_gait(cow), percent))
+        == name_of(blend(film.role(cow).own, film.target_gait(cow), percent))
+  }
+
+  shifting_keeps_the_rhythm(film.gait(moved), amount)
+  if film.role(moved).percent == 0 {
+    prove after.role(cow).percent == film.role(cow).percent
+    prove every other: Cow {
+      after.role(other).own.rhythm() == film.role(other).own.rhythm()
+    }
+
+    prove after.target_gait(cow).rhythm() == film.target_gait(cow).rhythm()
+    only_rhythms_are_blended(film.role(cow).own, film.target_gait(cow), percent)
+    only_rhythms_are_blended(after.role(cow).own, after.target_gait(cow), percent)
+    only_rhythms_are_blended(film.role(cow).own, film.target_gait(cow), film.role(cow).percent)
+    only_rhythms_are_blended(after.role(cow).own, after.target_gait(cow), film.role(cow).percent)
+  }
 }

@@ -109,6 +109,13 @@ pub fn Gait.shifted(self, amount: Int) -> Gait {
   Gait { ..self, clips: each_leg(leg => @later_clip(leg, amount)) }
 }
 
+// The gait with its loop turned to begin as the left hind lands.
+pub fn Gait.rhythm(self) -> Gait { @shifted(@gap(@start(:left_hind), 0)) }
+
+pub proof fn shifting_keeps_the_rhythm(gait: Gait, amount: Int) {
+  claim gait.shifted(amount).rhythm() == gait.rhythm()
+}
+
 pub fn Gait.with_clip_moved(self, leg: Leg, amount: Int) -> Gait {
   claim result.planted(leg) == @planted(leg)
   claim @gap(@start(leg), result.start(leg)) == amount.floor_mod(@frames)

@@ -1,5 +1,5 @@
 // Names a gait from the timing of its footfalls, roughly as Hildebrand classed them.
-import ./gait { Gait }
+import ./gait { Gait, shifting_keeps_the_rhythm }
 import ./legs { Leg }
 
 pub table Pattern   | label: Str          | description: Str {
@@ -26,15 +26,12 @@ pub data Limp { leg: Leg, severity: Severity }
 
 pub data GaitName { pattern: Pattern, lead: Side?, fore_limp: Limp?, hind_limp: Limp? }
 
-pub fn name_of(gait: Gait) -> GaitName { classify(from_left_hind(gait)) }
-
-// Naming sees a gait only after its loop has been turned to begin as the left hind lands.
-fn from_left_hind(gait: Gait) -> Gait { gait.shifted(gait.gap(gait.start(:left_hind), 0)) }
+pub fn name_of(gait: Gait) -> GaitName { classify(gait.rhythm()) }
 
 pub proof fn shifting_keeps_the_name(gait: Gait, amount: Int) {
   claim name_of(gait.shifted(amount)) == name_of(gait)
 
-  prove from_left_hind(gait.shifted(amount)) == from_left_hind(gait)
+  shifting_keeps_the_rhythm(gait, amount)
 }
 
 fn classify(gait: Gait) -> GaitName {

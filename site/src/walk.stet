@@ -1,7 +1,8 @@
 // Turns a gait into movement: where the body and the hooves are on each frame.
-import ./blend { Percent, blend }
+import ./blend { Percent, blend, shifting_keeps_a_blends_name }
 import ./gait { Gait }
 import ./legs { Leg, Legs, each_leg }
+import ./naming { name_of }
 import ./route { Route }
 import ./steps { changing_track, steady_step }
 import ./track { AnyFrame, Hoof, Track, no_track_slides }
@@ -54,9 +55,30 @@ pub fn transition_percent(cycle: Int) -> Percent {
   transition_percents[cycle.floor_mod(transition_percents.size)]
 }
 
+fn transition_gait(from: Gait, to: Gait, cycle: Int) -> Gait {
+  blend(from, to, transition_percent(cycle))
+}
+
 pub fn Walk.transition(from: Gait, to: Gait) -> Walk {
+  claim every cycle: Int {
+    result.route.gait_in(cycle) == transition_gait(from, to, cycle)
+  }
+
   route = Route(transition_percents.map(percent => blend(from, to, percent)))
   Walk { route, tracks: each_leg(leg => changing_track(route, leg)) }
+}
+
+pub proof fn shifting_keeps_each_strides_name(
+  from: Gait,
+  to: Gait,
+  from_shift: Int,
+  to_shift: Int,
+  cycle: Int,
+) {
+  claim name_of(transition_gait(from.shifted(from_shift), to.shifted(to_shift), cycle))
+    == name_of(transition_gait(from, to, cycle))
+
+  shifting_keeps_a_blends_name(from, to, transition_percent(cycle), from_shift, to_shift)
 }
 
 pub fn Walk.hoof(self, leg: Leg, frame: Int) -> Hoof { @tracks.at(leg).hoof(frame) }
