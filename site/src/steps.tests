@@ -1,0 +1,100 @@
+import ./presets { Preset }
+import ./samples { AnyGait, gait_of }
+import ./walk { Walk }
+
+// A time in a transition, counted in cycles: `part / whole` of them since frame 0.
+data Time { part: Int, whole: Int }
+
+fn Time.is_after(self, other: Time) -> Bool { @part * other.whole > other.part * @whole }
+
+// A plain model of one lap. Each stride's clip is laid down as nearly as it can be a cycle after
+// the last one, and the hoof is down on each frame whose middle is inside a clip.
+fn frames_down(gaits: [Gait], leg: Leg) -> List<Bool> {
+  var middles = List<Time>()
+  for cycle in -4..gaits.size + 5 {
+    frames = gaits[cycle.floor_mod(gaits.size)].frames
+    for frame in 0..frames {
+      middles.push(Time { part: 2 * (cycle * frames + frame) + 1, whole: 2 * frames })
+    }
+  }
+
+  var is_down = List.filled(middles.size, false)
+  var last_landing = -3.0 + F64(gaits[0].start(leg)) / F64(gaits[0].frames)
+  for stride in -2..gaits.size + 2 {
+    gait = gaits[stride.floor_mod(gaits.size)]
+    phase = F64(gait.start(leg)) / F64(gait.frames)
+    cycle = (last_landing + 1.0 - phase).round()
+    last_landing = cycle + phase
+    start = Time {
+      part: cycle.to_int_clamped() * gait.frames + gait.start(leg),
+      whole: gait.frames,
+    }
+
+    end = Time { ..start, part: start.part + gait.planted(leg) }
+    lands = middles.partition_point(middle => not middle.is_after(start))
+    lifts = middles.partition_point(middle => not middle.is_after(end))
+    for frame in lands..lifts { is_down[frame] = true }
+
+    // However short a clip or the gap before it, the hoof is seen to land.
+    is_down[lands - 1] = false
+    is_down[lands] = true
+  }
+
+  first = middles.count(middle => middle.part < 0)
+  is_down[first..first + gaits.sum(gait => gait.frames)]
+}
+
+fn follows_the_model(walk: Walk, leg: Leg) -> Bool {
+  List.filled_by(walk.route.frames, frame => walk.hoof(leg, frame).is_planted())
+    == frames_down(walk.route.gaits, leg)
+}
+
+test "in a transition, a hoof is down just when a stride's clip covers the frame" (
+  from: AnyGait,
+  to: AnyGait,
+) {
+  walk = Walk.transition(from.gait(), to.gait())
+  for leg in Leg.all { expect follows_the_model(walk, leg) }
+}
+
+test "that holds between any two presets, and for the shortest and longest clips" {
+  extremes = [gait_of(8, [7, 0, 4, 3], [1, 7, 7, 1]), gait_of(64, [0, 63, 31, 1], [1, 63, 63, 1])]
+  gaits = Preset.all.map(preset => preset.gait()) + extremes
+  walk = Walk.transition(each(gaits), each(gaits))
+  for leg in Leg.all { expect follows_the_model(walk, leg) }
+}
+
+// On how many frames of a cycle the hoof is down or up against the clip that the timeline shows.
+fn frames_off(walk: Walk, leg: Leg, cycle: Int) -> Int {
+  gait = walk.route.gait_in(cycle)
+  first = walk.route.first_frame(cycle)
+  var count = 0
+  for frame in 0..gait.frames {
+    if walk.hoof(leg, first + frame).is_planted() != gait.is_planted(leg, frame) { count += 1 }
+  }
+
+  count
+}
+
+fn frames_off_by_leg_and_cycle(from: Preset, to: Preset) -> List<Int> {
+  walk = Walk.transition(from.gait(), to.gait())
+  Leg.all.flat_map(leg => List.filled_by(16, cycle => frames_off(walk, leg, cycle)))
+}
+
+test "hooves stray from the timeline as far as README.md says" {
+  walk_to_trot = frames_off_by_leg_and_cycle(:walk, :trot)
+  expect (walk_to_trot.sum(), walk_to_trot.max()) == (14, some(2))
+  all = Preset.all.flat_map(
+    from => Preset.all.flat_map(to => frames_off_by_leg_and_cycle(from, to))
+  )
+  expect all.max() == 7
+}
+
+test "no hoof strays from the timeline once she has settled" (
+  from: AnyGait,
+  to: AnyGait,
+  leg: Leg,
+) {
+  walk = Walk.transition(from.gait(), to.gait())
+  for cycle in [0, 8, 15] { expect frames_off(walk, leg, cycle) == 0 }
+}
