@@ -42,26 +42,42 @@ pub fn changing_track(route: Route, leg: Leg) -> Track {
 }
 
 fn step_between(from: Footfall, to: Footfall, gait: Gait) -> Step {
-  frames = to.lands - from.lands
-  planted = min(from.planted, frames - 1)
-  Step { from: from.x, to: to.x, planted, swinging: frames - planted, lift: lift_for(gait) }
+  swinging = to.lands - from.lands - from.planted
+  Step { from: from.x, to: to.x, planted: from.planted, swinging, lift: lift_for(gait) }
 }
 
 // A footfall for each cycle of the lap, and then the first of the next lap.
 fn footfalls_on(route: Route, leg: Leg) -> List<Footfall> {
   claim result.size >= 2 and result[result.size - 1].lands == result[0].lands + route.frames
 
-  var footfalls = List<Footfall>(), carried = 0
-  for cycle, gait in route.gaits {
-    lands = route.frame_at(cycle + carried, gait.start(leg), gait.frames)
-    lifts = route.frame_at(cycle + carried, gait.start(leg) + gait.planted(leg), gait.frames)
-    planted = max(1, lifts - lands)
-    footfalls.push(Footfall { lands, planted, x: landing_spot(route, leg, lands, planted) })
-    carried += seam_crossing(gait, route.gait_in(cycle + 1), leg)
+  clips = clips_on(route, leg)
+  next_lap = clips[0].lands + route.frames
+  var footfalls = List<Footfall>()
+  for i, clip in clips {
+    // A hoof has at least one frame on the ground, and one in the air before it lands again.
+    lands_again = clips.get(i + 1)?.lands else next_lap
+    planted = min(max(clip.lifts, clip.lands + 1), lands_again - 1) - clip.lands
+    x = landing_spot(route, leg, clip.lands, planted)
+    footfalls.push(Footfall { lands: clip.lands, planted, x })
   }
 
   first = footfalls[0]
-  footfalls + [Footfall { ..first, lands: first.lands + route.frames, x: first.x + route.distance }]
+  footfalls + [Footfall { ..first, lands: next_lap, x: first.x + route.distance }]
+}
+
+data PlacedClip { lands: Int, lifts: Int }
+
+// The frames of the lap on which each cycle's clip begins and ends.
+fn clips_on(route: Route, leg: Leg) -> List<PlacedClip> {
+  var clips = List<PlacedClip>(), carried = 0
+  for cycle, gait in route.gaits {
+    lands = route.frame_at(cycle + carried, gait.start(leg), gait.frames)
+    lifts = route.frame_at(cycle + carried, gait.start(leg) + gait.planted(leg), gait.frames)
+    clips.push(PlacedClip { lands, lifts })
+    carried += seam_crossing(gait, route.gait_in(cycle + 1), leg)
+  }
+
+  clips
 }
 
 // This is 1 if a clip has drifted off the end of the loop and onto its beginning, and -1 for the

@@ -98,3 +98,27 @@ test "no hoof strays from the timeline once she has settled" (
   walk = Walk.transition(from.gait(), to.gait())
   for cycle in [0, 8, 15] { expect frames_off(walk, leg, cycle) == 0 }
 }
+
+// Whether the hoof is under its hip or shoulder halfway through each of its times on the ground.
+fn steps_are_centered(walk: Walk, leg: Leg) -> Bool {
+  for lands in 0..walk.route.frames {
+    if walk.hoof(leg, lands - 1).is_planted() or not walk.hoof(leg, lands).is_planted() { continue }
+    var last = lands
+    while walk.hoof(leg, last + 1).is_planted() { last += 1 }
+
+    middle = (walk.pose(lands).body + walk.pose(last).body).floor_div(2)
+    if walk.hoof(leg, lands).x != middle + leg.ahead { return false }
+  }
+
+  true
+}
+
+test "a transition's steps are centered" (from: AnyGait, to: AnyGait, leg: Leg) {
+  expect steps_are_centered(Walk.transition(from.gait(), to.gait()), leg)
+}
+
+test "so is a step that's cut short to leave a frame in the air" {
+  from = gait_of(8, [0; 4], [1, 7, 1, 1], stride: 400)
+  to = gait_of(15, [0, 2, 0, 0], [1, 13, 1, 1], stride: 400)
+  expect steps_are_centered(Walk.transition(from, to), :left_fore)
+}
