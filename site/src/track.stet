@@ -37,13 +37,14 @@ fn Step.hoof(self, frame: Int) -> Hoof {
 
 // One lap of steps, which begins on the frame `first_landing` and repeats for ever, each time
 // `distance` farther on.
-pub type Track { first_landing: Int, distance: Int, lap: List<Hoof> }
+pub type Track { pub readonly first_landing: Int, distance: Int, lap: List<Hoof> }
   claim every frame in 1..@lap.size { not slides(@lap[frame - 1], @lap[frame]) }
   // A lap ends in the air, so the hoof can't slide from one lap into the next.
   claim @lap.size > 0 and not @lap[@lap.size - 1].is_planted()
 
 pub fn Track.new(first_landing: Int, step: Step) -> Track {
-  claim result.frames() == step.frames()
+  claim result.frames() == step.frames() and result.first_landing == first_landing
+  claim every at in 0..step.frames() { result.is_down(at) == (at < step.planted) }
   claim every frame: AnyFrame {
     result.hoof(frame).is_planted()
       == ((frame - first_landing).floor_mod(step.frames()) < step.planted)
@@ -54,7 +55,9 @@ pub fn Track.new(first_landing: Int, step: Step) -> Track {
 }
 
 pub fn Track.add(edit self, step: Step) {
-  claim @frames() == old @frames() + step.frames()
+  claim @frames() == old @frames() + step.frames() and @first_landing == old @first_landing
+  claim every at in 0..old @frames() { @is_down(at) == (old self).is_down(at) }
+  claim every at in old @frames()..@frames() { @is_down(at) == (at < old @frames() + step.planted) }
 
   @lap.append(List.filled_by(step.frames(), frame => step.hoof(frame)))
   @distance += step.to - step.from
@@ -62,7 +65,12 @@ pub fn Track.add(edit self, step: Step) {
 
 pub fn Track.frames(self) -> Int { @lap.size }
 
+// Whether the hoof is planted this many frames into its lap.
+pub spec fn Track.is_down(self, at: Int) -> Bool { 0 <= at < @lap.size and @lap[at].height == 0 }
+
 pub fn Track.hoof(self, frame: Int) -> Hoof {
+  claim result.is_planted() == @is_down((frame - @first_landing).floor_mod(@frames()))
+
   elapsed = frame - @first_landing
   hoof = @lap[elapsed.floor_mod(@lap.size)]
   Hoof { ..hoof, x: hoof.x + elapsed.floor_div(@lap.size) * @distance }

@@ -4,7 +4,7 @@ import ./gait { Gait }
 import ./legs { Leg, Legs, each_leg }
 import ./naming { name_of }
 import ./route { Route }
-import ./steps { changing_track, steady_step }
+import ./steps { changing_track, clip_begins, lifts_on, next_landing, steady_step }
 import ./track { AnyFrame, Hoof, Track, no_track_slides }
 
 // `body` is how far along the ground the body's middle is.
@@ -64,6 +64,15 @@ pub fn Walk.transition(from: Gait, to: Gait) -> Walk {
     result.route.gait_in(cycle) == transition_gait(from, to, cycle)
   }
 
+  // Each stride's step begins with its clip, and is on the ground for as long as its clip lasts.
+  claim every leg: Leg {
+    every cycle in 0..result.route.gaits.size {
+      every frame in clip_begins(result.route, leg, cycle)..next_landing(result.route, leg, cycle) {
+        result.is_down(leg, frame) == (frame < lifts_on(result.route, leg, cycle))
+      }
+    }
+  }
+
   route = Route(transition_percents.map(percent => blend(from, to, percent)))
   Walk { route, tracks: each_leg(leg => changing_track(route, leg)) }
 }
@@ -81,7 +90,15 @@ pub proof fn shifting_keeps_each_strides_name(
   shifting_keeps_a_blends_name(from, to, transition_percent(cycle), from_shift, to_shift)
 }
 
-pub fn Walk.hoof(self, leg: Leg, frame: Int) -> Hoof { @tracks.at(leg).hoof(frame) }
+pub fn Walk.hoof(self, leg: Leg, frame: Int) -> Hoof {
+  claim result.is_planted() == @is_down(leg, frame)
+
+  @tracks.at(leg).hoof(frame)
+}
+
+pub spec fn Walk.is_down(self, leg: Leg, frame: Int) -> Bool {
+  @tracks.at(leg).is_down((frame - @tracks.at(leg).first_landing).floor_mod(@route.frames))
+}
 
 pub fn Walk.pose(self, frame: Int) -> Pose {
   Pose { body: @route.body_at(frame), hooves: each_leg(leg => @hoof(leg, frame)) }
