@@ -8,9 +8,21 @@ pub type Percent = Int where 0 <= it <= 100
 // The left hind keeps its place in the loop, and the other legs move relative to it. So at 100% the
 // result is the target, with all four of its clips shifted to line up with the first gait.
 pub fn blend(from: Gait, to: Gait, percent: Percent) -> Gait {
+  claim adds_no_limp(from, to, result)
+
   mixed = mix_rhythms(from.rhythm(), to.rhythm(), percent)
   mixed.shifted(rounded_div(from.start(:left_hind) * mixed.frames, from.frames))
 }
+
+// Rounding can't make a sound cow look lame: a pair that's even in both gaits is even in between.
+pub spec fn adds_no_limp(from: Gait, to: Gait, mixed: Gait) -> Bool {
+  (if has_even_hinds(from) and has_even_hinds(to) { has_even_hinds(mixed) })
+    and (if has_even_fores(from) and has_even_fores(to) { has_even_fores(mixed) })
+}
+
+spec fn has_even_hinds(gait: Gait) -> Bool { gait.planted(:left_hind) == gait.planted(:right_hind) }
+
+spec fn has_even_fores(gait: Gait) -> Bool { gait.planted(:left_fore) == gait.planted(:right_fore) }
 
 pub proof fn only_rhythms_are_blended(from: Gait, to: Gait, percent: Percent) {
   claim blend(from, to, percent).rhythm()
@@ -37,6 +49,8 @@ pub proof fn shifting_keeps_a_blends_name(
 }
 
 fn mix_rhythms(from: Gait, to: Gait, percent: Percent) -> Gait {
+  claim adds_no_limp(from, to, result)
+
   frames = mix(from.frames, to.frames, percent)
 
   // Times are worked out in ticks so small that a frame of either gait is a whole number of them.
