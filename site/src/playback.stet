@@ -1,12 +1,12 @@
 // Which frame is showing, and the clock that moves it on.
 import ./editor
 import ./footing { keep_footing }
-import ./gait { min_frames }
 import ./hoofbeats
 import ./legs { Leg }
+import ./playhead { Playhead }
 import ./scenery { view_left }
 import ./track { Hoof }
-import ./walk { Pose, Print, transition_percent }
+import ./walk { Pose, transition_percent }
 
 pub table Speed | label: Str      | factor: F64 {
   full          | "Full speed"    | 1.0
@@ -14,16 +14,9 @@ pub table Speed | label: Str      | factor: F64 {
   quarter       | "Quarter speed" | 0.25
 }
 
-// The playhead remembers how long the cycle was, so that it keeps its place if that's changed.
-data Playhead { cycle: Int = 0, frame: Int = 0, out_of: Int = min_frames }
-
-var playhead = Playhead {}
+var playhead = Playhead()
 pub var is_playing = not Window.matches_media("(prefers-reduced-motion: reduce)")
 pub var speed = Speed.full
-
-// How far down the lane the cow has come. It's added up frame by frame, since working it out from
-// the stride would make the scenery jump at every edit.
-var traveled = 0
 
 // The pose that the clock last showed. It's none during a pause, when an edit shows exactly.
 var played: Pose? = none
@@ -37,21 +30,20 @@ pub live shown_percent = if editor.is_in_transition {
   editor.role.percent
 }
 
-pub live frame = @playhead.frame * @shown_gait.frames / @playhead.out_of
-live film_frame = @route.first_frame(@playhead.cycle) + @frame
-live film_pose = editor.movement.pose(@film_frame)
-live exact_pose = @film_pose.moved_to(@traveled)
+pub live frame = @playhead.frame_of_cycle(@route)
+live exact_pose = @playhead.pose(editor.movement)
 
 pub live pose = @played else @exact_pose
 
-pub live prints = editor.movement.prints(@film_frame, @film_pose.body + view_left - 100)
-  .map(print => Print { ..print, x: print.x - @film_pose.body + @traveled })
+pub live prints = @playhead.prints(editor.movement, 100 - view_left)
 
 // Where a hoof was on each frame of the past cycle, measured from the body now.
 pub fn path_of(leg: Leg) -> List<Hoof> {
+  now = @playhead.film_frame(@route)
+  body = @route.body_at(now)
   List.filled_by(@shown_gait.frames + 1, i => {
-    hoof = editor.movement.hoof(leg, @film_frame - @shown_gait.frames + i)
-    Hoof { ..hoof, x: hoof.x - @film_pose.body }
+    hoof = editor.movement.hoof(leg, now - @shown_gait.frames + i)
+    Hoof { ..hoof, x: hoof.x - body }
   })
 }
 
@@ -67,7 +59,7 @@ fn pause() {
 // Starts in the last cycle before the gait begins to change, so that there's little to wait for.
 pub fn play_transition() {
   editor.set_transition(true)
-  @playhead.cycle = 1
+  @playhead = @playhead.in_cycle(1)
   @is_playing = true
 }
 
@@ -81,16 +73,7 @@ pub fn step(frames: Int) {
   move_by(frames)
 }
 
-fn move_by(frames: Int) {
-  next = @film_frame + frames
-  cycle = @route.cycle_at(next)
-  @traveled += @route.body_at(next) - @film_pose.body
-  @playhead = Playhead {
-    cycle,
-    frame: next - @route.first_frame(cycle),
-    out_of: @route.gait_in(cycle).frames,
-  }
-}
+fn move_by(frames: Int) { @playhead = @playhead.moved(@route, frames) }
 
 fn play_one_frame() {
   shown = copy @pose

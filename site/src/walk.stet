@@ -12,6 +12,12 @@ pub data Pose { body: Int, hooves: Legs<Hoof> }
 
 // The same pose, somewhere else along the ground.
 pub fn Pose.moved_to(self, body: Int) -> Pose {
+  claim result.body == body
+  claim every leg: Leg {
+    result.hooves.at(leg).x - body == @hooves.at(leg).x - @body
+      and result.hooves.at(leg).height == @hooves.at(leg).height
+  }
+
   hooves = each_leg(leg => Hoof { ..@hooves.at(leg), x: @hooves.at(leg).x - @body + body })
   Pose { body, hooves }
 }
