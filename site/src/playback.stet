@@ -1,12 +1,11 @@
 // Which frame is showing, and the clock that moves it on.
 import ./editor
-import ./footing { keep_footing }
 import ./hoofbeats
 import ./legs { Leg }
-import ./playhead { Playhead }
+import ./player { Player }
 import ./scenery { view_left }
 import ./track { Hoof }
-import ./walk { Pose, transition_percent }
+import ./walk { transition_percent }
 
 pub table Speed | label: Str      | factor: F64 {
   full          | "Full speed"    | 1.0
@@ -14,13 +13,11 @@ pub table Speed | label: Str      | factor: F64 {
   quarter       | "Quarter speed" | 0.25
 }
 
-var playhead = Playhead()
-pub var is_playing = not Window.matches_media("(prefers-reduced-motion: reduce)")
+var player = Player(editor.movement, not Window.matches_media("(prefers-reduced-motion: reduce)"))
 pub var speed = Speed.full
 
-// The pose that the clock last showed. It's none during a pause, when an edit shows exactly.
-var played: Pose? = none
-
+pub live is_playing = @player.is_playing()
+live playhead = @player.playhead
 live route = editor.movement.route
 pub live shown_gait = @route.gait_in(@playhead.cycle)
 
@@ -31,10 +28,7 @@ pub live shown_percent = if editor.is_in_transition {
 }
 
 pub live frame = @playhead.frame_of_cycle(@route)
-live exact_pose = @playhead.pose(editor.movement)
-
-pub live pose = @played else @exact_pose
-
+pub live pose = @player.pose(editor.movement)
 pub live prints = @playhead.prints(editor.movement, 100 - view_left)
 
 // Where a hoof was on each frame of the past cycle, measured from the body now.
@@ -48,19 +42,14 @@ pub fn path_of(leg: Leg) -> List<Hoof> {
 }
 
 pub fn toggle() {
-  if @is_playing { pause() } else { @is_playing = true }
-}
-
-fn pause() {
-  @is_playing = false
-  @played = none
+  if @is_playing { @player.pause(editor.movement) } else { @player.play(editor.movement) }
 }
 
 // Starts in the last cycle before the gait begins to change, so that there's little to wait for.
 pub fn play_transition() {
+  // She sets off before her walk is changed, so that she keeps her footing.
+  @player.play_from_cycle(editor.movement, 1)
   editor.set_transition(true)
-  @playhead = @playhead.in_cycle(1)
-  @is_playing = true
 }
 
 pub fn set_speed(chosen: Speed) { @speed = chosen }
@@ -69,16 +58,13 @@ pub fn set_speed(chosen: Speed) { @speed = chosen }
 pub fn scrub_to(wanted: Int) { step(wanted.clamp(0, @shown_gait.frames - 1) - @frame) }
 
 pub fn step(frames: Int) {
-  pause()
-  move_by(frames)
+  @player.pause(editor.movement)
+  @player.move_by(editor.movement, frames)
 }
-
-fn move_by(frames: Int) { @playhead = @playhead.moved(@route, frames) }
 
 fn play_one_frame() {
   shown = copy @pose
-  move_by(1)
-  @played = keep_footing(shown, @exact_pose)
+  @player.move_by(editor.movement, 1)
   for leg in @pose.support() {
     if not shown.hooves.at(leg).is_planted() { hoofbeats.strike(@shown_gait, leg) }
   }
@@ -87,7 +73,6 @@ fn play_one_frame() {
 task play {
   run while @is_playing
 
-  @played = @pose
   var last_time = await Window.next_frame(), frames_due = 0.0
   loop {
     now = await Window.next_frame()

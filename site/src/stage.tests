@@ -1,6 +1,6 @@
 import test_tabs { BrowserTab, css, open_tab, wait }
 import ./legs { Leg }
-import ./pages { attribute_of, choose_cow, open_paused }
+import ./pages { attribute_of, choose_cow, hold_lane, open_paused }
 
 with test_tabs
 
@@ -42,6 +42,54 @@ test "no drawn hoof slides over the drawn ground, even as she's edited in mid st
   }
 
   expect times_compared > 150
+}
+
+// Her left hind lands with its toe 978 mm past a line, and a longer stride then wants it at 1078.
+fn open_with_a_hoof_held() -> BrowserTab {
+  tab = open_paused()
+  tab.click("Play")
+  wait(100ms)
+  tab.type("Stride length", "1900")
+  wait(100ms)
+  expect footing_of(tab, :left_hind) == 978
+  tab
+}
+
+test "a hoof that's waiting after an edit stays put as she's paused, stepped and played" {
+  tab = open_with_a_hoof_held()
+  for button in [each("Pause", "Next frame", "Previous frame"), "Next frame", "Play"] {
+    tab.click(button)
+    wait(100ms)
+    expect footing_of(tab, :left_hind) == 978
+  }
+}
+
+test "it stays put as she's scrubbed too, until she has lifted it" {
+  tab = open_with_a_hoof_held()
+  hold_lane(tab, "Playhead", 1.5, 19.5)
+  expect tab.is_visible("Frame 20 of 32") and footing_of(tab, :left_hind) == 978
+  tab.pointer_up()
+  hold_lane(tab, "Playhead", 25.5, 19.5)
+  expect tab.is_visible("Frame 20 of 32") and footing_of(tab, :left_hind) == 78
+}
+
+test "an edit during a pause shows the new walk exactly" {
+  tab = open_with_a_hoof_held()
+  tab.click("Pause")
+  while not tab.is_visible("Frame 1 of 32") { tab.click("Previous frame") }
+
+  // The body moves 50 mm a frame, and the left hind is 10 frames from being under her hip.
+  tab.type("Stride length", "1600")
+  expect place_of(tab, ".foot.leg-left_hind") == (-60, -200)
+}
+
+test "starting a transition from a pause moves no planted hoof" {
+  tab = open_paused()
+  tab.type("Blend toward", "Gallop")
+  tab.click("Previous frame")
+  expect Leg.all.map(leg => footing_of(tab, leg)) == [none, none, 228, 723]
+  tab.click("Play as a transition")
+  expect Leg.all.map(leg => footing_of(tab, leg)) == [none, none, 228, 723]
 }
 
 test "the prints are a stride apart, and end under the hoof that has just landed" {
