@@ -1,8 +1,8 @@
 // The pose that's on show, as she's played, paused, stepped and scrubbed.
 import ./footing { keep_footing }
 import ./legs { Leg }
-import ./playhead { Playhead }
-import ./walk { Pose, Walk }
+import ./playhead { Playhead, is_posed }
+import ./walk { Pose, Walk, no_place_changes_underfoot }
 
 // `shown` differs from the walk's own pose while a hoof is waiting to catch up with an edit.
 // `paused_on` is that walk's pose during a pause, by which a later edit is noticed.
@@ -48,23 +48,73 @@ pub fn Player.pause(edit self, walk: Walk) {
 
 // She goes through each frame on the way, so a hoof that's waiting catches up only if it's lifted.
 pub fn Player.move_by(edit self, walk: Walk, frames: Int) {
-  for _ in 0..frames.abs() {
-    @move_one_frame(walk, if frames < 0 { -1 } else { 1 })
+  spec from = old @playhead.film_frame(walk.route)
+  spec before = old @pose(walk)
+  spec exact_before = old @playhead.pose(walk)
+  claim @playhead.film_frame(walk.route) == from + frames and @is_playing() == old @is_playing()
+
+  // No hoof slides from one frame to the next, or to the one before, whatever has been edited.
+  claim if frames.abs() <= 1 { drags_no_hoof(before, @pose(walk)) }
+
+  // Nor does a longer move shift a hoof that's down all the way.
+  claim every leg: Leg {
+    if can_wait(before, exact_before, leg) and stays_down(walk, leg, from, from + frames) {
+      stands_still(before, @pose(walk), leg)
+    }
   }
-}
 
-fn Player.move_one_frame(edit self, walk: Walk, direction: Int) {
-  claim every leg: Leg { not is_dragged(old @pose(walk), @pose(walk), leg) }
+  // Once she has caught up, she's shown just as she's exported.
+  claim if before == exact_before { @pose(walk) == @playhead.pose(walk) }
 
-  before = @pose(walk)
-  @playhead = @playhead.moved(walk.route, direction)
-  exact = @playhead.pose(walk)
-  @shown = keep_footing(before, exact)
+  var shown = @pose(walk), exact = @playhead.pose(walk)
+  spec origin = @playhead.origin(walk.route)
+  spec var frame = from
+  direction = if frames < 0 { -1 } else { 1 }
+  for done in 0..frames.abs() {
+    invariant frame == from + (if frames < 0 { -done } else { done })
+    invariant @playhead.film_frame(walk.route) == frame and @playhead.origin(walk.route) == origin
+    invariant exact == @playhead.pose(walk) and is_posed(exact, walk, origin, frame)
+    invariant if done == 0 { shown == before }
+    invariant if done <= 1 { drags_no_hoof(before, shown) }
+    invariant if before == exact_before { shown == exact }
+    invariant every leg: Leg {
+      if can_wait(before, exact_before, leg) and stays_down(walk, leg, from, frame) {
+        stands_still(before, shown, leg) and stands_still(exact_before, exact, leg)
+      }
+    }
+
+    spec last = exact
+    @playhead = @playhead.moved(walk.route, direction)
+    exact = @playhead.pose(walk)
+    prove is_posed(exact, walk, origin, frame + direction)
+    proof no_place_changes_underfoot(walk, min(frame, frame + direction))
+    prove drags_no_hoof(last, exact)
+    spec frame += direction
+    shown = keep_footing(shown, exact)
+  }
+
+  @shown = shown
   if not @is_playing() { @paused_on = exact }
 }
 
-spec fn is_dragged(before: Pose, after: Pose, leg: Leg) -> Bool {
-  before.hooves.at(leg).height == 0
-    and after.hooves.at(leg).height == 0
-    and before.hooves.at(leg).x != after.hooves.at(leg).x
+spec fn drags_no_hoof(before: Pose, after: Pose) -> Bool {
+  every leg: Leg {
+    before.hooves.at(leg).x == after.hooves.at(leg).x
+      or before.hooves.at(leg).height > 0
+      or after.hooves.at(leg).height > 0
+  }
+}
+
+spec fn stands_still(before: Pose, after: Pose, leg: Leg) -> Bool {
+  after.hooves.at(leg).height == 0 and after.hooves.at(leg).x == before.hooves.at(leg).x
+}
+
+// The hoof is down, and near enough to its place that it needs no extra step.
+spec fn can_wait(shown: Pose, exact: Pose, leg: Leg) -> Bool {
+  shown.hooves.at(leg).height == 0
+    and (shown.hooves.at(leg).x - exact.hooves.at(leg).x).abs() <= 200
+}
+
+spec fn stays_down(walk: Walk, leg: Leg, from: Int, to: Int) -> Bool {
+  every frame in min(from, to)..=max(from, to) { walk.is_down(leg, frame) }
 }

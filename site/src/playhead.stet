@@ -32,7 +32,9 @@ pub fn Playhead.film_frame(self, route: Route) -> Int {
 }
 
 // How far down the lane the walk's own ground begins.
-pub fn Playhead.origin(self, route: Route) -> Int { @traveled - route.body_at(@film_frame(route)) }
+pub spec fn Playhead.origin(self, route: Route) -> Int {
+  @traveled - route.body_at(@film_frame(route))
+}
 
 pub fn Playhead.moved(self, route: Route, frames: Int) -> Playhead {
   claim result.film_frame(route) == @film_frame(route) + frames
@@ -40,31 +42,37 @@ pub fn Playhead.moved(self, route: Route, frames: Int) -> Playhead {
   // However far it goes, forward or back, the ground stays where it is.
   claim result.origin(route) == @origin(route)
 
-  next = @film_frame(route) + frames
+  now = @film_frame(route)
+  next = now + frames
   cycle = route.cycle_at(next)
   proof each_cycle_begins_as_the_last_ends(route, cycle)
   Playhead {
     cycle,
     frame: next - route.first_frame(cycle),
     out_of: route.gait_in(cycle).frames,
-    traveled: @origin(route) + route.body_at(next),
+    traveled: @traveled + route.body_at(next) - route.body_at(now),
   }
 }
 
 pub fn Playhead.pose(self, walk: Walk) -> Pose {
-  claim every leg: Leg {
-    result.hooves.at(leg).x == @origin(walk.route) + walk.hoof(leg, @film_frame(walk.route)).x
-      and result.hooves.at(leg).height == walk.hoof(leg, @film_frame(walk.route)).height
-  }
+  claim is_posed(result, walk, @origin(walk.route), @film_frame(walk.route))
 
   walk.pose(@film_frame(walk.route)).moved_to(@traveled)
 }
 
+// The hooves are where the walk has them on a frame, if its ground begins at `origin`.
+pub spec fn is_posed(pose: Pose, walk: Walk, origin: Int, frame: Int) -> Bool {
+  every leg: Leg {
+    pose.hooves.at(leg).x == origin + walk.place(leg, frame)
+      and pose.hooves.at(leg).is_planted() == walk.is_down(leg, frame)
+  }
+}
+
 // The prints on the lane, as far back as `reach` behind her.
 pub fn Playhead.prints(self, walk: Walk, reach: Int) -> List<Print> {
-  origin = @origin(walk.route)
-  walk.prints(@film_frame(walk.route), @traveled - origin - reach)
-    .map(print => Print { ..print, x: origin + print.x })
+  now = @film_frame(walk.route)
+  body = walk.route.body_at(now)
+  walk.prints(now, body - reach).map(print => Print { ..print, x: print.x - body + @traveled })
 }
 
 // Wherever she's moved to, a hoof has gone just as far along the lane as it has in the walk.

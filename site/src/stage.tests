@@ -92,6 +92,28 @@ test "starting a transition from a pause moves no planted hoof" {
   expect Leg.all.map(leg => footing_of(tab, leg)) == [none, none, 228, 723]
 }
 
+test "no drawn hoof slides as she's stepped through a change of gait, and back the same way" {
+  set_time_limit(120s)
+  tab = open_paused()
+  choose_cow(tab, "Bess")
+  tab.click("Play as a transition")
+  var footings = List<List<Int?>>()
+  for _ in 0..40 {
+    tab.click("Next frame")
+    footings.push(Leg.all.map(leg => footing_of(tab, leg)))
+  }
+
+  expect tab.value("Amount of blend") == "40"
+  for i in reverse 0..39 {
+    tab.click("Previous frame")
+    expect Leg.all.map(leg => footing_of(tab, leg)) == footings[i]
+    for leg, footing in footings[i] {
+      if footing is none or footings[i + 1][leg] is none { continue }
+      expect footing == footings[i + 1][leg]
+    }
+  }
+}
+
 test "the prints are a stride apart, and end under the hoof that has just landed" {
   tab = open_paused()
   choose_cow(tab, "Clover")

@@ -68,7 +68,13 @@ pub fn Track.frames(self) -> Int { @lap.size }
 // Whether the hoof is planted this many frames into its lap.
 pub spec fn Track.is_down(self, at: Int) -> Bool { 0 <= at < @lap.size and @lap[at].height == 0 }
 
+pub spec fn Track.place(self, frame: Int) -> Int {
+  elapsed = frame - @first_landing
+  @lap[elapsed.floor_mod(@lap.size)].x + elapsed.floor_div(@lap.size) * @distance
+}
+
 pub fn Track.hoof(self, frame: Int) -> Hoof {
+  claim result.x == @place(frame)
   claim result.is_planted() == @is_down((frame - @first_landing).floor_mod(@frames()))
 
   elapsed = frame - @first_landing

@@ -97,10 +97,13 @@ pub proof fn shifting_keeps_each_strides_name(
 }
 
 pub fn Walk.hoof(self, leg: Leg, frame: Int) -> Hoof {
-  claim result.is_planted() == @is_down(leg, frame)
+  claim result.is_planted() == @is_down(leg, frame) and result.x == @place(leg, frame)
 
   @tracks.at(leg).hoof(frame)
 }
+
+// These say what `hoof` does, in numbers that can't overflow.
+pub spec fn Walk.place(self, leg: Leg, frame: Int) -> Int { @tracks.at(leg).place(frame) }
 
 pub spec fn Walk.is_down(self, leg: Leg, frame: Int) -> Bool {
   @tracks.at(leg).is_down((frame - @tracks.at(leg).first_landing).floor_mod(@route.frames))
@@ -132,4 +135,12 @@ pub proof fn a_planted_hoof_never_slides(walk: Walk, leg: Leg, frame: AnyFrame) 
 
   // It holds however the walk was made, since the Track type allows nothing else.
   no_track_slides(walk.tracks.at(leg), frame)
+}
+
+pub proof fn no_place_changes_underfoot(walk: Walk, frame: Int) {
+  claim every leg: Leg {
+    if walk.is_down(leg, frame) and walk.is_down(leg, frame + 1) {
+      walk.place(leg, frame) == walk.place(leg, frame + 1)
+    }
+  }
 }
