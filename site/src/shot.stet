@@ -21,10 +21,22 @@ pub Shot is Json
 pub ShotFrame is fields.Fields
 
 pub fn Shot.new(walk: Walk, strides: StrideCount, rate: FrameRate) -> Shot {
+  // There's a row for each frame of those strides, with every hoof where the walk has it.
+  claim result.frames.size == walk.route.beginning_of(strides)
+  claim every i, row in result.frames { is_row_for(row, walk, i) }
+
   Shot {
     frames_per_second: rate,
     strides: List.filled_by(strides, cycle => stride_of(walk, cycle)),
     frames: frames_of(walk, u16(walk.route.first_frame(strides)), rate),
+  }
+}
+
+pub spec fn is_row_for(row: ShotFrame, walk: Walk, frame: Int) -> Bool {
+  row.frame == frame + 1 and every leg: Leg {
+    row.hooves.at(leg).x.units == walk.place(leg, frame)
+      and row.hooves.at(leg).planted == walk.is_down(leg, frame)
+      and row.hooves.at(leg).planted == (row.hooves.at(leg).z.units == 0)
   }
 }
 
@@ -40,6 +52,7 @@ fn stride_of(walk: Walk, cycle: Int) -> ShotStride {
 
 fn frames_of(walk: Walk, count: u16, rate: FrameRate) -> List<ShotFrame> {
   claim result.size == count
+  claim every i, row in result { is_row_for(row, walk, i) }
   claim every i, row in result {
     every leg: Leg { row.hooves.at(leg).planted == walk.hoof(leg, i).is_planted() }
   }
