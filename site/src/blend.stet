@@ -42,8 +42,9 @@ pub proof fn shifting_keeps_a_blends_name(
   claim name_of(blend(from.shifted(from_shift), to.shifted(to_shift), percent))
     == name_of(blend(from, to, percent))
 
-  shifting_keeps_the_rhythm(from, from_shift)
+  // Neither shift changes a rhythm, and rhythms are all that blending and naming see.
   shifting_keeps_the_rhythm(to, to_shift)
+  shifting_keeps_the_rhythm(from, from_shift)
   only_rhythms_are_blended(from, to, percent)
   only_rhythms_are_blended(from.shifted(from_shift), to.shifted(to_shift), percent)
 }

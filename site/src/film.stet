@@ -103,10 +103,6 @@ pub proof fn shifting_a_cow_keeps_the_names(
   shifting_keeps_the_rhythm(film.gait(moved), amount)
   if film.role(moved).percent == 0 {
     prove after.role(cow).percent == film.role(cow).percent
-    prove every other: Cow {
-      after.role(other).own.rhythm() == film.role(other).own.rhythm()
-    }
-
     prove after.target_gait(cow).rhythm() == film.target_gait(cow).rhythm()
     only_rhythms_are_blended(film.role(cow).own, film.target_gait(cow), percent)
     only_rhythms_are_blended(after.role(cow).own, after.target_gait(cow), percent)

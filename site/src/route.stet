@@ -96,14 +96,5 @@ pub proof fn a_span_keeps_its_share(route: Route, cycle: Int, start: Int, length
   spec over = max(0, start + length - whole)
   spec exact = (length - over) * first + over * second
   each_cycle_begins_as_the_last_ends(route, cycle)
-  prove -whole < frames * whole - exact < whole by { cases start + length < whole }
-  if first <= second {
-    prove over * first <= over * second
-    prove (length - over) * first <= (length - over) * second
-    prove length * first <= exact <= length * second
-  } else {
-    prove over * second <= over * first
-    prove (length - over) * second <= (length - over) * first
-    prove length * second <= exact <= length * first
-  }
+  prove -whole < frames * whole - exact < whole
 }

@@ -50,7 +50,6 @@ pub fn changing_track(route: Route, leg: Leg) -> Track {
   var track = Track(footfalls[0].lands, step_between(footfalls[0], footfalls[1], route.gait_in(0)))
   for i in 2..footfalls.size {
     invariant track.frames() == footfalls[i - 1].lands - footfalls[0].lands
-    invariant track.first_landing == footfalls[0].lands
     invariant every k in 0..i - 1 {
       footfalls[0].lands
         <= footfalls[k].lands
@@ -192,7 +191,6 @@ pub proof fn a_clip_inside_its_cycle_is_exact(route: Route, leg: Leg, cycle: Int
   }
 
   each_cycle_begins_as_the_last_ends(route, cycle)
-  prove route.length_of(cycle) == gait.frames
 }
 
 // Any clip keeps its share of a cycle, to within a frame, taking the cycles that it's played in.
