@@ -34,3 +34,12 @@ test "any gait can be retimed, and its own length changes nothing" (
   expect gait.retimed(frames).frames == frames
   expect gait.retimed(gait.frames) == gait
 }
+
+test "a shift makes no difference to the rhythm that retiming gives" (
+  sample: AnyGait,
+  amount: i8,
+  frames: Frames,
+) {
+  gait = sample.gait()
+  expect gait.shifted(amount).retimed(frames).rhythm() == gait.retimed(frames).rhythm()
+}

@@ -173,6 +173,10 @@ pub proof fn landings_within_8_percent_are_one_beat(gait: Gait) {
   spec right_diagonal = is_one_beat(gait, :left_hind, :right_fore)
   claim (pattern is :half_bound | :bound | :pronk) == hinds
   claim (pattern is :bound | :pronk) == (hinds and fores)
+  claim (pattern is :pronk) == every a: Leg {
+    every b: Leg { is_one_beat(gait, a, b) }
+  }
+
   claim if pattern is :trot { left_diagonal and right_diagonal }
   claim if pattern is :canter { left_diagonal or right_diagonal }
   claim if pattern is :pace {

@@ -45,14 +45,17 @@ fn pattern_of(frames: Frames, starts: [Int], planted: [Int]) -> Pattern {
   name_of(gait_of(frames, starts, planted)).pattern
 }
 
-// Each pair of rows is a border, and then the nearest that any cycle comes on its other side.
+// Each border is followed by the nearest that any cycle comes to it on its other side.
 test pattern_of {
-  25, [0, 10, 12, 23], [15; 4]          => :trot       // The diagonals are 8% apart.
-  62, [0, 26, 31, 57], [40; 4]          => :walk       // 8.06%
-  25, [0, 6, 9, 19], [16; 4]            => :walk       // The hinds are 36% apart.
+  25, [0, 10, 12, 23], [15; 4]          => :trot  // The diagonals are 8% apart.
+  62, [0, 26, 31, 57], [40; 4]          => :walk  // 8.06%
+  25, [0, 6, 9, 19], [16; 4]            => :walk  // The hinds are 36% apart.
   64, [0, 16, 23, 48], [40; 4]          => :irregular  // 35.94%
-  64, [0, 16, 32, 48], [32; 4]          => :walk       // The hooves are down for 50% of the time.
-  64, [0, 16, 32, 48], [32, 32, 32, 31] => :amble      // 49.61%
+  64, [0, 16, 32, 39], [40; 4]          => :irregular  // The fores are that close.
+  25, [0, 1, 1, 2], [9; 4]              => :pronk  // The first and the last to land are 8% apart.
+  62, [0, 2, 2, 5], [20; 4]             => :bound  // 8.06%
+  64, [0, 16, 32, 48], [32; 4]          => :walk  // The hooves are down for 50% of the time.
+  64, [0, 16, 32, 48], [32, 32, 32, 31] => :amble  // 49.61%
 }
 
 fn severity_if_spared(spared: Int, frames: Frames) -> Severity? {

@@ -59,6 +59,18 @@ test "in a transition, a leg takes one step for each cycle and keeps up" (
   expect landings == transition_percents.size
 }
 
+test "in a transition, the body covers each stride evenly and never jumps" (
+  from: AnyGait,
+  to: AnyGait,
+  cycle: i8,
+) {
+  route = Walk.transition(from.gait(), to.gait()).route
+  (gait, first) = (route.gait_in(cycle), route.first_frame(cycle))
+  for frame in 0..=gait.frames {
+    expect route.body_at(first + frame) - route.body_at(first) == frame * gait.stride / gait.frames
+  }
+}
+
 // This is what lets an exported transition be cut between the two gaits' exported loops.
 test "a transition begins in one gait's pose and arrives in the other's" (
   first: AnyGait,
