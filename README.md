@@ -31,37 +31,83 @@ Press ? for the keys. Every edit can be undone, until the page is reloaded or an
 
 Time is counted in whole frames and distance in whole millimeters, so each rule is exact.
 
-**A planted hoof never slides along the ground.** It's proved that a hoof that's on the ground for
-two frames running is in the same place on both: in any gait, blend or transition (`walk.stet`), in
-the rows that are exported (`shot.stet`), and when a gait is edited as it plays (`footing.stet`).
-Drawing those positions, and writing the rows as text, are only tested.
+The proofs are about calls that finish, so they don't rule out a panic. None covers a view or a
+handler, so it's only tested that the controls call the proved code and the page draws its answers.
 
-**Each leg's planted and swinging frames add up exactly to the cycle.** It's proved that counting a
-leg's frames gives its clip's length down, the rest of the cycle up, and at least one of each
-(`gait.stet`), and that in a steady gait or blend a hoof is down just when its clip says
-(`walk.stet`). In a transition a step can straddle two cycles, so what's proved there is that each
-leg's steps add up exactly to the whole transition, there and back.
+### A planted hoof never slides along the ground
 
-**Shifting all four clips by the same amount never changes the gait's name.** This is proved for the
-pattern, the leading leg and the limps (`naming.stet`). It's also proved that a leg is called lame
-only if it's down for less time than its partner. That the names are the right ones is only tested.
+- **Proved:** a hoof that's on the ground for two frames running is in the same place on both, in
+  any gait, blend or transition (`walk.stet`) and in the rows that are exported (`shot.stet`).
+- **Proved:** so it is in the pose on show, as she's played or stepped forward or back. Play, Pause
+  and an edit as she plays move no hoof. A scrub moves none that's down all the way, unless it needs
+  the extra step that's described below. Once she has caught up with an edit, she's posed as she's
+  exported (`player.stet`, `playhead.stet`, `footing.stet`).
+- **Only tested:** that she catches up within a cycle, that a hoof lands in a sensible place, its
+  path through the air, the body's even speed, and writing the rows as CSV and JSON.
+- **Left out:** an edit during a pause, which does move her hooves.
 
-The proofs are about calls that finish, so they don't rule out a panic. Everything else is only
-tested: the blend's arithmetic, the speed and tracking figures, the prints, the legs' reach,
-dragging, Undo and saving. Her look was checked by eye in still pictures. Nobody has listened to the
-hoofbeats, and a test shows only that she walks on with them turned on.
+### Each leg's planted and swinging frames add up exactly to the cycle
+
+- **Proved:** counting a leg's frames gives its clip's length down, the rest of the cycle up, and at
+  least one of each (`gait.stet`). In a steady gait or blend, a hoof is down just when its clip says
+  (`walk.stet`).
+- **Proved:** in a transition, each leg takes one step for each stride's clip, and those add up
+  exactly to the whole transition, there and back. The hoof lands and lifts on the frames nearest to
+  that clip's ends, except that it always gets one frame down and one up (`walk.stet`, `steps.stet`).
+- **Checked at run time:** that a transition's landings leave room for those two frames. If they
+  didn't, it would panic. No test has found one that doesn't.
+
+**In a transition, a hoof can be down or up against the clip on show.** The timeline shows one
+stride's clips, but a step that runs past the end of the loop is finished in the next stride, and a
+clip that has gone round the end of the loop is played a stride early or late. It's proved that any
+other clip is played just where it's shown, and that these keep their share of the cycles that
+they're played in, to within a frame.
+
+How many frames differ is only tested. From Walk to Trot and back it's 14 in all, in 400 frames, and
+at most 2 for one hoof in one stride. Between any two presets it's at most 7. In the first, ninth and
+last of any transition's 16 strides it's none. Very unlike gaits can differ for most of a stride: the
+worst of 60,000 random pairs had 49 frames of 63.
+
+### Shifting all four clips by the same amount never changes the gait's name
+
+- **Proved:** for the pattern, the leading leg and the limps of any gait (`naming.stet`), and of each
+  blend and each stride of a transition, whichever of its two gaits is shifted (`blend.stet`,
+  `walk.stet`).
+- **Proved:** shifting a cow keeps her name. Unless she's a blend at the time, it keeps the name of
+  every cow at every amount of blend (`film.stet`).
+
+### The names
+
+- **Proved:** limps are graded at exactly the borders below, and a leg is called lame only if it's
+  down for less time than its partner. A trot, pace, canter, bound or pronk has the shared beats that
+  its name implies, by the border below (`naming.stet`). A pair of legs that's even in two gaits is
+  even in every blend of them (`blend.stet`).
+- **Only tested:** the rest of what picks a pattern and its lead, and the border of "in the fore
+  print". Each border below is tested at the nearest values on both sides.
+
+Everything else is only tested: the blend's arithmetic, the speed and tracking figures, the prints,
+the legs' reach, dragging, Undo and saving. That a saved gait's clips fit its cycle is checked as
+it's read. Her look was checked by eye in still pictures. Nobody has listened to the hoofbeats, and a
+test shows only that she walks on with them turned on.
 
 ## Where the brief is silent
 
 - **Is an edit a slide?** An edit makes a new walk, with its prints in new places. While she's
   moving, a planted hoof waits for its next step, or takes a quick extra one if it's over 20 cm out.
-  While she's paused, you see the new walk's frame exactly, so an edit does move her hooves.
+  It goes on waiting if she's then paused, stepped or scrubbed. An edit during a pause that changes
+  the frame shows it exactly, so that does move her hooves. Choosing another cow, Undo and ending a
+  transition count as edits.
+- **Should shifting a blend end the blend?** Like any edit, it makes the blend her own gait. Her name
+  stays, but her transition now starts from there, and a cow that blends toward her may be renamed.
 - **Every hoof lands once in a cycle,** so she can't stand still or hop on three legs.
 - **A stride that's too long stretches her legs,** and never moves a hoof. The page says so, and
   offers a stride that she can reach.
 - **The names follow Hildebrand's scheme loosely,** with borders chosen for this page. Landings
-  within 8% of a cycle are one beat. A leg that's down for 5% less of the cycle than its partner has
-  a slight limp, 13% a marked one, and 22% a severe one. That's not a veterinary score.
+  within 8% of a cycle are one beat, though the card's list of footfalls joins only those on the same
+  frame. A pair alternates if it lands at least 36% apart, and she's running if her hooves are down
+  for under half of the time. A leg that's down for 5% less of the cycle than its partner has a
+  slight limp, 13% a marked one, and 22% a severe one. That's not a veterinary score.
+- **A hind hoof lands "in the fore print"** if it's within 2 cm of it, to the nearest centimeter.
 
 ## The code
 
@@ -70,7 +116,7 @@ It's all in site/src, with each file's tests and styles beside it.
 | Part | Files |
 |-|-|
 | Gaits | `legs`, `gait`, `presets`, `grip`, `naming`, `measures`, `blend`, `film` |
-| Movement | `route`, `steps`, `track`, `walk`, `footing`, `shot` |
+| Movement | `route`, `steps`, `track`, `walk`, `footing`, `playhead`, `player`, `shot` |
 | The cow's body | `point`, `skeleton`, `leg_outline` |
 | State | `editor`, `playback`, `hoofbeats`, `commands` |
 | Views | `app`, and the rest |
