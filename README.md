@@ -55,7 +55,7 @@ handler, so it's only tested that the controls call the proved code and the page
   exactly to the whole transition, there and back. The hoof lands and lifts on the frames nearest to
   that clip's ends, except that it always gets one frame down and one up (`walk.stet`, `steps.stet`).
 - **Checked at run time:** that a transition's landings leave room for those two frames. If they
-  didn't, it would panic. No test has found one that doesn't.
+  didn't, it would panic. No test has found a transition that does.
 
 **In a transition, a hoof can be down or up against the clip on show.** The timeline shows one
 stride's clips, but a step that runs past the end of the loop is finished in the next stride, and a
@@ -83,7 +83,8 @@ worst of 60,000 random pairs had 49 frames of 63.
   its name implies, by the border below (`naming.stet`). A pair of legs that's even in two gaits is
   even in every blend of them (`blend.stet`).
 - **Only tested:** the rest of what picks a pattern and its lead, and the border of "in the fore
-  print". Each border below is tested at the nearest values on both sides.
+  print". That border, and each one below for a name or a limp, is tested at the nearest values on
+  both sides.
 
 Everything else is only tested: the blend's arithmetic, the speed and tracking figures, the prints,
 the legs' reach, dragging, Undo and saving. That a saved gait's clips fit its cycle is checked as
