@@ -86,7 +86,7 @@ test "shifting a cow, or the cow that she blends toward, renames none of her ble
   expect names_along_the_blend(tab) == names
 }
 
-test "shifting a blend keeps its name, and makes it the gait that others blend toward" {
+test "shifting a blend renames neither her nor a cow that blends toward her" {
   tab = open_paused()
   tab.type("Amount of blend", "100")
   choose_cow(tab, "Clover")
@@ -94,7 +94,17 @@ test "shifting a blend keeps its name, and makes it the gait that others blend t
   expect text_of(tab, "#gait-name") == "Walk"
   choose_cow(tab, "Daisy")
   tab.press_in("All four clips", "right")
-  expect text_of(tab, "#gait-name") == "Trot"
+  expect text_of(tab, "#gait-name") == "Trot" and clips_of(tab) == "2+8 11+8 11+8 2+8"
   choose_cow(tab, "Clover")
-  expect text_of(tab, "#gait-name") == "Trot"
+  expect text_of(tab, "#gait-name") == "Walk"
+}
+
+test "shifting her in the middle of a transition doesn't rename her" {
+  tab = open_paused()
+  tab.set_frame_rate(12)
+  tab.click("Play as a transition")
+  wait(6s)
+  tab.press_in("All four clips", "right")
+  expect text_of(tab, "#gait-name") == "Trot" and clips_of(tab) == "2+8 11+8 11+8 2+8"
+  expect text_of(tab, "[role=tab]") == "Daisy Walk | Clover Walk, limping | Bess Trot"
 }
