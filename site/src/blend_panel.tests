@@ -108,3 +108,26 @@ test "shifting her in the middle of a transition doesn't rename her" {
   expect text_of(tab, "#gait-name") == "Trot" and clips_of(tab) == "2+8 11+8 11+8 2+8"
   expect text_of(tab, "[role=tab]") == "Daisy Walk | Clover Walk, limping | Bess Trot"
 }
+
+test "no name on the page changes as a cow is shifted, whatever she's doing" {
+  set_time_limit(120s)
+  tab = open_paused()
+  tab.set_frame_rate(12)
+  choose_cow(tab, "Clover")
+  tab.type("Amount of blend", "100")
+  choose_cow(tab, each("Daisy", "Bess"))
+  tab.type("Amount of blend", each("0", "60"))
+  transition_time = each(0s, 2s, 5s)
+  if transition_time > 0s {
+    tab.click("Play as a transition")
+    wait(transition_time)
+    tab.click("Pause")
+  }
+
+  names = text_of(tab, "[role=tab], #gait-name, #soundness")
+  for key in ["right", "right", "left", "left", "left"] {
+    clips = clips_of(tab)
+    tab.press_in("All four clips", key)
+    expect clips_of(tab) != clips and text_of(tab, "[role=tab], #gait-name, #soundness") == names
+  }
+}

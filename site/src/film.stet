@@ -83,30 +83,25 @@ pub fn Film.with_gait(self, cow: Cow, changed: Gait) -> Film {
   @with_role(cow, Role { ..@role(cow), own: changed, percent: 0 })
 }
 
-// Dragging the bottom lane of the cow `moved` changes no cow's name, however far she's blended. But
-// if `moved` is a blend herself, this edit makes that her own gait, which others may blend toward.
+// Dragging the bottom lane of the cow `moved` changes no cow's name, at any amount of blend. That's
+// so whichever blend or stride of a transition is on show.
 pub proof fn shifting_a_cow_keeps_the_names(
   film: Film,
   moved: Cow,
+  shown_percent: Percent,
   amount: Int,
   cow: Cow,
   percent: Percent,
 ) {
-  spec after = film.with_gait(moved, Grip.all_four.move(film.gait(moved), amount))
-  claim name_of(after.gait(moved)) == name_of(film.gait(moved))
-  claim if film.role(moved).percent == 0 {
-    name_of(after.gait(cow)) == name_of(film.gait(cow))
-      and name_of(blend(after.role(cow).own, after.target_gait(cow), percent))
-        == name_of(blend(film.role(cow).own, film.target_gait(cow), percent))
-  }
+  spec shown = blend(film.role(moved).own, film.target_gait(moved), shown_percent)
+  spec after = film.with_gait(moved, Grip.all_four.move(shown, amount))
+  claim name_of(after.gait(cow)) == name_of(film.gait(cow))
+  claim name_of(blend(after.role(cow).own, after.target_gait(cow), percent))
+    == name_of(blend(film.role(cow).own, film.target_gait(cow), percent))
 
-  shifting_keeps_the_rhythm(film.gait(moved), amount)
-  if film.role(moved).percent == 0 {
-    prove after.role(cow).percent == film.role(cow).percent
-    prove after.target_gait(cow).rhythm() == film.target_gait(cow).rhythm()
-    only_rhythms_are_blended(film.role(cow).own, film.target_gait(cow), percent)
-    only_rhythms_are_blended(after.role(cow).own, after.target_gait(cow), percent)
-    only_rhythms_are_blended(film.role(cow).own, film.target_gait(cow), film.role(cow).percent)
-    only_rhythms_are_blended(after.role(cow).own, after.target_gait(cow), film.role(cow).percent)
-  }
+  shifting_keeps_the_rhythm(shown, amount)
+  only_rhythms_are_blended(film.role(cow).own, film.target_gait(cow), percent)
+  only_rhythms_are_blended(after.role(cow).own, after.target_gait(cow), percent)
+  only_rhythms_are_blended(film.role(cow).own, film.target_gait(cow), film.role(cow).percent)
+  only_rhythms_are_blended(after.role(cow).own, after.target_gait(cow), film.role(cow).percent)
 }
