@@ -20,7 +20,7 @@ It's written in Stet, whose pages are experimental. It has been tried only in Ch
 - **For a limp,** shorten one clip by a few frames. She arches her back and nods, and the page names
   the leg. Turn on Hoofbeats to hear it.
 - **Blend** toward a preset or another cow with the slider, or play the change as a transition, over
-  several strides. If you edit a blend, it becomes her own gait.
+  several strides. If you edit a blend, other than by shifting all four, it becomes her own gait.
 - **Export** CSV or JSON of whatever is playing, including a transition. Positions are the middle of
   each sole, in meters, with x forward, y to her left and z up. Frames count from 1. Subtract
   `body_x` for a walk on the spot.
@@ -73,8 +73,9 @@ worst of 60,000 random pairs had 49 frames of 63.
 - **Proved:** for the pattern, the leading leg and the limps of any gait (`naming.stet`), and of each
   blend and each stride of a transition, whichever of its two gaits is shifted (`blend.stet`,
   `walk.stet`).
-- **Proved:** shifting a cow keeps her name. Unless she's a blend at the time, it keeps the name of
-  every cow at every amount of blend (`film.stet`).
+- **Proved:** shifting a cow keeps the name of every cow at every amount of blend, whichever blend
+  or stride of a transition is on show (`film.stet`).
+- **Only tested:** how far a blend's clips move, and that a transition plays on through a shift.
 
 ### The names
 
@@ -98,8 +99,8 @@ test shows only that she walks on with them turned on.
   It goes on waiting if she's then paused, stepped or scrubbed. An edit during a pause that changes
   the frame shows it exactly, so that does move her hooves. Choosing another cow, Undo and ending a
   transition count as edits.
-- **Should shifting a blend end the blend?** Like any edit, it makes the blend her own gait. Her name
-  stays, but her transition now starts from there, and a cow that blends toward her may be renamed.
+- **Shifting a blend or a transition shifts her own gait under it,** so that nobody is renamed. If
+  her own cycle is shorter than the one on show, the clips may move several frames at a time.
 - **Every hoof lands once in a cycle,** so she can't stand still or hop on three legs.
 - **A stride that's too long stretches her legs,** and never moves a hoof. The page says so, and
   offers a stride that she can reach.

@@ -14,6 +14,18 @@ pub fn blend(from: Gait, to: Gait, percent: Percent) -> Gait {
   mixed.shifted(rounded_div(from.start(:left_hind) * mixed.frames, from.frames))
 }
 
+// Shifts the first gait of the blend `mixed`, so that the blend moves by some of its own frames. If
+// the first gait has fewer of them, the blend moves as near as that allows, but it always moves.
+pub fn shifted_under(from: Gait, mixed: Gait, frames: Int) -> Gait {
+  claim result.rhythm() == from.rhythm()
+
+  now = rounded_div(mixed.start(:left_hind) * from.frames, mixed.frames)
+  wanted = rounded_div((mixed.start(:left_hind) + frames) * from.frames, mixed.frames)
+  amount = if wanted == now { frames.clamp(-1, 1) } else { wanted - from.start(:left_hind) }
+  proof shifting_keeps_the_rhythm(from, amount)
+  from.shifted(amount)
+}
+
 // Rounding can't make a sound cow look lame: a pair that's even in both gaits is even in between.
 pub spec fn adds_no_limp(from: Gait, to: Gait, mixed: Gait) -> Bool {
   (if has_even_hinds(from) and has_even_hinds(to) { has_even_hinds(mixed) })

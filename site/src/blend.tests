@@ -27,3 +27,19 @@ test "the fore legs keep alternating when each has half the loop to go" {
   halfway = blend(uneven_trot, Preset.pace.gait(), 50)
   expect halfway.lag(:left_fore, :right_fore) == 10
 }
+
+test "a blend is shifted as far as it's asked, or as near as its first gait's frames allow" (
+  first: AnyGait,
+  second: AnyGait,
+  percent: Percent,
+  frames: i8,
+) {
+  (from, to) = (first.gait(), second.gait())
+  before = blend(from, to, percent)
+  after = blend(shifted_under(from, before, frames), to, percent)
+  miss = shorter_way(after.start(:left_hind) - before.start(:left_hind) - frames, before.frames)
+  expect after == before.shifted(frames + miss)
+  if from.frames >= before.frames { expect miss == 0 }
+  expect miss.abs() * from.frames < before.frames
+  if frames is -1 | 1 { expect miss * frames >= 0 }
+}

@@ -131,3 +131,12 @@ test "no name on the page changes as a cow is shifted, whatever she's doing" {
     expect clips_of(tab) != clips and text_of(tab, "[role=tab], #gait-name, #soundness") == names
   }
 }
+
+test "dragging the bottom lane of a blend leaves her own gait under it" {
+  tab = open_paused()
+  tab.type("Amount of blend", "50")
+  drag_lane(tab, "All four clips", 5.0, 12.0)
+  expect tab.value("Amount of blend") == "50" and clips_of(tab) == "8+14 17+14 21+14 5+14"
+  tab.type("Amount of blend", "0")
+  expect clips_of(tab) == "10+21 18+21 26+21 2+21"
+}

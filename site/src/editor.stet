@@ -22,7 +22,7 @@ var before_retiming: Gait? = none
 
 pub var cow = Cow.daisy
 
-// Whether she's changing into her target and back. Any edit to her gait puts an end to that.
+// Whether she's changing into her target and back. Any edit but a shift puts an end to that.
 pub var is_in_transition = false
 
 pub live current = @draft else @saved.value
@@ -108,9 +108,20 @@ pub fn grab(held: Grip, before: Gait, event: PointerEvent) {
 pub fn drag_to(event: PointerEvent) {
   if @drag is some(drag) and drag.pointer == event.id {
     frames = (event.x - drag.pressed_x) / event.width * F64(drag.before.frames)
-    moved = drag.grip.move(drag.before, frames.round().to_int_clamped())
-    if moved != drag.before or @draft is not none { preview_gait(moved) }
+    preview_move(drag.grip, drag.before, frames.round().to_int_clamped())
   }
+}
+
+pub fn nudge(held: Grip, shown: Gait, frames: Int) {
+  finish_gesture()
+  preview_move(held, shown, frames)
+  finish_gesture()
+}
+
+fn preview_move(held: Grip, shown: Gait, frames: Int) {
+  changed = @saved.value.with_grip_moved(@cow, shown, held, frames)
+  if changed == @current { return }
+  if held is :all_four { @draft = changed } else { preview(changed) }
 }
 
 pub fn let_go(event: PointerEvent) {

@@ -1,7 +1,7 @@
 // What the animator has made: a gait for each cow in her film. The browser keeps this.
 import json { Json }
-import ./blend { Percent, blend, only_rhythms_are_blended }
-import ./gait { Gait, shifting_keeps_the_rhythm }
+import ./blend { Percent, blend, only_rhythms_are_blended, shifted_under }
+import ./gait { Gait }
 import ./grip { Grip }
 import ./measures { FrameRate }
 import ./naming { name_of }
@@ -83,23 +83,35 @@ pub fn Film.with_gait(self, cow: Cow, changed: Gait) -> Film {
   @with_role(cow, Role { ..@role(cow), own: changed, percent: 0 })
 }
 
+// Moves what's held by some frames of `shown`, which is her gait or a stride of her transition.
+pub fn Film.with_grip_moved(self, cow: Cow, shown: Gait, grip: Grip, frames: Int) -> Film {
+  moved = grip.move(shown, frames)
+  if moved == shown { return self }
+  if grip is not :all_four { return @with_gait(cow, moved) }
+
+  // A shift leaves a blend as a blend. Making that her own gait could rename her, or another cow.
+  role = @role(cow)
+  @with_role(cow, Role { ..role, own: shifted_under(role.own, shown, frames) })
+}
+
 // Dragging the bottom lane of the cow `moved` changes no cow's name, at any amount of blend. That's
 // so whichever blend or stride of a transition is on show.
 pub proof fn shifting_a_cow_keeps_the_names(
   film: Film,
   moved: Cow,
-  shown_percent: Percent,
+  shown: Gait,
   amount: Int,
   cow: Cow,
   percent: Percent,
 ) {
-  spec shown = blend(film.role(moved).own, film.target_gait(moved), shown_percent)
-  spec after = film.with_gait(moved, Grip.all_four.move(shown, amount))
+  spec after = film.with_grip_moved(moved, shown, :all_four, amount)
   claim name_of(after.gait(cow)) == name_of(film.gait(cow))
   claim name_of(blend(after.role(cow).own, after.target_gait(cow), percent))
     == name_of(blend(film.role(cow).own, film.target_gait(cow), percent))
 
-  shifting_keeps_the_rhythm(shown, amount)
+  prove after.role(cow).percent == film.role(cow).percent
+  prove after.role(cow).own.rhythm() == film.role(cow).own.rhythm()
+  prove after.target_gait(cow).rhythm() == film.target_gait(cow).rhythm()
   only_rhythms_are_blended(film.role(cow).own, film.target_gait(cow), percent)
   only_rhythms_are_blended(after.role(cow).own, after.target_gait(cow), percent)
   only_rhythms_are_blended(film.role(cow).own, film.target_gait(cow), film.role(cow).percent)

@@ -62,7 +62,7 @@ view Lane(gait: Gait, leg: Leg?, label: Str, children: view()) {
 
     event.prevent_default()
     event.stop_propagation()
-    editor.set_gait(held.move(playback.shown_gait, frames))
+    editor.nudge(held, playback.shown_gait, frames)
   }
 
   first = leg else Leg.left_hind
