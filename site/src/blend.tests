@@ -43,3 +43,9 @@ test "a blend is shifted as far as it's asked, or as near as its first gait's fr
   expect miss.abs() * from.frames < before.frames
   if frames is -1 | 1 { expect miss * frames >= 0 }
 }
+
+test "a sound cow whose steps aren't quite even doesn't go lame on her way to a trot" {
+  from = gait_of(32, [0, 8, 16, 24], [20, 21, 21, 21])
+  expect name_of(from).soundness() == "with no limp"
+  expect name_of(blend(from, Preset.trot.gait(), 84)).soundness() == "with no limp"
+}

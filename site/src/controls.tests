@@ -47,3 +47,10 @@ test "a stride that's out of reach gets a warning, which can put it right" {
   tab.click("Shorten the stride to 2.00 m")
   expect tab.value("Stride length") == "2000" and tab.count(css(".reach")) == 0
 }
+
+test "a slight limp stays slight as the cycle is shortened" {
+  tab = open_paused()
+  tab.click(css(".presets button", text: "Hind limp"))
+  tab.type("Cycle length", "30")
+  expect text_of(tab, "#soundness") == "with a slight limp on the left hind"
+}
