@@ -1,6 +1,7 @@
 // The gaits that lie between two others.
 import ./gait { Clip, Gait, rounded_div, shifting_keeps_the_rhythm }
 import ./legs { Leg, each_leg }
+import ./limp { lameness }
 import ./naming { name_of }
 
 pub type Percent = Int where 0 <= it <= 100
@@ -26,9 +27,13 @@ pub fn shifted_under(from: Gait, mixed: Gait, frames: Int) -> Gait {
   from.shifted(amount)
 }
 
-// Rounding can't make a sound cow look lame: a pair that's even in both gaits is even in between.
+// Rounding can't make a sound cow look lame. No leg is lamer than it is in both gaits, and a pair
+// that's even in both is even in between.
 pub spec fn adds_no_limp(from: Gait, to: Gait, mixed: Gait) -> Bool {
-  (if has_even_hinds(from) and has_even_hinds(to) { has_even_hinds(mixed) })
+  (every leg: Leg {
+    lameness(mixed, leg) <= max(lameness(from, leg), lameness(to, leg))
+  })
+    and (if has_even_hinds(from) and has_even_hinds(to) { has_even_hinds(mixed) })
     and (if has_even_fores(from) and has_even_fores(to) { has_even_fores(mixed) })
 }
 

@@ -1,5 +1,6 @@
 // A gait is a looping cycle of frames, a clip for each hoof, and the ground that one cycle covers.
 import ./legs { Leg, Legs, each_leg }
+import ./limp { lameness }
 
 pub const min_frames = 8
 pub const max_frames = 64
@@ -138,6 +139,8 @@ pub fn Gait.with_landing_moved(self, leg: Leg, amount: Int) -> Gait {
 
 // The same pattern in a longer or shorter cycle, as nearly as whole frames allow.
 pub fn Gait.retimed(self, frames: Frames) -> Gait {
+  claim every leg: Leg { lameness(result, leg) <= lameness(self, leg) }
+
   // Rounding the gaps between landings, and not the landings themselves, gives the same rhythm
   // wherever in the loop the clips happen to lie.
   clips = each_leg(leg => Clip {

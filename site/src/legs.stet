@@ -10,6 +10,14 @@ pub table Leg | label: Str   | initials: Str | ahead: Int | right: Int {
 
 pub fn Leg.is_fore(self) -> Bool { self is :left_fore | :right_fore }
 
+// The other leg of the same pair.
+pub table partner_of(leg: Leg) -> Leg {
+  :left_hind  => :right_hind
+  :left_fore  => :right_fore
+  :right_hind => :left_hind
+  :right_fore => :left_fore
+}
+
 pub data Legs<T> { left_hind: T, left_fore: T, right_hind: T, right_fore: T }
 
 pub fn each_leg<T>(value_for: fn(Leg) -> T) -> Legs<T> {

@@ -1,6 +1,7 @@
 // Names a gait from the timing of its footfalls, roughly as Hildebrand classed them.
 import ./gait { Gait, shifting_keeps_the_rhythm }
 import ./legs { Leg }
+import ./limp { lameness }
 
 pub table Pattern   | label: Str          | description: Str {
   walk              | "Walk"              | "Each hind hoof is followed by the fore hoof on its own side."
@@ -155,6 +156,16 @@ pub proof fn only_a_spared_leg_is_called_lame(gait: Gait) {
 pub proof fn limps_are_graded_from_5_13_and_22_percent(gait: Gait) {
   claim name_of(gait).fore_limp?.severity == grade(gait, :left_fore, :right_fore)
   claim name_of(gait).hind_limp?.severity == grade(gait, :left_hind, :right_hind)
+}
+
+// So a claim about a leg's lameness is a claim about what the page says of it.
+pub proof fn a_leg_is_called_as_lame_as_it_is(gait: Gait, leg: Leg) {
+  spec limp = if leg.is_fore() { name_of(gait).fore_limp } else { name_of(gait).hind_limp }
+  claim lameness(gait, leg)
+    == if limp is some(named) and named.leg == leg { 1 + Int(named.severity) } else { 0 }
+
+  limps_are_graded_from_5_13_and_22_percent(gait)
+  only_a_spared_leg_is_called_lame(gait)
 }
 
 spec fn grade(gait: Gait, left: Leg, right: Leg) -> Severity? {
