@@ -81,8 +81,12 @@ worst of 60,000 random pairs had 49 frames of 63.
 
 - **Proved:** limps are graded at exactly the borders below, and a leg is called lame only if it's
   down for less time than its partner. A trot, pace, canter, bound or pronk has the shared beats that
-  its name implies, by the border below (`naming.stet`). A pair of legs that's even in two gaits is
-  even in every blend of them (`blend.stet`).
+  its name implies, by the border below (`naming.stet`).
+- **Proved:** no leg has a worse grade of limp in a blend than it has in both of its gaits, and a
+  pair that's even in both is even in between (`blend.stet`). Changing the cycle's length makes no
+  limp, and none worse (`gait.stet`).
+- **Only tested:** that the presets' limps keep their grade in any cycle, and fade evenly in a blend.
+  A very short cycle or clip can leave no room for a limp's grade, and it's then milder.
 - **Only tested:** the rest of what picks a pattern and its lead, and the border of "in the fore
   print". That border, and each one below for a name or a limp, is tested at the nearest values on
   both sides.
@@ -117,7 +121,7 @@ It's all in site/src, with each file's tests and styles beside it.
 
 | Part | Files |
 |-|-|
-| Gaits | `legs`, `gait`, `presets`, `grip`, `naming`, `measures`, `blend`, `film` |
+| Gaits | `legs`, `gait`, `presets`, `grip`, `limp`, `naming`, `measures`, `blend`, `film` |
 | Movement | `route`, `steps`, `track`, `walk`, `footing`, `playhead`, `player`, `shot` |
 | The cow's body | `point`, `skeleton`, `leg_outline` |
 | State | `editor`, `playback`, `hoofbeats`, `commands` |

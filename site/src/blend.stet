@@ -1,7 +1,7 @@
 // The gaits that lie between two others.
 import ./gait { Clip, Gait, rounded_div, shifting_keeps_the_rhythm }
-import ./legs { Leg, each_leg }
-import ./limp { lameness }
+import ./legs { Leg, each_leg, partner_of }
+import ./limp { lameness, lameness_of, planted_frames }
 import ./naming { name_of }
 
 pub type Percent = Int where 0 <= it <= 100
@@ -73,14 +73,18 @@ fn mix_rhythms(from: Gait, to: Gait, percent: Percent) -> Gait {
 
   // Times are worked out in ticks so small that a frame of either gait is a whole number of them.
   ticks = from.frames * to.frames
-  clips = each_leg(leg => {
-    lag = blended_lag(from, to, percent, leg)
-    planted = mix(from.planted(leg) * to.frames, to.planted(leg) * from.frames, percent)
-    Clip {
-      start: rounded_div(lag * frames, ticks).floor_mod(frames),
-      planted: rounded_div(planted * frames, ticks).clamp(1, frames - 1),
-    }
+  down = each_leg(leg => share_down(from, to, percent, leg))
+  clips = each_leg(leg => Clip {
+    start: rounded_div(blended_lag(from, to, percent, leg) * frames, ticks).floor_mod(frames),
+    planted: planted_frames(down.at(leg), down.at(partner_of(leg)), 100 * ticks, frames),
   })
+
+  prove every leg: Leg {
+    lameness_of(clips.at(partner_of(leg)).planted - clips.at(leg).planted, frames)
+      <= max(lameness(from, leg), lameness(to, leg))
+  } by {
+    mixing_is_no_lamer(from, to, percent, leg)
+  }
 
   Gait { frames, stride: mix(from.stride, to.stride, percent), clips }
 }
@@ -89,6 +93,17 @@ fn mix(from: Int, to: Int, percent: Percent) -> Int {
   claim min(from, to) <= result <= max(from, to)
 
   from + rounded_div((to - from) * percent, 100)
+}
+
+// How long a leg is down for, in hundredths of a tick.
+fn share_down(from: Gait, to: Gait, percent: Percent, leg: Leg) -> Int {
+  (100 - percent) * from.planted(leg) * to.frames + percent * to.planted(leg) * from.frames
+}
+
+proof fn mixing_is_no_lamer(from: Gait, to: Gait, percent: Percent, leg: Leg) {
+  spec spared = share_down(from, to, percent, partner_of(leg)) - share_down(from, to, percent, leg)
+  claim lameness_of(spared, 100 * from.frames * to.frames)
+    <= max(lameness(from, leg), lameness(to, leg))
 }
 
 // How many ticks after the left hind a leg lands. The right fore is timed from the left fore, or

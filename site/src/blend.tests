@@ -49,3 +49,29 @@ test "a sound cow whose steps aren't quite even doesn't go lame on her way to a 
   expect name_of(from).soundness() == "with no limp"
   expect name_of(blend(from, Preset.trot.gait(), 84)).soundness() == "with no limp"
 }
+
+test "a limp fades once on the way to any sound preset, and doesn't come back" {
+  from = each(Preset.hind_limp, Preset.fore_limp).gait()
+  to = each(Preset.all.filter(preset => name_of(preset.gait()).limps().is_empty())).gait()
+
+  // Each preset's limp is 11.1% of its cycle, and 5% is left of that 55% of the way along.
+  for percent in 0..=100 {
+    expect name_of(blend(from, to, percent)).limps()
+      == if percent <= 55 { name_of(from).limps() } else { [] }
+  }
+}
+
+test "a blend's clips are as long as its two gaits call for, to within two frames" (
+  first: AnyGait,
+  second: AnyGait,
+  percent: Percent,
+  leg: Leg,
+) {
+  (from, to) = (first.gait(), second.gait())
+  mixed = blend(from, to, percent)
+  share = (
+    F64((100 - percent) * from.planted(leg)) / F64(from.frames)
+      + F64(percent * to.planted(leg)) / F64(to.frames)
+  ) / 100.0
+  expect F64(mixed.planted(leg)).is_near(share * F64(mixed.frames), 2.0)
+}

@@ -1,6 +1,6 @@
 // A gait is a looping cycle of frames, a clip for each hoof, and the ground that one cycle covers.
-import ./legs { Leg, Legs, each_leg }
-import ./limp { lameness }
+import ./legs { Leg, Legs, each_leg, partner_of }
+import ./limp { lameness, planted_frames }
 
 pub const min_frames = 8
 pub const max_frames = 64
@@ -145,7 +145,7 @@ pub fn Gait.retimed(self, frames: Frames) -> Gait {
   // wherever in the loop the clips happen to lie.
   clips = each_leg(leg => Clip {
     start: rounded_div(@lag(:left_hind, leg) * frames, @frames).floor_mod(frames),
-    planted: rounded_div(@planted(leg) * frames, @frames).clamp(1, frames - 1),
+    planted: planted_frames(@planted(leg), @planted(partner_of(leg)), @frames, frames),
   })
 
   Gait { frames, stride: @stride, clips }.shifted(rounded_div(@start(:left_hind) * frames, @frames))

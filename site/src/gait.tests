@@ -1,3 +1,4 @@
+import ./naming { name_of }
 import ./presets { Preset }
 import ./samples { AnyGait, gait_of }
 
@@ -42,4 +43,11 @@ test "a shift makes no difference to the rhythm that retiming gives" (
 ) {
   gait = sample.gait()
   expect gait.shifted(amount).retimed(frames).rhythm() == gait.retimed(frames).rhythm()
+}
+
+test "each preset has the same limps in a cycle of any length" {
+  gait = each(Preset.all).gait()
+  for frames in min_frames..=max_frames {
+    expect name_of(gait.retimed(frames)).limps() == name_of(gait).limps()
+  }
 }

@@ -1,7 +1,7 @@
 // Names a gait from the timing of its footfalls, roughly as Hildebrand classed them.
 import ./gait { Gait, shifting_keeps_the_rhythm }
 import ./legs { Leg }
-import ./limp { lameness }
+import ./limp { Severity, lameness, severity_of }
 
 pub table Pattern   | label: Str          | description: Str {
   walk              | "Walk"              | "Each hind hoof is followed by the fore hoof on its own side."
@@ -20,7 +20,6 @@ pub table Pattern   | label: Str          | description: Str {
 }
 
 pub type Side = left | right
-pub type Severity = slight | marked | severe
 
 // A sore leg is spared, so it's on the ground for less time than its partner.
 pub data Limp { leg: Leg, severity: Severity }
@@ -116,13 +115,6 @@ fn limp_in(gait: Gait, left: Leg, right: Leg) -> Limp? {
   difference = gait.planted(left) - gait.planted(right)
   severity = try severity_of(100 * difference.abs() / gait.frames)
   Limp { leg: if difference < 0 { left } else { right }, severity }
-}
-
-table severity_of(percent_of_cycle: Int) -> Severity? {
-  0..=4   => none
-  5..=12  => :slight
-  13..=21 => :marked
-  else    => :severe
 }
 
 // Such as "Canter, right lead".
