@@ -1,4 +1,4 @@
-import test_tabs { open_tab }
+import test_tabs { css, open_tab }
 import ./pages { choose_cow, clips_of, hold_lane, open_paused, text_of }
 
 with test_tabs
@@ -84,5 +84,18 @@ test "a saved clip that doesn't fit its cycle isn't loaded" {
   tab.store(:local, "film", stored.replace(`"planted":20`, `"planted":32`))
   tab.reload()
   expect tab.is_visible("Your saved gaits couldn't be read, so the cows have started over.")
+  expect clips_of(tab) == walk_clips
+}
+
+test "lengthening one cow's cycle doesn't give her another's clips" {
+  tab = open_paused()
+  choose_cow(tab, "Bess")
+  tab.click(css(".presets button", text: "Walk"))
+  tab.type("Cycle length", "8")
+  choose_cow(tab, "Daisy")
+  tab.press_in("Left fore clip", "right")
+  tab.type("Cycle length", "8")
+  choose_cow(tab, "Bess")
+  tab.type("Cycle length", "32")
   expect clips_of(tab) == walk_clips
 }
