@@ -1,4 +1,4 @@
-import test_tabs { css, open_tab }
+import test_tabs { BrowserTab, css, open_tab }
 import ./pages { choose_cow, clips_of, hold_lane, open_paused, text_of }
 
 with test_tabs
@@ -96,6 +96,49 @@ test "lengthening one cow's cycle doesn't give her another's clips" {
   tab.press_in("Left fore clip", "right")
   tab.type("Cycle length", "8")
   choose_cow(tab, "Bess")
+  tab.type("Cycle length", "32")
+  expect clips_of(tab) == walk_clips
+}
+
+type Detour = another_cow | undone_edit | undone_retiming | another_tab | reload | stride | blend
+
+// Both walks round to the same clips in 8 frames, so only what's remembered can tell them apart.
+fn shorten_a_different_walk(tab: BrowserTab) {
+  tab.click(css(".presets button", text: "Walk"))
+  tab.press_in("Left fore clip", "right")
+  tab.type("Cycle length", "8")
+  tab.press("enter")
+}
+
+test "a shortened cycle goes back to the clips that she had, whatever is done in between" {
+  tab = open_paused()
+  tab.type("Cycle length", "8")
+  tab.press("enter")
+  match each(Detour.all) {
+    :another_cow => {
+      choose_cow(tab, "Bess")
+      shorten_a_different_walk(tab)
+      choose_cow(tab, "Daisy")
+    }
+    :undone_edit => {
+      shorten_a_different_walk(tab)
+      for _ in 0..3 { tab.click("Undo") }
+    }
+    :undone_retiming => {
+      tab.type("Cycle length", "9")
+      tab.click("Undo")
+    }
+    :another_tab => {
+      other = open_paused()
+      choose_cow(other, "Bess")
+      shorten_a_different_walk(other)
+    }
+    :reload => tab.reload()
+    :stride => tab.type("Stride length", "1000")
+    :blend => for percent in ["50", "0"] { tab.type("Amount of blend", percent) }
+  }
+
+  expect clips_of(tab) == "1+5 3+5 5+5 7+5"
   tab.type("Cycle length", "32")
   expect clips_of(tab) == walk_clips
 }
