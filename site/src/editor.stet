@@ -17,9 +17,6 @@ var drag: Drag? = none
 // What a gesture has made so far. It's shown at once, and saved as one step when the gesture ends.
 var draft: Film? = none
 
-// The gait before its cycle's length was last changed.
-var before_retiming: Gait? = none
-
 pub var cow = Cow.daisy
 
 // Whether she's changing into her target and back. Any edit but a shift puts an end to that.
@@ -74,13 +71,11 @@ fn preview(changed: Film) {
   @is_in_transition = false
 }
 
-// Retiming rounds to whole frames, and rounding at each of many small changes would turn a walk
-// into a trot. So until the clips are edited, every change starts again from the same gait.
 pub fn preview_length(shown: Gait, frames: Frames) {
-  earlier = Gait { ..(@before_retiming else shown), stride: shown.stride }
-  source = if earlier.retimed(shown.frames) == shown { earlier } else { shown }
-  @before_retiming = source
-  preview_gait(source.retimed(frames))
+  changed = @current.with_length(@cow, shown, frames)
+
+  // Sliding back to where it began leaves a blend as a blend.
+  preview(if changed.gait(@cow) == @saved.value.gait(@cow) { @saved.value } else { changed })
 }
 
 pub fn finish_gesture() {

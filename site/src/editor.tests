@@ -142,3 +142,31 @@ test "a shortened cycle goes back to the clips that she had, whatever is done in
   tab.type("Cycle length", "32")
   expect clips_of(tab) == walk_clips
 }
+
+test "sliding a blend's cycle away and back changes nothing" {
+  tab = open_paused()
+  tab.type("Amount of blend", "50")
+  tab.hover("Cycle length")
+  tab.pointer_down()
+  width = tab.bounding_box("Cycle length").width
+  for x in [0.0, width, 0.31 * width] { tab.point_at("Cycle length", x, 10.0) }
+  tab.pointer_up()
+  expect tab.value("Cycle length") == "25" and tab.value("Amount of blend") == "50"
+}
+
+test "a film that was saved with no record of retiming still opens" {
+  tab = open_tab("/")
+  part = """
+    \{"own":\{"frames":8,"stride":900,"clips":\{"left_hind":\{"start":0,"planted":5},
+    "left_fore":\{"start":2,"planted":5},"right_hind":\{"start":4,"planted":5},
+    "right_fore":\{"start":6,"planted":5}}},"target":\{"preset":"trot"},"percent":0}
+    """
+  tab.store(
+    :local,
+    "film",
+    "\{\"frame_rate\":24,\"daisy\":{part},\"clover\":{part},\"bess\":{part}}",
+  )
+  tab.reload()
+  tab.type("Cycle length", "16")
+  expect clips_of(tab) == "1+10 5+10 9+10 13+10"
+}

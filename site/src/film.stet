@@ -1,7 +1,7 @@
 // What the animator has made: a gait for each cow in her film. The browser keeps this.
 import json { Json }
 import ./blend { Percent, blend, only_rhythms_are_blended, shifted_under }
-import ./gait { Gait }
+import ./gait { Frames, Gait }
 import ./grip { Grip }
 import ./measures { FrameRate }
 import ./naming { name_of }
@@ -29,7 +29,19 @@ pub fn targets_for(cow: Cow) -> List<Target> {
 }
 
 // How a cow moves: her own gait, blended some of the way toward a target.
-pub data Role { own: Gait, target: Target, percent: Percent = 0 }
+pub data Role {
+  own: Gait,
+  target: Target,
+  percent: Percent = 0,
+
+  // Retiming rounds to whole frames, and rounding at each of many small changes would turn a walk
+  // into a trot. So until her clips are edited, every change starts again from this gait.
+  before_retiming: Gait? = none,
+}
+
+fn Role.has_timing_of(self, gait: Gait) -> Bool {
+  gait.frames == @own.frames and gait.clips == @own.clips
+}
 
 pub data Film { frame_rate: FrameRate, daisy: Role, clover: Role, bess: Role }
 pub Film is Json
@@ -80,7 +92,18 @@ pub fn Film.with_gait(self, cow: Cow, changed: Gait) -> Film {
   claim result.gait(cow) == changed
 
   if changed == @gait(cow) { return self }
-  @with_role(cow, Role { ..@role(cow), own: changed, percent: 0 })
+  role = @role(cow)
+  before_retiming = if role.has_timing_of(changed) { role.before_retiming } else { none }
+  @with_role(cow, Role { own: changed, target: role.target, before_retiming })
+}
+
+// Changes the cycle's length for `shown`, which is her gait or a stride of her transition.
+pub fn Film.with_length(self, cow: Cow, shown: Gait, frames: Frames) -> Film {
+  role = @role(cow)
+  source = if role.has_timing_of(shown) { role.before_retiming else shown } else { shown }
+  own = Gait { ..source.retimed(frames), stride: shown.stride }
+  before_retiming = if frames == source.frames { none } else { some(source) }
+  @with_role(cow, Role { own, target: role.target, before_retiming })
 }
 
 // Moves what's held by some frames of `shown`, which is her gait or a stride of her transition.
@@ -91,7 +114,11 @@ pub fn Film.with_grip_moved(self, cow: Cow, shown: Gait, grip: Grip, frames: Int
 
   // A shift leaves a blend as a blend. Making that her own gait could rename her, or another cow.
   role = @role(cow)
-  @with_role(cow, Role { ..role, own: shifted_under(role.own, shown, frames) })
+  @with_role(cow, Role {
+    ..role,
+    own: shifted_under(role.own, shown, frames),
+    before_retiming: none,
+  })
 }
 
 // Dragging the bottom lane of the cow `moved` changes no cow's name, at any amount of blend. That's
