@@ -54,3 +54,25 @@ test "a slight limp stays slight as the cycle is shortened" {
   tab.type("Cycle length", "30")
   expect text_of(tab, "#soundness") == "with a slight limp on the left hind"
 }
+
+test "a preset becomes her own gait, even if her blend already looks like it" {
+  preset = each(Preset.all)
+  tab = open_paused()
+  tab.type("Blend toward", preset.label)
+  tab.type("Amount of blend", "100")
+  tab.click(css(".presets button", text: preset.label))
+  tab.type("Blend toward", "Clover's own gait")
+  expect text_of(tab, ".presets [aria-pressed=true]") == preset.label
+  expect tab.value("Amount of blend") == "0"
+}
+
+test "a preset starts again, even if her retimed gait already looks like it" {
+  tab = open_paused()
+  tab.type("Cycle length", "64")
+  tab.press_in("Left fore clip", "left")
+  tab.type("Cycle length", "32")
+  expect text_of(tab, ".presets [aria-pressed=true]") == "Walk"
+  tab.click(css(".presets button", text: "Walk"))
+  tab.type("Cycle length", "64")
+  expect clips_of(tab) == "1+42 17+42 33+42 49+42"
+}
