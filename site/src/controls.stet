@@ -1,5 +1,6 @@
 // The controls for the gait as a whole.
 import ./editor
+import ./film { Role }
 import ./gait { Frames, Gait, Stride, max_frames, max_stride, min_frames, min_stride }
 import ./measures { frame_rates, longest_stride, meters }
 import ./playback
@@ -13,7 +14,7 @@ pub view Controls() {
         <button
           class="small"
           aria-pressed={playback.shown_gait == preset.gait()}
-          on.click={editor.set_gait(preset.gait())}
+          on.click={editor.set_role(Role { own: preset.gait(), target: editor.role.target })}
         >
           {preset.label}
         </button>
