@@ -170,3 +170,23 @@ test "a film that was saved with no record of retiming still opens" {
   tab.type("Cycle length", "16")
   expect clips_of(tab) == "1+10 5+10 9+10 13+10"
 }
+
+test "an interrupted touch doesn't leave a stride on show that isn't saved" {
+  tab = open_paused()
+  tab.finger_down("Stride length", 100.0, 10.0)
+  tab.finger_move("Stride length", 200.0, 10.0)
+  tab.cancel_touch()
+  shown = tab.value("Stride length")
+  tab.reload()
+  expect tab.value("Stride length") == shown
+}
+
+test "scrolling a phone from a slider doesn't change her stride" {
+  tab = open_paused()
+  tab.resize(390, 600)
+  tab.focus("Stride length")
+  tab.finger_down("Stride length", 250.0, 10.0)
+  tab.finger_move("Stride length", 250.0, 200.0)
+  tab.finger_up()
+  expect tab.value("Stride length") == "1500"
+}
