@@ -190,3 +190,33 @@ test "scrolling a phone from a slider doesn't change her stride" {
   tab.finger_up()
   expect tab.value("Stride length") == "1500"
 }
+
+test "no control edits her with a touch that scrolls the page or is interrupted" {
+  set_time_limit(120s)
+  control =
+    each("Stride length", "Cycle length", "Amount of blend", "Left hind clip", "All four clips")
+  tab = open_paused()
+  tab.resize(390, 600)
+  tab.focus(control)
+  tab.finger_down(control, 250.0, 10.0)
+  if each(true, false) {
+    tab.finger_move(control, 250.0, 200.0)
+    tab.finger_up()
+  } else {
+    tab.finger_move(control, 200.0, 10.0)
+    tab.cancel_touch()
+  }
+
+  expect clips_of(tab) == walk_clips and tab.is_disabled("Undo")
+  expect ["Stride length", "Cycle length", "Amount of blend"].map(slider => tab.value(slider))
+    == ["1500", "32", "0"]
+}
+
+test "a finger that's lifted from a slider does set it" {
+  tab = open_paused()
+  tab.finger_down("Stride length", 100.0, 10.0)
+  tab.finger_move("Stride length", 400.0, 10.0)
+  tab.finger_up()
+  tab.reload()
+  expect tab.value("Stride length") == "3600"
+}
