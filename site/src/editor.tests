@@ -200,7 +200,7 @@ test "no control edits her with a touch that scrolls the page or is interrupted"
   tab.focus(control)
   tab.finger_down(control, 250.0, 10.0)
   if each(true, false) {
-    tab.finger_move(control, 250.0, 200.0)
+    tab.finger_move(control, 250.0, -90.0)
     tab.finger_up()
   } else {
     tab.finger_move(control, 200.0, 10.0)
@@ -215,7 +215,7 @@ test "no control edits her with a touch that scrolls the page or is interrupted"
 test "a finger that's lifted from a slider does set it" {
   tab = open_paused()
   tab.finger_down("Stride length", 100.0, 10.0)
-  tab.finger_move("Stride length", 400.0, 10.0)
+  tab.finger_move("Stride length", 310.0, 10.0)
   tab.finger_up()
   tab.reload()
   expect tab.value("Stride length") == "3600"

@@ -14,6 +14,7 @@ pub view Slider(label: Str, reading: Str, amount: Int, on.slide: Int, ...input) 
       on.input={on.slide(value)}
       on.change={editor.finish_gesture()}
       on.pointerup={editor.finish_gesture()}
+      on.pointercancel={editor.cancel_gesture()}
     />
   </div>
 }
