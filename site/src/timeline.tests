@@ -1,4 +1,4 @@
-import test_tabs { css, open_blank_tab, wait }
+import test_tabs { BrowserTab, css, open_blank_tab, wait }
 import ./pages { attribute_of, open_paused, text_of }
 
 with test_tabs
@@ -67,4 +67,25 @@ test "the playhead and the counts of hooves line up with the frames" {
   expect ((playhead.x + playhead.width / 2.0 - lane.x) / lane.width * 32.0).is_near(6.5, 0.05)
   lengths = tab.bounding_boxes(css(".span")).map(box => (box.width / lane.width * 32.0).round())
   expect lengths == [5.0, 3.0, 5.0, 3.0, 5.0, 3.0, 5.0, 3.0]
+}
+
+// Steps on to the first frame of the stride that's this far through her transition.
+fn step_to_stride(tab: BrowserTab, percent: Str) {
+  tab.click("Play as a transition")
+  tab.click("Pause")
+  while tab.value("Amount of blend") != percent { tab.click("Next frame") }
+}
+
+test "in a transition, a lane counts the frames that its hoof is really down for" {
+  tab = open_paused()
+  tab.type("Blend toward", "Gallop")
+  step_to_stride(tab, "20")
+  sum = text_of(tab, ".leg-right_hind .sum")
+  var down = 0
+  for _ in 0..28 {
+    down += tab.count(css(".foot.planted.leg-right_hind"))
+    tab.click("Next frame")
+  }
+
+  expect sum == "{down} down + {28 - down} up = 28"
 }
