@@ -1,4 +1,5 @@
-import test_tabs { BrowserTab, css, open_blank_tab, wait }
+import test_tabs { BoundingBox, BrowserTab, css, open_blank_tab, wait }
+import ./legs { Leg }
 import ./pages { attribute_of, open_paused, text_of }
 
 with test_tabs
@@ -88,4 +89,31 @@ test "in a transition, a lane counts the frames that its hoof is really down for
   }
 
   expect sum == "{down} down + {28 - down} up = 28"
+}
+
+// Which of some boxes in a lane, if any, is drawn over the middle of a frame.
+fn box_over(boxes: [BoundingBox], lane: BoundingBox, frame: Int, frames: Int) -> Int? {
+  x = lane.x + (F64(frame) + 0.5) / F64(frames) * lane.width
+  boxes.find_where(box => box.x < x < box.x + box.width)
+}
+
+test "on each frame of a transition, the lanes show the hooves that the top view does" {
+  set_time_limit(180s)
+  tab = open_paused()
+  tab.click(css(".presets button", text: "Amble"))
+  tab.type("Blend toward", each("Trot", "Gallop"))
+  step_to_stride(tab, "20")
+  lane = tab.bounding_box("All four clips")
+  for _ in 0..5 {
+    frames = tab.value("Cycle length").to_int() else panic("a cycle has a length")
+    clips = Leg.all.map(leg => tab.bounding_boxes(css(".leg-{leg.name} .clip")))
+    (spans, counts) = (tab.bounding_boxes(css(".span")), tab.texts(css(".span")))
+    for frame in 0..frames {
+      down = Leg.all.filter(leg => tab.count(css(".foot.planted.leg-{leg.name}")) == 1)
+      expect Leg.all.filter(leg => box_over(clips[Int(leg)], lane, frame, frames) is not none)
+        == down
+      expect box_over(spans, lane, frame, frames).map(i => counts[i]) == "{down.size}"
+      tab.click("Next frame")
+    }
+  }
 }
