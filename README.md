@@ -54,14 +54,17 @@ handler, so it's only tested that the controls call the proved code and the page
 - **Proved:** in a transition, each leg takes one step for each stride's clip, and those add up
   exactly to the whole transition, there and back. The hoof lands and lifts on the frames nearest to
   that clip's ends, except that it always gets one frame down and one up (`walk.stet`, `steps.stet`).
+- **Proved:** in any walk, the timeline's clips cover just the frames on which each hoof is down
+  (`chart.stet`). Counting those for the figures beside the lanes is only tested.
 - **Checked at run time:** that a transition's landings leave room for those two frames. If they
   didn't, it would panic. No test has found a transition that does.
 
-**In a transition, a hoof can be down or up against the clip on show.** The timeline shows one
-stride's clips, but a step that runs past the end of the loop is finished in the next stride, and a
-clip that has gone round the end of the loop is played a stride early or late. It's proved that any
-other clip is played just where it's shown, and that these keep their share of the cycles that
-they're played in, to within a frame.
+**In a transition, the lanes show the steps that she takes, which can differ from the stride's own
+gait.** A step that runs past the end of the loop is finished in the next stride, and a clip that has
+gone round the end of the loop is played a stride early or late. It's proved that any other clip is
+played just where its gait has it, and that these keep their share of the cycles that they're played
+in, to within a frame. The card, the export's name for a stride, the clips that a screen reader
+hears and any edit all go by the stride's own gait.
 
 How many frames differ is only tested. From Walk to Trot and back it's 14 in all, in 400 frames, and
 at most 2 for one hoof in one stride. Between any two presets it's at most 7. In the first, ninth and
@@ -122,7 +125,7 @@ It's all in site/src, with each file's tests and styles beside it.
 | Part | Files |
 |-|-|
 | Gaits | `legs`, `gait`, `presets`, `grip`, `limp`, `naming`, `measures`, `blend`, `film` |
-| Movement | `route`, `steps`, `track`, `walk`, `footing`, `playhead`, `player`, `shot` |
+| Movement | `route`, `steps`, `track`, `walk`, `footing`, `playhead`, `player`, `chart`, `shot` |
 | The cow's body | `point`, `skeleton`, `leg_outline` |
 | State | `editor`, `playback`, `hoofbeats`, `commands` |
 | Views | `app`, and the rest |

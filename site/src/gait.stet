@@ -47,26 +47,7 @@ pub fn Gait.is_planted(self, leg: Leg, frame: Int) -> Bool {
   (frame - @start(leg)).floor_mod(@frames) < @planted(leg)
 }
 
-pub fn Gait.hooves_down(self, frame: Int) -> Int { Leg.all.count(leg => @is_planted(leg, frame)) }
-
-pub data SupportSpan { hooves_down: Int, frames: Int }
-
-// The cycle, cut wherever the number of hooves on the ground changes.
-pub fn Gait.support_spans(self) -> List<SupportSpan> {
-  var spans = List<SupportSpan>()
-  for frame in 0..@frames {
-    hooves_down = @hooves_down(frame)
-    if spans.last()?.hooves_down != hooves_down {
-      spans.push(SupportSpan { hooves_down, frames: 0 })
-    }
-
-    spans[spans.size - 1].frames += 1
-  }
-
-  spans
-}
-
-// Counting the frames one by one gives the figures that the timeline shows.
+// Counting the frames one by one gives the clip's length, and the rest of the cycle.
 pub proof fn planted_and_swinging_add_up(gait: Gait, leg: Leg) {
   spec down = range_list(0, gait.frames).count(frame => gait.is_planted(leg, frame))
   spec up = range_list(0, gait.frames).count(frame => not gait.is_planted(leg, frame))

@@ -6,7 +6,8 @@ const walk = Preset.walk.gait()
 
 test "a clip that runs past the end of the cycle goes on at its beginning" {
   gait = gait_of(8, [6, 0, 0, 0], [4, 1, 1, 2])
-  expect List.filled_by(8, frame => gait.hooves_down(frame)) == [4, 2, 0, 0, 0, 0, 1, 1]
+  expect List.filled_by(8, frame => Leg.all.count(leg => gait.is_planted(leg, frame)))
+    == [4, 2, 0, 0, 0, 0, 1, 1]
   expect gait.is_planted(:left_hind, -1) and not gait.is_planted(:left_hind, 10)
 }
 

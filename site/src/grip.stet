@@ -1,4 +1,5 @@
 // What a press on the timeline takes hold of, and what moving that does to the gait.
+import ./chart { Chart }
 import ./gait { Gait }
 import ./legs { Leg }
 
@@ -9,13 +10,17 @@ const handle_pixels = 14.0
 
 // The grip that's `x` pixels along a lane. Anywhere but a handle moves the whole clip, so that even
 // one of a single frame is easy to catch.
-pub fn grip_at(gait: Gait, leg: Leg, x: F64, lane_width: F64) -> Grip {
-  frame_width = lane_width / F64(gait.frames)
-  clip_width = F64(gait.planted(leg)) * frame_width
-  into_clip = (x - F64(gait.start(leg)) * frame_width).floor_mod(lane_width)
-  handle = min(handle_pixels, clip_width / 3.0)
-  if into_clip < handle { return :landing(leg) }
-  if clip_width - handle <= into_clip <= clip_width { :lift(leg) } else { :clip(leg) }
+pub fn grip_at(chart: Chart, leg: Leg, x: F64, lane_width: F64) -> Grip {
+  frame_width = lane_width / F64(chart.frames)
+  for clip in chart.clips.at(leg) {
+    clip_width = F64(clip.planted) * frame_width
+    into_clip = x - F64(clip.start) * frame_width
+    handle = min(handle_pixels, clip_width / 3.0)
+    if 0.0 <= into_clip < handle { return :landing(leg) }
+    if clip_width - handle <= into_clip <= clip_width { return :lift(leg) }
+  }
+
+  :clip(leg)
 }
 
 pub fn Grip.move(self, gait: Gait, frames: Int) -> Gait {

@@ -1,38 +1,39 @@
 // The rows of the timeline. Each has a name, a lane that spans the cycle, and a summary.
+import ./chart { Chart }
 import ./editor
-import ./gait { Gait }
 import ./grip { Grip, grip_at }
 import ./legs { Leg }
 import ./playback
 
 pub fn percent_of(part: Int, whole: Int) -> F64 { 100.0 * F64(part) / F64(whole) }
 
-pub view LegLane(gait: Gait, leg: Leg) {
+pub view LegLane(chart: Chart, leg: Leg) {
+  live planted = chart.planted(leg)
+
   <div class="track leg-{leg.name}">
     <span class="name" class.down={playback.pose.hooves.at(leg).is_planted()}>{leg.label}</span>
-    <Lane gait={gait} leg={leg} label="{leg.label} clip">
-      // The copy that's a cycle earlier shows whatever part of the clip has wrapped round.
-      for cycle in [-1, 0] {
+    <Lane chart={chart} leg={leg} label="{leg.label} clip">
+      for i, clip in chart.clips.at(leg) key i {
         <div
           class="clip"
-          style.left="{percent_of(gait.start(leg) + cycle * gait.frames, gait.frames)}%"
-          style.width="{percent_of(gait.planted(leg), gait.frames)}%"
+          style.left="{percent_of(clip.start, chart.frames)}%"
+          style.width="{percent_of(clip.planted, chart.frames)}%"
         ></div>
       }
     </Lane>
-    <span class="sum">"{gait.planted(leg)} down + {gait.swinging(leg)} up = {gait.frames}"</span>
+    <span class="sum">"{@planted} down + {chart.frames - @planted} up = {chart.frames}"</span>
   </div>
 }
 
-pub view SupportLane(gait: Gait) {
+pub view SupportLane(chart: Chart) {
   <div class="track">
     <span class="name">"All four"</span>
-    <Lane gait={gait} leg={none} label="All four clips">
-      for i, span in gait.support_spans() key i {
+    <Lane chart={chart} leg={none} label="All four clips">
+      for i, span in chart.support_spans() key i {
         <span
           class="span"
           style.--down={span.hooves_down}
-          style.width="{percent_of(span.frames, gait.frames)}%"
+          style.width="{percent_of(span.frames, chart.frames)}%"
         >
           "{span.hooves_down}"
         </span>
@@ -43,9 +44,9 @@ pub view SupportLane(gait: Gait) {
 }
 
 // A lane that moves one leg's clip, or all four if it has no leg.
-view Lane(gait: Gait, leg: Leg?, label: Str, children: view()) {
+view Lane(chart: Chart, leg: Leg?, label: Str, children: view()) {
   fn press(event: PointerEvent) {
-    held = leg.map(it => grip_at(gait, it, event.x, event.width)) else Grip.all_four
+    held = leg.map(it => grip_at(chart, it, event.x, event.width)) else Grip.all_four
     editor.grab(held, playback.shown_gait, event)
   }
 
@@ -66,15 +67,16 @@ view Lane(gait: Gait, leg: Leg?, label: Str, children: view()) {
   }
 
   first = leg else Leg.left_hind
+  gait = playback.shown_gait
 
   <div
     class="lane"
-    style.--frames={gait.frames}
+    style.--frames={chart.frames}
     role="slider"
     tabindex="0"
     aria-label={label}
     aria-valuemin="1"
-    aria-valuemax={gait.frames}
+    aria-valuemax={chart.frames}
     aria-valuenow={gait.start(first) + 1}
     aria-valuetext="{first.label} lands on frame {gait.start(first) + 1} and stays for {gait.planted(first)}"
     on.pointerdown={press(event)}

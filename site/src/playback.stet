@@ -1,4 +1,5 @@
 // Which frame is showing, and the clock that moves it on.
+import ./chart { Chart }
 import ./editor
 import ./hoofbeats
 import ./legs { Leg }
@@ -19,10 +20,12 @@ pub var speed = Speed.full
 pub live is_playing = @player.is_playing()
 live playhead = @player.playhead
 live route = editor.movement.route
-pub live shown_gait = @route.gait_in(@playhead.cycle)
+live cycle = @playhead.cycle
+pub live shown_gait = @route.gait_in(@cycle)
+pub live chart = Chart(editor.movement, @cycle)
 
 pub live shown_percent = if editor.is_in_transition {
-  transition_percent(@playhead.cycle)
+  transition_percent(@cycle)
 } else {
   editor.role.percent
 }

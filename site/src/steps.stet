@@ -179,8 +179,8 @@ pub spec fn wraps(from: Gait, to: Gait, leg: Leg) -> Int {
   if jump < -from.frames * to.frames { 1 } else { 0 }
 }
 
-// A clip is just where the timeline shows it, unless it runs past the end of the loop or has gone
-// round it.
+// A clip is played just where its stride's gait has it, unless it runs past the end of the loop or
+// has gone round it.
 pub proof fn a_clip_inside_its_cycle_is_exact(route: Route, leg: Leg, cycle: Int) {
   require 0 <= cycle < route.gaits.size and drift(route, leg, cycle) == 0
 

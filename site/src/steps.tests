@@ -64,7 +64,7 @@ test "that holds between any two presets, and for the shortest and longest clips
   for leg in Leg.all { expect follows_the_model(walk, leg) }
 }
 
-// On how many frames of a cycle the hoof is down or up against the clip that the timeline shows.
+// On how many frames of a cycle the hoof is down or up against that stride's own clip.
 fn frames_off(walk: Walk, leg: Leg, cycle: Int) -> Int {
   gait = walk.route.gait_in(cycle)
   first = walk.route.first_frame(cycle)
@@ -81,7 +81,7 @@ fn frames_off_by_leg_and_cycle(from: Preset, to: Preset) -> List<Int> {
   Leg.all.flat_map(leg => List.filled_by(16, cycle => frames_off(walk, leg, cycle)))
 }
 
-test "hooves stray from the timeline as far as README.md says" {
+test "hooves stray from their stride's clips as far as README.md says" {
   walk_to_trot = frames_off_by_leg_and_cycle(:walk, :trot)
   expect (walk_to_trot.sum(), walk_to_trot.max()) == (14, some(2))
   all = Preset.all.flat_map(
@@ -90,11 +90,7 @@ test "hooves stray from the timeline as far as README.md says" {
   expect all.max() == 7
 }
 
-test "no hoof strays from the timeline once she has settled" (
-  from: AnyGait,
-  to: AnyGait,
-  leg: Leg,
-) {
+test "no hoof strays from its clip once she has settled" (from: AnyGait, to: AnyGait, leg: Leg) {
   walk = Walk.transition(from.gait(), to.gait())
   for cycle in [0, 8, 15] { expect frames_off(walk, leg, cycle) == 0 }
 }

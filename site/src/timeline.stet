@@ -9,8 +9,8 @@ pub view Timeline() {
     <Transport/>
     <div class="tracks">
       <Ruler frames={playback.shown_gait.frames}/>
-      for leg in Leg.all { <LegLane gait={playback.shown_gait} leg={leg}/> }
-      <SupportLane gait={playback.shown_gait}/>
+      for leg in Leg.all { <LegLane chart={playback.chart} leg={leg}/> }
+      <SupportLane chart={playback.chart}/>
     </div>
   </section>
 }

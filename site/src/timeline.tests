@@ -1,6 +1,6 @@
 import test_tabs { BoundingBox, BrowserTab, css, open_blank_tab, wait }
 import ./legs { Leg }
-import ./pages { attribute_of, open_paused, text_of }
+import ./pages { attribute_of, clips_of, drag_lane, open_paused, text_of }
 
 with test_tabs
 
@@ -116,4 +116,15 @@ test "on each frame of a transition, the lanes show the hooves that the top view
       tab.click("Next frame")
     }
   }
+}
+
+test "in a transition, a clip's end is taken hold of where it's drawn" {
+  tab = open_paused()
+  tab.type("Blend toward", "Gallop")
+  step_to_stride(tab, "20")
+  expect clips_of(tab) == "1+16 9+16 13+16 21+16"
+
+  // This much is left of the right hind's last step. The stride's own clip ends with its cycle.
+  drag_lane(tab, "Right hind clip", 3.8, 5.8)
+  expect clips_of(tab) == "1+16 9+16 13+18 21+16"
 }
