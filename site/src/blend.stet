@@ -23,7 +23,6 @@ pub fn shifted_under(from: Gait, mixed: Gait, frames: Int) -> Gait {
   now = rounded_div(mixed.start(:left_hind) * from.frames, mixed.frames)
   wanted = rounded_div((mixed.start(:left_hind) + frames) * from.frames, mixed.frames)
   amount = if wanted == now { frames.clamp(-1, 1) } else { wanted - from.start(:left_hind) }
-  proof shifting_keeps_the_rhythm(from, amount)
   from.shifted(amount)
 }
 

@@ -157,7 +157,6 @@ pub proof fn a_leg_is_called_as_lame_as_it_is(gait: Gait, leg: Leg) {
     == if limp is some(named) and named.leg == leg { 1 + Int(named.severity) } else { 0 }
 
   limps_are_graded_from_5_13_and_22_percent(gait)
-  only_a_spared_leg_is_called_lame(gait)
 }
 
 spec fn grade(gait: Gait, left: Leg, right: Leg) -> Severity? {
