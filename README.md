@@ -16,7 +16,8 @@ It's written in Stet, whose pages are experimental. It has been tried only in Ch
 - **Choose a cow.** Daisy walks, Clover has a slight limp, and Bess trots. Each keeps her own gait
   in your browser, and there are nine presets to start again from.
 - **Drag a clip** to change when that hoof lands, or drag an end to change how long it stays down.
-  The bottom lane moves all four. Set the stride and the cycle with the sliders.
+  The bottom lane moves all four. Set the stride and the cycle with the sliders. Until you edit her
+  clips, each change of cycle starts again from the same ones, so going back loses nothing.
 - **For a limp,** shorten one clip by a few frames. She arches her back and nods, and the page names
   the leg. Turn on Hoofbeats to hear it.
 - **Blend** toward a preset or another cow with the slider, or play the change as a transition, over
@@ -25,7 +26,8 @@ It's written in Stet, whose pages are experimental. It has been tried only in Ch
   each sole, in meters, with x forward, y to her left and z up. Frames count from 1. Subtract
   `body_x` for a walk on the spot.
 
-Press ? for the keys. Every edit can be undone, until the page is reloaded or another tab saves.
+Press ? for the keys. The last 1,000 edits can be undone, until the page is reloaded or another tab
+saves.
 
 ## The rules
 
@@ -54,10 +56,10 @@ handler, so it's only tested that the controls call the proved code and the page
 - **Proved:** in a transition, each leg takes one step for each stride's clip, and those add up
   exactly to the whole transition, there and back. The hoof lands and lifts on the frames nearest to
   that clip's ends, except that it always gets one frame down and one up (`walk.stet`, `steps.stet`).
-- **Proved:** in any walk, the timeline's clips cover just the frames on which each hoof is down
-  (`chart.stet`). Counting those for the figures beside the lanes is only tested.
 - **Checked at run time:** that a transition's landings leave room for those two frames. If they
   didn't, it would panic. No test has found a transition that does.
+- **Proved:** in any walk, the timeline's clips cover just the frames on which each hoof is down
+  (`chart.stet`). Counting those for the figures beside the lanes is only tested.
 
 **In a transition, the lanes show the steps that she takes, which can differ from the stride's own
 gait.** A step that runs past the end of the loop is finished in the next stride, and a clip that has
@@ -68,8 +70,7 @@ hears and any edit all go by the stride's own gait.
 
 How many frames differ is only tested. From Walk to Trot and back it's 14 in all, in 400 frames, and
 at most 2 for one hoof in one stride. Between any two presets it's at most 7. In the first, ninth and
-last of any transition's 16 strides it's none. Very unlike gaits can differ for most of a stride: the
-worst of 60,000 random pairs had 49 frames of 63.
+last of any transition's 16 strides it's none. Very unlike gaits can differ for most of a stride.
 
 ### Shifting all four clips by the same amount never changes the gait's name
 
@@ -85,11 +86,11 @@ worst of 60,000 random pairs had 49 frames of 63.
 - **Proved:** limps are graded at exactly the borders below, and a leg is called lame only if it's
   down for less time than its partner. A trot, pace, canter, bound or pronk has the shared beats that
   its name implies, by the border below (`naming.stet`).
-- **Proved:** no leg has a worse grade of limp in a blend than it has in both of its gaits, and a
-  pair that's even in both is even in between (`blend.stet`). Changing the cycle's length makes no
-  limp, and none worse (`gait.stet`).
-- **Only tested:** that the presets' limps keep their grade in any cycle, and fade evenly in a blend.
-  A very short cycle or clip can leave no room for a limp's grade, and it's then milder.
+- **Proved:** a leg's limp in a blend is graded no worse than the worse of its grades in the two
+  gaits, and a pair that's even in both is even in between (`blend.stet`). A retimed gait has no
+  worse a limp than the gait that it was worked out from (`gait.stet`).
+- **Only tested:** that the presets' limps keep their grade in any cycle, and fade just once in a
+  blend. A very short cycle or clip can leave no room for a limp's grade, and it's then milder.
 - **Only tested:** the rest of what picks a pattern and its lead, and the border of "in the fore
   print". That border, and each one below for a name or a limp, is tested at the nearest values on
   both sides.
@@ -105,7 +106,14 @@ test shows only that she walks on with them turned on.
   moving, a planted hoof waits for its next step, or takes a quick extra one if it's over 20 cm out.
   It goes on waiting if she's then paused, stepped or scrubbed. An edit during a pause that changes
   the frame shows it exactly, so that does move her hooves. Choosing another cow, Undo and ending a
-  transition count as edits.
+  transition count as edits. The prints behind her are redrawn at once, so a hoof that's waiting is
+  off its print, and off its place in the export.
+- **Should an edit in a transition replace her own gait?** It ends the transition, and the stride
+  that was showing becomes her own gait, with the edit. Only Undo brings the old one back.
+- **Should a blend's name change only once?** It's the name of the clips after rounding to whole
+  frames, so near a border it can go back and forth. Walk to Trot is an amble from 76% to 80%.
+- **Is the browser's storage enough?** It has the only copy of the gaits, since an export can't be
+  read back in. A browser that's killed can lose its last minute of saves.
 - **Shifting a blend or a transition shifts her own gait under it,** so that nobody is renamed. If
   her own cycle is shorter than the one on show, the clips may move several frames at a time.
 - **Every hoof lands once in a cycle,** so she can't stand still or hop on three legs.
