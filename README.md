@@ -100,23 +100,43 @@ the legs' reach, dragging, Undo and saving. That a saved gait's clips fit its cy
 it's read. Her look was checked by eye in still pictures. Nobody has listened to the hoofbeats, and a
 test shows only that she walks on with them turned on.
 
+## A shot's rules
+
+Each cow has a shot of 1 to 10 parts. A part is 1 to 20 strides of a preset or of any cow's gait,
+blend included, or a stand of 1 to 600 frames. It follows later edits to that cow. She begins, in old
+saves too, with a stand of 24, 4 strides of her gait and a stand of 24. Shots are saved and undone as
+gaits are, and a preset leaves them alone.
+
+- **Through a stand, all four hooves are planted and her body stays where it is.** She stands square.
+- **A planted hoof never slides anywhere in a shot,** in the picture or the export.
+- **Shifting all four of any cow's clips changes no stride's name in any shot,** and no part's first
+  frame or distance.
+- **Between two gaits is a change** of 1 to 8 strides, and 3 at first. Stride k of n is the blend at
+  100k/(n+1) percent, rounded, and the later gait is shifted to line up with the earlier.
+- **Between a stand and a gait is a starting or stopping stride,** with that gait's frames and half
+  its stride. Her speed changes steadily, and no hoof steps backward. Two stands have no join.
+- **Outside a part's first two and last two strides,** each hoof is down just when its clip says.
+- **A shot plays once,** and Play on its last frame cuts back to frame 1. An edit keeps the frame's
+  number, or goes to the last frame if that one is gone.
+- **Her gait can't be edited while her shot is showing,** and Export then gives the whole shot.
+
 ## Where the brief is silent
 
-- **Is an edit a slide?** An edit makes a new walk, with its prints in new places. While she's
-  moving, a planted hoof waits for its next step, or takes a quick extra one if it's over 20 cm out.
-  It goes on waiting if she's then paused, stepped or scrubbed. An edit during a pause that changes
-  the frame shows it exactly, so that does move her hooves. Choosing another cow, Undo and ending a
-  transition count as edits. The prints behind her are redrawn at once, so a hoof that's waiting is
-  off its print, and off its place in the export.
-- **Should an edit in a transition replace her own gait?** It ends the transition, and the stride
-  that was showing becomes her own gait, with the edit. Only Undo brings the old one back.
-- **Should a blend's name change only once?** It's the name of the clips after rounding to whole
-  frames, so near a border it can go back and forth. Walk to Trot is an amble from 76% to 80%.
-- **Is the browser's storage enough?** It has the only copy of the gaits, since an export can't be
-  read back in. A browser that's killed can lose its last minute of saves.
+- **An edit isn't a slide.** It makes a new walk, with its prints in new places. While she's moving
+  in her loop, a planted hoof waits for its next step, or takes a quick extra one if it's over 20 cm
+  out. It goes on waiting if she's then paused, stepped or scrubbed. An edit during a pause that
+  changes the frame shows it exactly, so that does move her hooves. Choosing another cow, Undo and
+  ending a transition count as edits. The prints behind her are redrawn at once, so a hoof that's
+  waiting is off its print, and off its place in the export.
+- **An edit in a transition replaces her gait.** It ends the transition, and the stride that was
+  showing becomes her own gait, with the edit. Only Undo brings the old one back.
+- **A name follows the rounded clips.** A blend is named after rounding to whole frames, so near a
+  border its name can go back and forth. Walk to Trot is an amble from 76% to 80%.
+- **The browser keeps the work.** It has the only copy of the gaits and shots, since an export can't
+  be read back in. A browser that's killed can lose its last minute of saves.
 - **Shifting a blend or a transition shifts her own gait under it,** so that nobody is renamed. If
   her own cycle is shorter than the one on show, the clips may move several frames at a time.
-- **Every hoof lands once in a cycle,** so she can't stand still or hop on three legs.
+- **Every hoof lands once in a cycle,** so she can't hop on three legs, and stands only in a shot.
 - **A stride that's too long stretches her legs,** and never moves a hoof. The page says so, and
   offers a stride that she can reach.
 - **The names follow Hildebrand's scheme loosely,** with borders chosen for this page. Landings
