@@ -39,7 +39,7 @@ handler, so it's only tested that the controls call the proved code and the page
 ### A planted hoof never slides along the ground
 
 - **Proved:** a hoof that's on the ground for two frames running is in the same place on both, in
-  any gait, blend or transition (`walk.stet`) and in the rows that are exported (`shot.stet`).
+  any gait, blend or transition (`walk.stet`) and in the rows that are exported (`export.stet`).
 - **Proved:** so it is in the pose on show, as she's played or stepped forward or back. Play, Pause
   and an edit as she plays move no hoof. A scrub moves none that's down all the way, unless it needs
   the extra step that's described below. Once she has caught up with an edit, she's posed as she's
@@ -153,7 +153,7 @@ It's all in site/src, with each file's tests and styles beside it.
 | Part | Files |
 |-|-|
 | Gaits | `legs`, `gait`, `presets`, `grip`, `limp`, `naming`, `measures`, `blend`, `film` |
-| Movement | `route`, `steps`, `track`, `walk`, `footing`, `playhead`, `player`, `chart`, `shot` |
+| Movement | `route`, `steps`, `track`, `walk`, `footing`, `playhead`, `player`, `chart`, `export` |
 | The cow's body | `point`, `skeleton`, `leg_outline` |
 | State | `editor`, `playback`, `hoofbeats`, `commands` |
 | Views | `app`, and the rest |

@@ -5,12 +5,12 @@ import extra/data_table
 import widgets/dialog
 import ./editor
 import ./legs { Leg }
-import ./shot { Shot, ShotFrame, StrideCount }
+import ./export { Export, ExportedFrame, StrideCount }
 import ./walk { one_way_cycles }
 
 pub view ExportDialog(on.close) {
   var strides: StrideCount? = if editor.is_in_transition { one_way_cycles } else { 1 }
-  live exported = @strides.map(count => Shot(editor.movement, count, editor.frame_rate))
+  live exported = @strides.map(count => Export(editor.movement, count, editor.frame_rate))
 
   fn download(text: Text?, extension: Str) {
     contents = text else return
@@ -48,7 +48,7 @@ pub view ExportDialog(on.close) {
   </dialog.Dialog>
 }
 
-fn summary(exported: Shot) -> Text {
+fn summary(exported: Export) -> Text {
   seconds = F64(exported.frames.size) / F64(exported.frames_per_second)
   distance = exported.strides.sum(stride => stride.length)
   "{exported.frames.size} frames at {exported.frames_per_second} fps: {distance} m in {seconds.to_fixed(2)} s"
@@ -70,7 +70,7 @@ fn table_columns() -> List<data_table.Column> {
   [frame, body] + hooves
 }
 
-view FrameTable(frames: List<ShotFrame>) {
+view FrameTable(frames: List<ExportedFrame>) {
   live table = data_table.table(frames, row => "{row.frame}", table_columns(), is_paged: false)
 
   <data_table.Table table={@table} label="Hoof positions" class="positions" cards={false}>

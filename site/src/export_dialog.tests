@@ -4,9 +4,9 @@ import ./pages { choose_cow, open_paused, text_of }
 
 with test_tabs
 
-fn download_json(tab: BrowserTab) -> Shot {
+fn download_json(tab: BrowserTab) -> Export {
   tab.click("Download JSON")
-  json.decode<Shot>(tab.downloads()[0].body)
+  json.decode<Export>(tab.downloads()[0].body)
 }
 
 test "the table and the CSV file have a row for each frame" {

@@ -3,8 +3,8 @@ import ./samples { AnyGait }
 
 test "both files read back as the walk, to the millimeter" (from: AnyGait, to: AnyGait) {
   walk = Walk.transition(from.gait(), to.gait())
-  exported = Shot(walk, 4, 25)
-  expect json.decode<Shot>(exported.as_json()) == exported
+  exported = Export(walk, 4, 25)
+  expect json.decode<Export>(exported.as_json()) == exported
 
   rows = exported.as_csv().lines().map(line => line.split(',').list().map(cell => "{cell}"))
   expect rows.size == 1 + walk.route.gaits[..4].sum(gait => gait.frames)
@@ -22,7 +22,7 @@ test "both files read back as the walk, to the millimeter" (from: AnyGait, to: A
 }
 
 test "each exported stride has its own length and name" {
-  strides = Shot(Walk.transition(Preset.hind_limp.gait(), Preset.trot.gait()), 7, 24).strides
+  strides = Export(Walk.transition(Preset.hind_limp.gait(), Preset.trot.gait()), 7, 24).strides
   expect strides.map(stride => stride.frames) == [36, 36, 32, 29, 25, 22, 18]
   expect strides.map(stride => stride.length.units) == [1300, 1300, 1460, 1620, 1780, 1940, 2100]
   expect strides[1].gait == "Walk with a slight limp on the left hind"

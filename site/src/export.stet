@@ -13,26 +13,31 @@ pub type Meters = Decimal(3)
 pub type StrideCount = Int where 1 <= it <= 100
 
 pub data HoofPosition { x: Meters, y: Meters, z: Meters, planted: Bool }
-pub data ShotFrame { frame: Int, seconds: F64, body_x: Meters, hooves: Legs<HoofPosition> }
-pub data ShotStride { first_frame: Int, frames: Int, length: Meters, gait: Text }
+pub data ExportedFrame { frame: Int, seconds: F64, body_x: Meters, hooves: Legs<HoofPosition> }
+pub data ExportedStride { first_frame: Int, frames: Int, length: Meters, gait: Text }
 
-pub data Shot { frames_per_second: Int, strides: List<ShotStride>, frames: List<ShotFrame> }
-pub Shot is Json
-pub ShotFrame is fields.Fields
+pub data Export {
+  frames_per_second: Int,
+  strides: List<ExportedStride>,
+  frames: List<ExportedFrame>,
+}
 
-pub fn Shot.new(walk: Walk, strides: StrideCount, rate: FrameRate) -> Shot {
+pub Export is Json
+pub ExportedFrame is fields.Fields
+
+pub fn Export.new(walk: Walk, strides: StrideCount, rate: FrameRate) -> Export {
   // There's a row for each frame of those strides, with every hoof where the walk has it.
   claim result.frames.size == walk.route.beginning_of(strides)
   claim every i, row in result.frames { is_row_for(row, walk, i) }
 
-  Shot {
+  Export {
     frames_per_second: rate,
     strides: List.filled_by(strides, cycle => stride_of(walk, cycle)),
     frames: frames_of(walk, u16(walk.route.first_frame(strides)), rate),
   }
 }
 
-pub spec fn is_row_for(row: ShotFrame, walk: Walk, frame: Int) -> Bool {
+pub spec fn is_row_for(row: ExportedFrame, walk: Walk, frame: Int) -> Bool {
   row.frame == frame + 1 and every leg: Leg {
     row.hooves.at(leg).x.units == walk.place(leg, frame)
       and row.hooves.at(leg).planted == walk.is_down(leg, frame)
@@ -40,9 +45,9 @@ pub spec fn is_row_for(row: ShotFrame, walk: Walk, frame: Int) -> Bool {
   }
 }
 
-fn stride_of(walk: Walk, cycle: Int) -> ShotStride {
+fn stride_of(walk: Walk, cycle: Int) -> ExportedStride {
   gait = walk.route.gait_in(cycle)
-  ShotStride {
+  ExportedStride {
     first_frame: walk.route.first_frame(cycle) + 1,
     frames: gait.frames,
     length: Meters.units(gait.stride),
@@ -50,7 +55,7 @@ fn stride_of(walk: Walk, cycle: Int) -> ShotStride {
   }
 }
 
-fn frames_of(walk: Walk, count: u16, rate: FrameRate) -> List<ShotFrame> {
+fn frames_of(walk: Walk, count: u16, rate: FrameRate) -> List<ExportedFrame> {
   claim result.size == count
   claim every i, row in result { is_row_for(row, walk, i) }
   claim every i, row in result {
@@ -66,7 +71,7 @@ fn frames_of(walk: Walk, count: u16, rate: FrameRate) -> List<ShotFrame> {
     }
   }
 
-  List.filled_by(count, frame => ShotFrame {
+  List.filled_by(count, frame => ExportedFrame {
     frame: frame + 1,
     seconds: (F64(frame) / F64(rate)).round_to(4),
     body_x: Meters.units(walk.route.body_at(frame)),
@@ -83,7 +88,7 @@ fn position_of(leg: Leg, hoof: Hoof) -> HoofPosition {
   }
 }
 
-pub fn Shot.as_csv(self) -> Text {
+pub fn Export.as_csv(self) -> Text {
   var writer = csv.Writer.for_programs(',')
   for heading in ["frame", "seconds", "body_x"] { writer.write_cell(heading) }
   for leg in Leg.all {
@@ -96,7 +101,7 @@ pub fn Shot.as_csv(self) -> Text {
   writer.take_text()
 }
 
-fn cells_of(frame: ShotFrame) -> List<Text> {
+fn cells_of(frame: ExportedFrame) -> List<Text> {
   var cells: List<Text> = ["{frame.frame}", frame.seconds.to_fixed(4), "{frame.body_x}"]
   for leg in Leg.all {
     hoof = frame.hooves.at(leg)
@@ -106,4 +111,4 @@ fn cells_of(frame: ShotFrame) -> List<Text> {
   cells
 }
 
-pub fn Shot.as_json(self) -> Text { json.encode(self) }
+pub fn Export.as_json(self) -> Text { json.encode(self) }
