@@ -1,4 +1,4 @@
-// What the animator has made: a gait for each cow in her film. The browser keeps this.
+// What the animator has made: a gait and a shot for each cow. The browser keeps this.
 import json { Json }
 import ./blend { Percent, blend, only_rhythms_are_blended, shifted_under }
 import ./gait { Frames, Gait }
@@ -6,6 +6,7 @@ import ./grip { Grip }
 import ./measures { FrameRate }
 import ./naming { name_of }
 import ./presets { Preset }
+import ./shot { Shot }
 
 pub table Cow | label: Str {
   daisy       | "Daisy"
@@ -43,7 +44,18 @@ fn Role.has_timing_of(self, gait: Gait) -> Bool {
   gait.frames == @own.frames and gait.clips == @own.clips
 }
 
-pub data Film { frame_rate: FrameRate, daisy: Role, clover: Role, bess: Role }
+pub data Film {
+  frame_rate: FrameRate,
+  daisy: Role,
+  clover: Role,
+  bess: Role,
+
+  // These are apart from the roles, so that no edit to a gait can touch them.
+  daisy_shot: Shot = Shot(:daisy),
+  clover_shot: Shot = Shot(:clover),
+  bess_shot: Shot = Shot(:bess),
+}
+
 pub Film is Json
 
 pub fn Film.new() -> Film {
@@ -68,10 +80,34 @@ pub fn Film.with_role(self, cow: Cow, role: Role) -> Film {
     result.role(other) == if other == cow { role } else { @role(other) }
   }
 
+  claim every other: Cow { result.shot(other) == @shot(other) }
+
   match cow {
     :daisy => Film { ..self, daisy: role }
     :clover => Film { ..self, clover: role }
     :bess => Film { ..self, bess: role }
+  }
+}
+
+pub fn Film.shot(self, cow: Cow) -> Shot {
+  match cow {
+    :daisy => @daisy_shot
+    :clover => @clover_shot
+    :bess => @bess_shot
+  }
+}
+
+pub fn Film.with_shot(self, cow: Cow, shot: Shot) -> Film {
+  claim every other: Cow {
+    result.shot(other) == if other == cow { shot } else { @shot(other) }
+  }
+
+  claim every other: Cow { result.role(other) == @role(other) }
+
+  match cow {
+    :daisy => Film { ..self, daisy_shot: shot }
+    :clover => Film { ..self, clover_shot: shot }
+    :bess => Film { ..self, bess_shot: shot }
   }
 }
 

@@ -1,6 +1,7 @@
-// Ways for tests to make gaits.
+// Ways for tests to make gaits and shots.
 import ./gait { Clip, Frames, Gait, Stride }
 import ./legs { Legs, each_leg }
+import ./shot { Action, ChangeStrides, Part, Shot }
 
 // The lists give the left hind, left fore, right hind and right fore.
 pub fn gait_of(frames: Frames, starts: [Int], planted: [Int], stride: Stride = 1600) -> Gait {
@@ -18,4 +19,13 @@ pub fn AnyGait.gait(self) -> Gait {
   })
 
   Gait { frames: @frames, stride: @stride, clips }
+}
+
+pub fn shot_of(actions: [Action], changes: [ChangeStrides] = []) -> Shot {
+  Shot {
+    parts: List.filled_by(
+      actions.size,
+      id => Part { id, action: actions[id], change: changes.get(id) else 3 },
+    ),
+  }
 }
