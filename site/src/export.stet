@@ -51,7 +51,7 @@ fn stride_of(walk: Walk, cycle: Int) -> ExportedStride {
     first_frame: walk.route.first_frame(cycle) + 1,
     frames: gait.frames,
     length: Meters.units(gait.stride),
-    gait: "{name_of(gait).title()} {name_of(gait).soundness()}",
+    gait: name_of(gait).in_full(),
   }
 }
 

@@ -6,7 +6,7 @@ import ./grip { Grip }
 import ./measures { FrameRate }
 import ./naming { name_of }
 import ./presets { Preset }
-import ./shot { Shot }
+import ./shot { Shot, Source }
 
 pub table Cow | label: Str {
   daisy       | "Daisy"
@@ -121,6 +121,13 @@ pub fn Film.target_gait(self, cow: Cow) -> Gait {
 pub fn Film.gait(self, cow: Cow) -> Gait {
   role = @role(cow)
   if role.percent == 0 { role.own } else { blend(role.own, @target_gait(cow), role.percent) }
+}
+
+pub fn Film.gait_of(self, source: Source) -> Gait {
+  match source {
+    :preset(preset) => preset.gait()
+    :cow(cow) => @gait(cow)
+  }
 }
 
 // An edit applies to the blend that's on show, so the result becomes the cow's own gait.

@@ -131,6 +131,8 @@ pub fn GaitName.soundness(self) -> Text {
   if phrases.is_empty() { "with no limp" } else { "with {phrases.join(" and ")}" }
 }
 
+pub fn GaitName.in_full(self) -> Text { "{@title()} {@soundness()}" }
+
 // A film that blamed the wrong leg would teach its viewers to treat the wrong foot.
 pub proof fn only_a_spared_leg_is_called_lame(gait: Gait) {
   claim if name_of(gait).fore_limp is some(limp) {

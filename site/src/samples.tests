@@ -1,6 +1,9 @@
 // Ways for tests to make gaits and shots.
+import ./blend { Percent }
+import ./film { Film, Role }
 import ./gait { Clip, Frames, Gait, Stride }
 import ./legs { Legs, each_leg }
+import ./schedule { Schedule }
 import ./shot { Action, ChangeStrides, Part, Shot }
 
 // The lists give the left hind, left fore, right hind and right fore.
@@ -27,5 +30,31 @@ pub fn shot_of(actions: [Action], changes: [ChangeStrides] = []) -> Shot {
       actions.size,
       id => Part { id, action: actions[id], change: changes.get(id) else 3 },
     ),
+  }
+}
+
+// Daisy's schedule, with the cows as they first are. `changes` has a number for each part.
+pub fn schedule_of(actions: [Action], changes: [ChangeStrides] = []) -> Schedule {
+  Schedule(Film().with_shot(:daisy, shot_of(actions, changes)), :daisy)
+}
+
+// Any three gaits, one of them blended, and any shot of them for Daisy.
+pub data AnyFilm {
+  daisy: AnyGait,
+  clover: AnyGait,
+  bess: AnyGait,
+  percent: Percent,
+  first: Action,
+  later: List<(Action, ChangeStrides)>,
+}
+
+pub fn AnyFilm.film(self) -> Film {
+  later = @later[..min(@later.size, 9)]
+  Film {
+    frame_rate: 24,
+    daisy: Role { own: @daisy.gait(), target: :preset(:trot) },
+    clover: Role { own: @clover.gait(), target: :cow(:daisy), percent: @percent },
+    bess: Role { own: @bess.gait(), target: :preset(:gallop) },
+    daisy_shot: shot_of([@first] + later.map(it => it.0), [3] + later.map(it => it.1)),
   }
 }

@@ -1,0 +1,47 @@
+// One stride of a shot, or one whole stand.
+import ./gait { Gait }
+import ./naming { name_of }
+import ./shot { StandFrames }
+
+pub type Motion = standing(frames: StandFrames) | starting | steady | changing | stopping
+
+// `part` is the place in the list of the part that this belongs to, or that its join leads into. In
+// a stand, `gait` only says how she carries herself.
+pub data Stretch { part: Int, motion: Motion, gait: Gait }
+
+pub fn Stretch.is_stand(self) -> Bool { @motion is :standing(_) }
+
+pub fn Stretch.is_join(self) -> Bool { @motion is :starting | :changing | :stopping }
+
+pub fn Stretch.frames(self) -> Int {
+  if @motion is :standing(frames) { frames } else { @gait.frames }
+}
+
+pub fn Stretch.length(self) -> Int {
+  match @motion {
+    :standing(_) => 0
+    :starting | :stopping => @gait.stride / 2
+    :steady | :changing => @gait.stride
+  }
+}
+
+// How far her body has come, this many frames in. Her speed changes steadily as she starts or stops.
+pub fn Stretch.covered(self, at: Int) -> Int {
+  frames = @frames()
+  match @motion {
+    :standing(_) => 0
+    :starting => @length() * at * at / (frames * frames)
+    :stopping => @length() * at * (2 * frames - at) / (frames * frames)
+    :steady | :changing => at * @length() / frames
+  }
+}
+
+// What the card and the export call it.
+pub fn Stretch.name(self) -> Text {
+  match @motion {
+    :standing(_) => "Standing"
+    :starting => "Starting"
+    :stopping => "Stopping"
+    :steady | :changing => name_of(@gait).in_full()
+  }
+}
