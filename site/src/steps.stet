@@ -124,7 +124,7 @@ fn clips_on(route: Route, leg: Leg) -> List<PlacedClip> {
 
 // This is 1 if a clip has drifted off the end of the loop and onto its beginning, and -1 for the
 // other way. Its landing then belongs to a neighboring cycle, or the leg would gain or lose a step.
-fn seam_crossing(from: Gait, to: Gait, leg: Leg) -> Int {
+pub fn seam_crossing(from: Gait, to: Gait, leg: Leg) -> Int {
   claim result == wraps(from, to, leg)
 
   ticks = from.frames * to.frames
