@@ -12,7 +12,7 @@ pub fn steady_step(gait: Gait, leg: Leg) -> Step {
     to: from + gait.stride,
     planted: gait.planted(leg),
     swinging: gait.swinging(leg),
-    lift: lift_for(gait),
+    lift: lift_for(gait.stride),
   }
 }
 
@@ -22,7 +22,7 @@ fn landing_spot(route: Route, leg: Leg, lands: Int, planted: Int) -> Int {
 }
 
 // Hooves skim the ground at a walk, and are tucked up at a gallop.
-fn lift_for(gait: Gait) -> Int { 40 + gait.stride * gait.stride / 40_000 }
+pub fn lift_for(stride: Int) -> Int { 40 + stride * stride / 40_000 }
 
 data Footfall { lands: Int, planted: Int, x: Int }
 
@@ -73,7 +73,7 @@ pub fn changing_track(route: Route, leg: Leg) -> Track {
 
 fn step_between(from: Footfall, to: Footfall, gait: Gait) -> Step {
   swinging = to.lands - from.lands - from.planted
-  Step { from: from.x, to: to.x, planted: from.planted, swinging, lift: lift_for(gait) }
+  Step { from: from.x, to: to.x, planted: from.planted, swinging, lift: lift_for(gait.stride) }
 }
 
 // A footfall for each cycle of the lap, and then the first of the next lap.

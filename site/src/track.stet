@@ -25,12 +25,16 @@ fn Step.hoof(self, frame: Int) -> Hoof {
     return Hoof { x: @from, height: 0, progress: (1000 * frame + 500) / @planted }
   }
 
-  // The hoof eases off the ground and onto it, along a smoothstep, and its height is a parabola.
-  progress = 1000 * (frame - @planted + 1) / (@swinging + 1)
+  flying_hoof(@from, @to, @lift, frame - @planted, @swinging)
+}
+
+// The hoof eases off the ground and onto it, along a smoothstep, and its height is a parabola.
+pub fn flying_hoof(from: Int, to: Int, lift: Int, frame: Int, frames: Int) -> Hoof {
+  progress = 1000 * (frame + 1) / (frames + 1)
   eased = progress * progress * (3000 - 2 * progress)
   Hoof {
-    x: @from + (@to - @from) * eased / 1_000_000_000,
-    height: max(1, @lift * 4 * progress * (1000 - progress) / 1_000_000),
+    x: from + (to - from) * eased / 1_000_000_000,
+    height: max(1, lift * 4 * progress * (1000 - progress) / 1_000_000),
     progress,
   }
 }

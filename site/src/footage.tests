@@ -1,0 +1,109 @@
+import ./film { Cow, Film }
+import ./presets { Preset }
+import ./samples { AnyFilm, AnyGait, schedule_of, shot_of }
+import ./shot { Action, ChangeStrides, PartStrides }
+import ./walk { Walk }
+
+fn is_square(pose: Pose) -> Bool {
+  Leg.all.all(leg => {
+    hoof = pose.hooves.at(leg)
+    hoof.height == 0 and hoof.x == pose.body + if leg.is_fore() { 560 } else { -560 }
+  })
+}
+
+// The ticket's rules, frame by frame.
+fn expect_the_rules(footage: Footage) {
+  stretches = footage.schedule.stretches
+  var frame = 0, distance = 0
+  for i, stretch in stretches {
+    is_settled = stretches.get(i - 1)?.motion != some(:changing)
+      and stretches.get(i + 1)?.motion != some(:changing)
+    expect footage.poses[frame].body == distance
+    for at in 0..stretch.frames() {
+      (before, pose) = (footage.poses[max(0, frame - 1)], footage.poses[frame])
+      expect before.body <= pose.body
+      if stretch.is_stand() { expect is_square(pose) and pose.body == distance }
+      for leg in Leg.all {
+        (last, hoof) = (before.hooves.at(leg), pose.hooves.at(leg))
+        expect if last.height == 0 and hoof.height == 0 {
+          last.x == hoof.x
+        } else {
+          last.x <= hoof.x
+        }
+
+        if stretch.motion == :steady and is_settled {
+          expect hoof.is_planted() == stretch.gait.is_planted(leg, at)
+        }
+      }
+
+      frame += 1
+    }
+
+    distance += stretch.length()
+  }
+
+  expect footage.poses.size == frame
+}
+
+test "any shot keeps the rules" (sample: AnyFilm) {
+  set_time_limit(120s)
+  expect_the_rules(Footage(Schedule(sample.film(), :daisy)))
+}
+
+test "so does a shot whose changes take a leg round and round the loop" {
+  round: List<Preset> = [:walk, :trot, :bound, :pace, :gallop]
+  presets = each(round + round, round.reversed() + round.reversed())
+  actions = presets.map(preset => Action.strides(:preset(preset), 5))
+  expect_the_rules(Footage(schedule_of(actions, List.filled(10, ChangeStrides(each(1, 3, 8))))))
+}
+
+test "Daisy's first shot stands at each end, and always has two hooves down" {
+  poses = Footage(Schedule(Film(), :daisy)).poses
+  expect poses[..24].all(pose => pose.body == 0 and is_square(pose))
+  expect poses[216..].all(pose => pose.body == 7500 and is_square(pose)) and poses.size == 240
+  expect Leg.all.map(leg => poses[239].hooves.at(leg).x) == [6940, 8060, 6940, 8060]
+  expect poses.all(pose => pose.support().size >= 2)
+}
+
+test "a walk starts and stops on two hooves or more, however it's shifted" {
+  cow = each(Cow.daisy, Cow.clover)
+  film = Film().with_grip_moved(cow, Film().gait(cow), :all_four, each(0..36))
+  expect Footage(Schedule(film, cow)).poses.all(pose => pose.support().size >= 2)
+}
+
+test "she stands square for a stand of a single frame" {
+  footage = Footage(schedule_of([
+    :stand(10), :stand(5), :strides(:preset(:trot), 1), :stand(1), :strides(:preset(:walk), 1),
+  ]))
+  expect is_square(footage.poses[69]) and footage.poses[69].body == 4200
+  expect_the_rules(footage)
+}
+
+test "a shot of one gait is her loop" (sample: AnyGait, count: PartStrides) {
+  film = Film()
+    .with_gait(:daisy, sample.gait())
+    .with_shot(:daisy, shot_of([:strides(:cow(:daisy), count)]))
+  walk = Walk.steady(sample.gait())
+  expect Footage(Schedule(film, :daisy)).poses
+    == List.filled_by(count * sample.frames, frame => walk.pose(frame))
+}
+
+fn left_hind_prints(footage: Footage, frame: Int, reach: Int) -> List<Int> {
+  footage.prints(frame, reach).filter(print => print.leg == :left_hind).map(print => print.x)
+}
+
+test "her prints begin where she first stands, and each appears as its hoof lands" {
+  footage = Footage(Schedule(Film(), :daisy))
+  expect footage.prints(0, 3800).map(print => print.x) == [-560, 560, -560, 560]
+
+  // The left hind lands at 750 mm, when it's 10 frames of 46.875 mm from being under her hip.
+  expect left_hind_prints(footage, 55, 3800) == [-560]
+  expect left_hind_prints(footage, 56, 3800) == [658, -560]
+  expect left_hind_prints(footage, 56, 1000) == [658]
+}
+
+test "a shot that begins in mid stride has no print of a step before it" {
+  footage = Footage(schedule_of([:strides(:preset(:walk), 1)]))
+  expect footage.prints(0, 3800).map(print => (print.leg, print.x))
+    == [(:left_hind, -92), (:right_hind, -842), (:right_fore, 653)]
+}
