@@ -76,3 +76,14 @@ pub fn Schedule.distance(self) -> Int { @distance_at(@stretches.size) }
 pub fn Schedule.beginning_of(self, part: Int) -> Int {
   @stretches.count(it => it.part < part or (it.part == part and it.is_join()))
 }
+
+// The index of the stretch that a frame is in.
+pub fn Schedule.index_at(self, frame: Int) -> Int {
+  var index = 0, end = @stretches[0].frames()
+  while end <= frame {
+    index += 1
+    end += @stretches[index].frames()
+  }
+
+  index
+}

@@ -1,6 +1,7 @@
 // Fits a cow's body to her hooves. The hooves come first, and nothing here can move them.
 // Positions are measured from the ground below the body's middle.
 import math { pi }
+import ./footage { Footage }
 import ./gait { Gait }
 import ./legs { Leg, Legs, each_leg }
 import ./point { Point, joint_between }
@@ -38,10 +39,25 @@ const hind_bones = Bones {
 }
 
 pub fn skeleton_for(gait: Gait, pose: Pose) -> Skeleton {
-  shoulders = rise(gait, pose, :left_fore, :right_fore)
-  hips = rise(gait, pose, :left_hind, :right_hind)
-  worst =
-    max(sparing(gait, :left_fore, :right_fore).abs(), sparing(gait, :left_hind, :right_hind).abs())
+  fitted(gait, pose, 1.0, worst_sparing(gait))
+}
+
+pub fn skeleton_in(footage: Footage, frame: Int) -> Skeleton {
+  schedule = footage.schedule
+  index = schedule.index_at(frame)
+  stretch = schedule.stretches[index]
+  effort = stretch.effort(frame - schedule.first_frame(index))
+
+  // If she sets off in another gait than she stopped in, her back changes as she gathers speed.
+  stood = worst_sparing(schedule.stretches[max(0, index - 1)].gait)
+  worst = effort * worst_sparing(stretch.gait) + (1.0 - effort) * stood
+  fitted(stretch.gait, footage.poses[frame], effort, worst)
+}
+
+// Her bounce and her flinch die away with her `effort`, but her back stays arched.
+fn fitted(gait: Gait, pose: Pose, effort: F64, worst: F64) -> Skeleton {
+  shoulders = rise(gait, pose, effort, :left_fore, :right_fore)
+  hips = rise(gait, pose, effort, :left_hind, :right_hind)
 
   // A lame cow arches her back and carries her head low. She throws it up as a sore fore leg takes
   // her weight, and down as a sore hind leg does.
@@ -52,8 +68,8 @@ pub fn skeleton_for(gait: Gait, pose: Pose) -> Skeleton {
     shoulders,
     hips,
     arch: 900.0 * worst,
-    nod: flinching - 60.0 * worst - 0.09 * shoulders,
-    swish: 50.0 * springiness(gait) - 0.01 * reach(pose, :left_hind),
+    nod: effort * flinching - 60.0 * worst - 0.09 * shoulders,
+    swish: 50.0 * effort * springiness(gait) - 0.01 * reach(pose, :left_hind),
   }
 }
 
@@ -78,17 +94,21 @@ fn sparing(gait: Gait, left: Leg, right: Leg) -> F64 {
   (F64(gait.planted(right) - gait.planted(left)) / F64(gait.frames)).clamp(-0.25, 0.25)
 }
 
+fn worst_sparing(gait: Gait) -> F64 {
+  max(sparing(gait, :left_fore, :right_fore).abs(), sparing(gait, :left_hind, :right_hind).abs())
+}
+
 // This is positive while the sorer leg of a pair bears the weight, and negative for the other.
 fn flinch(gait: Gait, pose: Pose, left: Leg, right: Leg) -> F64 {
   sparing(gait, left, right) * (load(pose.hooves.at(left)) - load(pose.hooves.at(right)))
 }
 
 // How far the body is above its standing height, at the end that this pair of legs carries.
-fn rise(gait: Gait, pose: Pose, left: Leg, right: Leg) -> F64 {
+fn rise(gait: Gait, pose: Pose, effort: F64, left: Leg, right: Leg) -> F64 {
   (a, b) = (pose.hooves.at(left), pose.hooves.at(right))
   vault = -min(150.0, (reach(pose, left).powi(2) + reach(pose, right).powi(2)) / 9000.0)
   bounce = 0.5 * F64(min(a.height, b.height)) - 70.0 * max(load(a), load(b))
-  vault + springiness(gait) * bounce + 200.0 * flinch(gait, pose, left, right)
+  vault + effort * springiness(gait) * bounce + effort * 200.0 * flinch(gait, pose, left, right)
 }
 
 fn limb_for(leg: Leg, pose: Pose, risen: F64) -> Limb {

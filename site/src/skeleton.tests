@@ -1,6 +1,9 @@
+import ./film { Cow, Film }
 import ./measures { longest_stride }
 import ./presets { Preset }
-import ./samples { AnyGait }
+import ./samples { AnyGait, schedule_of, shot_of }
+import ./schedule { Schedule }
+import ./shot { Action }
 import ./walk { Walk }
 
 fn skeleton_at(gait: Gait, frame: Int) -> Skeleton {
@@ -8,7 +11,11 @@ fn skeleton_at(gait: Gait, frame: Int) -> Skeleton {
 }
 
 fn is_stretched(gait: Gait, leg: Leg, frame: Int) -> Bool {
-  limb = skeleton_at(gait, frame).limbs.at(leg)
+  has_stretched(skeleton_at(gait, frame), leg)
+}
+
+fn has_stretched(skeleton: Skeleton, leg: Leg) -> Bool {
+  limb = skeleton.limbs.at(leg)
   bones = if leg.is_fore() { fore_bones } else { hind_bones }
   not limb.top.distance_to(limb.middle).is_near(bones.upper, 0.01)
     or not limb.middle.distance_to(limb.fetlock).is_near(bones.lower, 0.01)
@@ -46,4 +53,56 @@ test "a lame cow arches her back, and lifts her head over a sore fore leg" {
   (on_sore_leg, on_sound_leg) = (skeleton_at(lame, 3), skeleton_at(lame, 21))
   expect on_sore_leg.nod > on_sound_leg.nod + 10.0
   expect on_sore_leg.arch > 50.0 and skeleton_at(Preset.walk.gait(), 3).arch == 0.0
+}
+
+test "a lame cow keeps her arched back as she stands, and a sound one has none" {
+  clover = Footage(Schedule(Film(), :clover))
+  walking = skeleton_at(Preset.hind_limp.gait(), 0).arch
+  for frame in 0..264 {
+    expect skeleton_in(clover, frame).arch.is_near(walking, 0.001)
+  }
+
+  expect walking > 50.0 and skeleton_in(Footage(Schedule(Film(), :daisy)), 0).arch == 0.0
+
+  only_standing = Film().with_shot(:clover, shot_of([:stand(5)]))
+  expect skeleton_in(Footage(Schedule(only_standing, :clover)), 0).arch == walking
+}
+
+test "a cow that has gone lame stands lame, and straightens as she walks off sound" {
+  footage = Footage(schedule_of([
+    :stand(1), :strides(:cow(:daisy), 1), :strides(:cow(:clover), 1), :stand(1),
+    :strides(:cow(:daisy), 1),
+  ]))
+
+  // The second stand is after 1 + 32 + 32 + 102 + 36 + 36 frames.
+  arches = [0, 239, 240, 256, 272].map(frame => skeleton_in(footage, frame).arch.round())
+  expect arches == [0.0, 100.0, 100.0, 50.0, 0.0]
+}
+
+test "she stands still and level, with her heels down" {
+  footage = Footage(Schedule(Film(), each(Cow.all)))
+  standing = skeleton_in(footage, 0)
+  expect standing.hips == 0.0 and Leg.all.all(leg => standing.limbs.at(leg).tilt == 0.0)
+  for frame in 0..24 {
+    expect skeleton_in(footage, frame) == standing
+    expect skeleton_in(footage, footage.poses.size - 1 - frame) == standing
+  }
+}
+
+test "no preset stretches a bone as she starts or stops, however it's shifted" {
+  gait = each(Preset.all).gait()
+  for shift in 0..gait.frames {
+    footage = Footage(Schedule(Film().with_gait(:daisy, gait.shifted(shift)), :daisy))
+    for frame in 0..footage.poses.size {
+      expect not Leg.all.any(leg => has_stretched(skeleton_in(footage, frame), leg))
+    }
+  }
+}
+
+test "nor does a change between two presets, even in one stride" {
+  actions = [each(Preset.all), each(Preset.all)].map(preset => Action.strides(:preset(preset), 2))
+  footage = Footage(schedule_of(actions, [3, each(1, 3)]))
+  for frame in 0..footage.poses.size {
+    expect not Leg.all.any(leg => has_stretched(skeleton_in(footage, frame), leg))
+  }
 }

@@ -36,6 +36,16 @@ pub fn Stretch.covered(self, at: Int) -> Int {
   }
 }
 
+// Her speed as a share of her gait's, this many frames in.
+pub fn Stretch.effort(self, at: Int) -> F64 {
+  match @motion {
+    :standing(_) => 0.0
+    :starting => F64(at) / F64(@frames())
+    :stopping => 1.0 - F64(at) / F64(@frames())
+    :steady | :changing => 1.0
+  }
+}
+
 // What the card and the export call it.
 pub fn Stretch.name(self) -> Text {
   match @motion {
