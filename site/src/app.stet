@@ -2,7 +2,7 @@ import widgets/tabs
 import widgets/tooltips
 import ./blend_panel { BlendPanel }
 import ./commands { Help }
-import ./controls { Controls }
+import ./controls { Controls, LockedControls }
 import ./editor
 import ./header { Header }
 import ./name_card { NameCard }
@@ -22,9 +22,13 @@ view Page() {
       <tabs.Panel id="cows" class="workspace">
         <div class="pictures"><Stage/><Timeline/></div>
         <aside>
-          <NameCard gait={playback.shown_gait} rate={editor.frame_rate}/>
-          <Controls/>
-          <BlendPanel/>
+          <NameCard gait={playback.shown_gait} rate={editor.frame_rate} motion={playback.motion}/>
+          if editor.is_showing_shot {
+            <LockedControls/>
+          } else {
+            <Controls/>
+            <BlendPanel/>
+          }
         </aside>
       </tabs.Panel>
     </main>

@@ -1,11 +1,12 @@
-// What the timeline draws for one cycle. It's read from the hooves and not from the cycle's gait,
-// since in a transition a step can belong to a neighboring stride.
-import ./gait { Clip, Frames }
+// What the timeline draws for one cycle, or some of a shot. It's read from the hooves and not from
+// the cycle's gait, since in a transition a step can belong to a neighboring stride.
+import ./footage { Footage }
+import ./gait { Clip }
 import ./legs { Leg, Legs, each_leg }
 import ./walk { Walk }
 
 // The clips are counted from the cycle's first frame, and may stick out at either end of it.
-pub data Chart { frames: Frames, clips: Legs<List<Clip>> }
+pub data Chart { frames: Int, clips: Legs<List<Clip>> }
 
 pub fn Chart.new(walk: Walk, cycle: Int) -> Chart {
   claim result.frames == walk.route.length_of(cycle)
@@ -19,24 +20,38 @@ pub fn Chart.new(walk: Walk, cycle: Int) -> Chart {
   }
 
   (first, frames) = (walk.route.first_frame(cycle), walk.route.gait_in(cycle).frames)
-  Chart { frames, clips: each_leg(leg => clips_from(walk, leg, first, frames)) }
+  Chart {
+    frames,
+    clips: each_leg(leg => clips_of(frames, at => walk.hoof(leg, first + at).is_planted())),
+  }
 }
 
-fn clips_from(walk: Walk, leg: Leg, first: Int, frames: Int) -> List<Clip> {
-  claim every frame in 0..frames { covers(result, frame) == walk.is_down(leg, first + frame) }
+pub fn Chart.of_shot(footage: Footage, first: Int, frames: Int) -> Chart {
+  claim result.frames == frames
+  claim every leg: Leg {
+    every frame in 0..frames {
+      covers(result.clips.at(leg), frame) == footage.is_down(leg, first + frame)
+    }
+  }
+
+  Chart { frames, clips: each_leg(leg => clips_of(frames, at => footage.is_down(leg, first + at))) }
+}
+
+fn clips_of(frames: Int, is_down: fn(Int) -> Bool) -> List<Clip> {
+  claim every frame in 0..frames { covers(result, frame) == is_down(frame) }
 
   // A hoof that's already down is followed back to its landing.
   var at = 0
-  while walk.hoof(leg, first + at).is_planted() { at -= 1 }
+  while is_down(at) { at -= 1 }
 
   var clips = List<Clip>()
   while at < frames {
     invariant every clip in clips { clip.start + clip.planted <= at }
-    invariant every frame in 0..at { covers(clips, frame) == walk.is_down(leg, first + frame) }
+    invariant every frame in 0..at { covers(clips, frame) == is_down(frame) }
 
     start = at
-    while walk.hoof(leg, first + at).is_planted() {
-      invariant at >= start and every frame in start..at { walk.is_down(leg, first + frame) }
+    while is_down(at) {
+      invariant at >= start and every frame in start..at { is_down(frame) }
 
       at += 1
     }

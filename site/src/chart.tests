@@ -1,4 +1,6 @@
+import ./film { Film }
 import ./samples { AnyGait }
+import ./schedule { Schedule }
 
 test "a steady gait's chart has its own clips, and again where one has wrapped round" (
   sample: AnyGait,
@@ -22,6 +24,18 @@ test "a transition's chart counts the hooves that are down" (
   walk = Walk.transition(from.gait(), to.gait())
   (chart, first) = (Chart(walk, cycle), walk.route.first_frame(cycle))
   supports = List.filled_by(chart.frames, frame => walk.pose(first + frame).support())
+  expect chart.support_spans().flat_map(span => List.filled(span.frames, span.hooves_down))
+    == supports.map(support => support.size)
+  for leg in Leg.all {
+    expect chart.planted(leg) == supports.count(support => support.has(leg))
+  }
+}
+
+test "a shot's chart counts the hooves that are down" {
+  footage = Footage(Schedule(Film(), :clover))
+  (first, frames) = each((0, 24), (24, 36), (204, 36), (240, 24), (0, 264))
+  chart = Chart.of_shot(footage, first, frames)
+  supports = footage.poses[first..first + frames].map(pose => pose.support())
   expect chart.support_spans().flat_map(span => List.filled(span.frames, span.hooves_down))
     == supports.map(support => support.size)
   for leg in Leg.all {

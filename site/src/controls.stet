@@ -37,28 +37,46 @@ pub view Controls() {
       max={max_frames}
       on.slide={editor.preview_length(playback.shown_gait, value)}
     />
-    <label class="inline">
-      "Frame rate"
-      <select value={editor.frame_rate} on.change={editor.set_frame_rate(value)}>
-        for rate in frame_rates { <option value="{rate}">"{rate} fps"</option> }
-      </select>
-    </label>
+    <FrameRateField/>
   </section>
+}
+
+// What's left of the controls while the shot is showing.
+pub view LockedControls() {
+  <section class="stack" aria-label="Stride and timing">
+    <FrameRateField/>
+    <small class="muted">
+      "To edit her clips, presets, stride, cycle or blend, "
+      <button class="link" on.click={editor.show_shot(false)}>"go back to the loop"</button>
+      "."
+    </small>
+  </section>
+}
+
+view FrameRateField() {
+  <label class="inline">
+    "Frame rate"
+    <select value={editor.frame_rate} on.change={editor.set_frame_rate(value)}>
+      for rate in frame_rates { <option value="{rate}">"{rate} fps"</option> }
+    </select>
+  </label>
 }
 
 // The hooves never give way, so when a stride is too long it's the legs that stretch.
 pub view ReachWarning() {
   live longest = longest_stride(playback.shown_gait)
 
-  if playback.shown_gait.stride > @longest {
+  if playback.shown_gait.stride > @longest and playback.motion is :steady | :changing {
     <p class="reach light" role="status">
       "Her legs can't reach this far."
-      <button
-        class="small"
-        on.click={editor.set_gait(Gait { ..playback.shown_gait, stride: @longest })}
-      >
-        "Shorten the stride to {meters(@longest)}"
-      </button>
+      if not editor.is_showing_shot {
+        <button
+          class="small"
+          on.click={editor.set_gait(Gait { ..playback.shown_gait, stride: @longest })}
+        >
+          "Shorten the stride to {meters(@longest)}"
+        </button>
+      }
     </p>
   }
 }

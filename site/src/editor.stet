@@ -2,9 +2,11 @@
 import storage
 import extra/undo
 import ./film { Cow, Film, Role }
+import ./footage { Footage }
 import ./gait { Frames, Gait }
 import ./grip { Grip }
 import ./measures { FrameRate }
+import ./schedule { Schedule }
 import ./walk { Walk }
 
 // A drag works from the gait as it was at the press, so going too far and back loses nothing.
@@ -22,6 +24,9 @@ pub var cow = Cow.daisy
 // Whether she's changing into her target and back. Any edit but a shift puts an end to that.
 pub var is_in_transition = false
 
+// Whether the page shows her shot in place of her loop. Only the loop has controls for her gait.
+pub var is_showing_shot = false
+
 pub live current = @draft else @saved.value
 pub live role = @current.role(@cow)
 pub live frame_rate = @current.frame_rate
@@ -31,6 +36,9 @@ pub live movement = if @is_in_transition {
 } else {
   Walk.steady(@current.gait(@cow))
 }
+
+pub live schedule = Schedule(@current, @cow)
+pub live footage = Footage(@schedule)
 
 pub live is_save_unreadable = @saved.is_unreadable
 pub live can_undo = @history.can_undo()
@@ -45,6 +53,11 @@ pub fn choose(chosen: Cow) {
 pub fn set_transition(is_on: Bool) {
   finish_gesture()
   @is_in_transition = is_on
+}
+
+pub fn show_shot(is_on: Bool) {
+  finish_gesture()
+  @is_showing_shot = is_on
 }
 
 pub fn set_gait(changed: Gait) {

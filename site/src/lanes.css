@@ -31,6 +31,9 @@
 
 .clip::after { right: 0 }
 
+.locked { pointer-events: none }
+.locked .clip::before, .locked .clip::after { content: none }
+
 .span {
   overflow: clip;
   font-size: 12px;

@@ -43,7 +43,7 @@ pub view SupportLane(chart: Chart) {
   </div>
 }
 
-// A lane that moves one leg's clip, or all four if it has no leg.
+// A lane that moves one leg's clip, or all four if it has no leg. In a shot, it only shows them.
 view Lane(chart: Chart, leg: Leg?, label: Str, children: view()) {
   fn press(event: PointerEvent) {
     held = leg.map(it => grip_at(chart, it, event.x, event.width)) else Grip.all_four
@@ -64,6 +64,11 @@ view Lane(chart: Chart, leg: Leg?, label: Str, children: view()) {
     event.prevent_default()
     event.stop_propagation()
     editor.nudge(held, playback.shown_gait, frames)
+  }
+
+  if editor.is_showing_shot {
+    <div class="lane locked" style.--frames={chart.frames}>children()</div>
+    return
   }
 
   first = leg else Leg.left_hind

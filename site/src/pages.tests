@@ -1,5 +1,7 @@
 // Steps and questions that the page tests share.
+import json
 import test_tabs { BrowserTab, css, open_tab }
+import ./film { Film }
 import ./legs { Leg }
 
 // Opens the page, and stops it on its first frame.
@@ -42,3 +44,11 @@ pub fn drag_lane(tab: BrowserTab, lane: Str, from: F64, to: F64) {
 }
 
 pub fn choose_cow(tab: BrowserTab, name: Str) { tab.click(css("[role=tab]", showing: name)) }
+
+// Opens the page on Daisy's shot, as if this film had been saved.
+pub fn open_shot(film: Film = Film()) -> BrowserTab {
+  tab = open_paused()
+  tab.store(:local, "film", json.encode(film))
+  tab.click("Shot")
+  tab
+}

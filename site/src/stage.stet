@@ -7,7 +7,6 @@ import ./hoofbeats
 import ./legs { Leg }
 import ./playback
 import ./scenery { Scenery, view_left, view_width }
-import ./skeleton { skeleton_for }
 import ./top_view { TopView }
 
 pub view Stage() {
@@ -41,7 +40,7 @@ view SideView(shows_paths: Bool) {
     <g transform="scale(1 -1)">
       <Scenery camera={playback.pose.body}/>
       <ellipse class="shadow" cx="100" rx="1050" ry="55"/>
-      <CowDrawing skeleton={skeleton_for(playback.shown_gait, playback.pose)}/>
+      <CowDrawing skeleton={playback.skeleton}/>
       if shows_paths {
         for leg in Leg.all { <HoofPath leg={leg}/> }
       }

@@ -46,12 +46,14 @@ pub fn Stretch.effort(self, at: Int) -> F64 {
   }
 }
 
-// What the card and the export call it.
-pub fn Stretch.name(self) -> Text {
-  match @motion {
+// What the card and the export call it, unless it's named for its gait.
+pub fn Motion.label(self) -> Str? {
+  match self {
     :standing(_) => "Standing"
     :starting => "Starting"
     :stopping => "Stopping"
-    :steady | :changing => name_of(@gait).in_full()
+    :steady | :changing => none
   }
 }
+
+pub fn Stretch.name(self) -> Text { @motion.label() else name_of(@gait).in_full() }

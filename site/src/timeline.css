@@ -27,13 +27,13 @@
 }
 
 .ruler > * { position: absolute; translate: -50%; pointer-events: none }
-.playhead { z-index: 1; width: 24px; border-radius: 6px; text-align: center; background: var(--foreground); color: var(--card) }
+.playhead { z-index: 1; box-sizing: border-box; min-width: 24px; padding-inline: 3px; border-radius: 6px; text-align: center; background: var(--foreground); color: var(--card) }
 
 .playhead::after {
   content: "";
   position: absolute;
   top: 100%;
-  left: 11px;
+  left: calc(50% - 1px);
   width: 2px;
   height: calc(5 * (var(--lane-height) + var(--lane-gap)) + 4px);
   background: var(--foreground);

@@ -1,5 +1,6 @@
-// The looping timeline: the buttons that play it, a ruler to scrub, and a lane for each leg.
+// The timeline: the buttons that play it, a ruler to scrub, and a lane for each leg.
 import icons { Icon }
+import ./editor
 import ./lanes { LegLane, SupportLane, percent_of }
 import ./legs { Leg }
 import ./playback { Speed }
@@ -8,7 +9,7 @@ pub view Timeline() {
   <section class="timeline" aria-label="Timeline">
     <Transport/>
     <div class="tracks">
-      <Ruler frames={playback.shown_gait.frames}/>
+      <Ruler first={playback.first_frame} frames={playback.chart.frames}/>
       for leg in Leg.all { <LegLane chart={playback.chart} leg={leg}/> }
       <SupportLane chart={playback.chart}/>
     </div>
@@ -17,6 +18,14 @@ pub view Timeline() {
 
 view Transport() {
   <div class="row transport">
+    <div class="segmented" role="group" aria-label="Show">
+      <button aria-pressed={not editor.is_showing_shot} on.click={editor.show_shot(false)}>
+        "Loop"
+      </button>
+      <button aria-pressed={editor.is_showing_shot} on.click={editor.show_shot(true)}>
+        "Shot"
+      </button>
+    </div>
     <button class="play" on.click={playback.toggle()}>
       if playback.is_playing {
         <Icon name={icons.pause}/>"Pause"
@@ -47,16 +56,16 @@ view Transport() {
     >
       for speed in Speed.all { <option value={speed.name}>{speed.label}</option> }
     </select>
-    <span id="frame" class="muted">
-      "Frame {playback.frame + 1} of {playback.shown_gait.frames}"
-    </span>
+    <span id="frame" class="muted">"Frame {playback.frame + 1} of {playback.frames}"</span>
     <small class="muted end">
-      "A clip is a hoof's time on the ground. Drag it, or either end."
+      if not editor.is_showing_shot {
+        "A clip is a hoof's time on the ground. Drag it, or either end."
+      }
     </small>
   </div>
 }
 
-view Ruler(frames: Int) {
+view Ruler(first: Int, frames: Int) {
   var is_scrubbing = false
 
   fn scrub(event: PointerEvent) {
@@ -70,8 +79,8 @@ view Ruler(frames: Int) {
     role="slider"
     tabindex="0"
     aria-label="Playhead"
-    aria-valuemin="1"
-    aria-valuemax={frames}
+    aria-valuemin={first + 1}
+    aria-valuemax={first + frames}
     aria-valuenow={playback.frame + 1}
     on.pointerdown={
       @is_scrubbing = event.button == 0
@@ -83,10 +92,11 @@ view Ruler(frames: Int) {
     on.keydown.left.prevent={playback.step(-1)}
     on.keydown.right.prevent={playback.step(1)}
   >
-    for frame in 0..frames by frames.ceil_div(10) {
-      <span style.left="{percent_of(2 * frame + 1, 2 * frames)}%">"{frame + 1}"</span>
+    // A shot's longer numbers need more room.
+    for frame in 0..frames by frames.ceil_div(if first + frames < 100 { 10 } else { 5 }) {
+      <span style.left="{percent_of(2 * frame + 1, 2 * frames)}%">"{first + frame + 1}"</span>
     }
-    <div class="playhead" style.left="{percent_of(2 * playback.frame + 1, 2 * frames)}%">
+    <div class="playhead" style.left="{percent_of(2 * (playback.frame - first) + 1, 2 * frames)}%">
       "{playback.frame + 1}"
     </div>
   </div>

@@ -1,0 +1,81 @@
+import test_tabs { BrowserTab, css, wait }
+import ./film { Film }
+import ./gait { Gait }
+import ./pages { choose_cow, clips_of, open_paused, open_shot, text_of }
+import ./presets { Preset }
+import ./samples { shot_of }
+
+with test_tabs
+
+fn step(tab: BrowserTab, frames: Int) {
+  for _ in 0..frames.abs() {
+    tab.press(if frames < 0 { "," } else { "." })
+  }
+}
+
+fn status_of(tab: BrowserTab) -> Text { text_of(tab, ".play, #frame, #gait-name") }
+
+test "a shot plays once, pauses on its last frame, and then plays from its first" {
+  set_time_limit(120s)
+  tab = open_shot()
+  tab.set_frame_rate(12)
+  expect status_of(tab) == "Play | Frame 1 of 240 | Standing"
+  tab.click("Play")
+  wait(9s)
+  expect tab.is_visible("Pause")
+  wait(2s)
+  expect status_of(tab) == "Play | Frame 240 of 240 | Standing"
+  step(tab, 1)
+  step(tab, -24)
+  expect status_of(tab) == "Play | Frame 216 of 240 | Stopping"
+  step(tab, 24)
+  tab.click("Play")
+  expect status_of(tab) == "Pause | Frame 1 of 240 | Standing"
+}
+
+test "the card and the lanes follow her from a stand into her stride" {
+  tab = open_shot()
+  step(tab, -1)
+  step(tab, 23)
+  expect status_of(tab) == "Play | Frame 24 of 240 | Standing" and text_of(tab, ".span") == "4"
+  expect text_of(tab, ".leg-right_hind .sum") == "24 down + 0 up = 24"
+  expect tab.count(css(".print")) == 4
+  step(tab, 1)
+  expect status_of(tab) == "Play | Frame 25 of 240 | Starting"
+  expect text_of(tab, ".ruler span").starts_with("25 | 29") and text_of(tab, ".playhead") == "25"
+  step(tab, 32)
+  expect text_of(tab, "#gait-name, #soundness") == "Walk | with no limp"
+  expect text_of(tab, ".span") == "3 | 2 | 3 | 2 | 3 | 2 | 3 | 2"
+}
+
+test "a shot of a single frame stays on it" {
+  tab = open_shot(Film().with_shot(:daisy, shot_of([:stand(1)])))
+  tab.click("Hoof paths")
+  tab.click("Play")
+  wait(200ms)
+  expect status_of(tab) == "Play | Frame 1 of 1 | Standing"
+}
+
+test "her gait can't be edited while her shot is showing, and the page leads back" {
+  too_long = Film().with_gait(:daisy, Gait { ..Preset.walk.gait(), stride: 3000 })
+  tab = open_shot(too_long.with_shot(:daisy, shot_of([:strides(:cow(:daisy), 2)])))
+  controls = css(".presets, input[type=range], .lane[tabindex], [aria-label=Blend], .reach button")
+  expect tab.count(controls) == 0 and text_of(tab, ".reach") == "Her legs can't reach this far."
+  tab.click("go back to the loop")
+  expect tab.count(controls) == 11 and clips_of(tab) == "1+21 9+21 17+21 25+21"
+}
+
+test "the loop and the shot each wait where they were left" {
+  tab = open_paused()
+  step(tab, 5)
+  tab.click("Shot")
+  step(tab, 2)
+  choose_cow(tab, "Clover")
+  expect status_of(tab) == "Play | Frame 3 of 264 | Standing"
+  choose_cow(tab, "Daisy")
+  tab.click("Play")
+  wait(100ms)
+  tab.click("Loop")
+  wait(1s)
+  expect status_of(tab) == "Play | Frame 6 of 32 | Walk"
+}
