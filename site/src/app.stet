@@ -2,11 +2,12 @@ import widgets/tabs
 import widgets/tooltips
 import ./blend_panel { BlendPanel }
 import ./commands { Help }
-import ./controls { Controls, LockedControls }
+import ./controls { Controls }
 import ./editor
 import ./header { Header }
 import ./name_card { NameCard }
 import ./playback
+import ./shot_panel { ShotPanel }
 import ./stage { Stage }
 import ./timeline { Timeline }
 
@@ -24,7 +25,7 @@ view Page() {
         <aside>
           <NameCard gait={playback.shown_gait} rate={editor.frame_rate} motion={playback.motion}/>
           if editor.is_showing_shot {
-            <LockedControls/>
+            <ShotPanel/>
           } else {
             <Controls/>
             <BlendPanel/>

@@ -41,19 +41,7 @@ pub view Controls() {
   </section>
 }
 
-// What's left of the controls while the shot is showing.
-pub view LockedControls() {
-  <section class="stack" aria-label="Stride and timing">
-    <FrameRateField/>
-    <small class="muted">
-      "To edit her clips, presets, stride, cycle or blend, "
-      <button class="link" on.click={editor.show_shot(false)}>"go back to the loop"</button>
-      "."
-    </small>
-  </section>
-}
-
-view FrameRateField() {
+pub view FrameRateField() {
   <label class="inline">
     "Frame rate"
     <select value={editor.frame_rate} on.change={editor.set_frame_rate(value)}>

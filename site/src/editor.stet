@@ -7,6 +7,7 @@ import ./gait { Frames, Gait }
 import ./grip { Grip }
 import ./measures { FrameRate }
 import ./schedule { Schedule }
+import ./shot { Shot }
 import ./walk { Walk }
 
 // A drag works from the gait as it was at the press, so going too far and back loses nothing.
@@ -37,6 +38,7 @@ pub live movement = if @is_in_transition {
   Walk.steady(@current.gait(@cow))
 }
 
+pub live shot = @current.shot(@cow)
 pub live schedule = Schedule(@current, @cow)
 pub live footage = Footage(@schedule)
 
@@ -67,6 +69,11 @@ pub fn set_gait(changed: Gait) {
 
 pub fn set_role(changed: Role) {
   preview_role(changed)
+  finish_gesture()
+}
+
+pub fn set_shot(changed: Shot) {
+  @draft = @current.with_shot(@cow, changed)
   finish_gesture()
 }
 
@@ -148,9 +155,19 @@ pub fn redo_step() {
   if @history.redo(edit restored) { restore(restored) }
 }
 
-// Turns to the cow that changes, so that nothing is undone out of sight.
+// Nothing is undone out of sight. So unless the shot on show changes, this turns to the cow that
+// does, and to her shot or her loop.
 fn restore(restored: Film) {
-  @cow = Cow.all.first_where(it => restored.role(it) != @saved.value.role(it)) else @cow
+  if not @is_showing_shot or Schedule(restored, @cow) == @schedule {
+    for it in Cow.all {
+      is_her_shot = restored.shot(it) != @saved.value.shot(it)
+      if is_her_shot or restored.role(it) != @saved.value.role(it) {
+        @cow = it
+        @is_showing_shot = is_her_shot
+      }
+    }
+  }
+
   @is_in_transition = false
   @saved.set(restored)
 }

@@ -11,6 +11,11 @@ const max_sweep = 1250
 
 pub fn meters(millimeters: Int) -> Text { "{(F64(millimeters) / 1000.0).to_fixed(2)} m" }
 
+// Such as "7.50 m", or "25.034 m" if that's needed to be exact.
+pub fn exact_meters(millimeters: Int) -> Text {
+  "{(F64(millimeters) / 1000.0).to_fixed(if millimeters % 10 == 0 { 2 } else { 3 })} m"
+}
+
 // The longest stride that all four legs can reach with these clips, in whole centimeters.
 pub fn longest_stride(gait: Gait) -> Stride {
   longest_clip = Leg.all.map(leg => gait.planted(leg)).max() else panic("there are four legs")

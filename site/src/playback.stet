@@ -86,7 +86,9 @@ pub fn play_transition() {
 pub fn set_speed(chosen: Speed) { @speed = chosen }
 
 // Pauses on a frame of the chart, or on the nearest one that there is.
-pub fn scrub_to(wanted: Int) { step(@first_frame + wanted.clamp(0, @chart.frames - 1) - @frame) }
+pub fn scrub_to(wanted: Int) {
+  step(@first_frame + wanted.clamp(0, @chart.frames - 1) - @frame)
+}
 
 pub fn step(count: Int) {
   if @in_shot { return shot_playback.pause_on(@frame + count) }

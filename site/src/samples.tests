@@ -26,10 +26,11 @@ pub fn AnyGait.gait(self) -> Gait {
 
 pub fn shot_of(actions: [Action], changes: [ChangeStrides] = []) -> Shot {
   Shot {
-    parts: List.filled_by(
-      actions.size,
-      id => Part { id, action: actions[id], change: changes.get(id) else 3 },
-    ),
+    parts: List.filled_by(actions.size, id => Part {
+      id,
+      action: actions[id],
+      change: changes.get(id) else 3,
+    }),
   }
 }
 

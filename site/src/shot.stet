@@ -14,7 +14,54 @@ pub type ChangeStrides = Int where 1 <= it <= max_change
 // Unlike a blend's target, a cow here stands for her gait with her blend.
 pub type Source = preset(Preset) | cow(Cow)
 
+pub fn Source.label(self) -> Str {
+  match self {
+    :preset(preset) => preset.label
+    :cow(cow) => cow.label
+  }
+}
+
 pub type Action = stand(frames: StandFrames) | strides(source: Source, count: PartStrides)
+
+// A stand has no source.
+pub fn Action.source(self) -> Source? {
+  if self is :strides(source, _) { source } else { none }
+}
+
+// Another gait keeps the number of strides.
+pub fn Action.with_source(self, chosen: Source?) -> Action {
+  match (self, chosen) {
+    (:stand(_), none) => self
+    (:stand(_), some(source)) => usual_strides(source)
+    (:strides(_, _), none) => usual_stand
+    (:strides(_, count), some(source)) => :strides(source, count)
+  }
+}
+
+// Its frames or its strides.
+pub fn Action.amount(self) -> Int {
+  match self {
+    :stand(frames) => frames
+    :strides(_, count) => count
+  }
+}
+
+pub fn Action.with_amount(self, amount: Int) -> Action? {
+  claim (result is not none) == (1 <= amount <= if self is :stand(_) { 600 } else { 20 })
+  claim if result is some(changed) { changed.amount() == amount and changed.source() == @source() }
+
+  match self {
+    :stand(_) => Action.stand(try StandFrames.of(amount))
+    :strides(source, _) => Action.strides(source, try PartStrides.of(amount))
+  }
+}
+
+pub fn Action.label(self) -> Text {
+  match self {
+    :stand(frames) => "Stand for {frames.with_noun("frame", "frames")}"
+    :strides(source, count) => "{count.with_noun("stride", "strides")} of {source.label()}"
+  }
+}
 
 // `change` is how many strides lead into this part, whenever it's a gait that follows a gait.
 pub data Part { key id: Int, action: Action, change: ChangeStrides = 3 }

@@ -61,7 +61,8 @@ test "her gait can't be edited while her shot is showing, and the page leads bac
   tab = open_shot(too_long.with_shot(:daisy, shot_of([:strides(:cow(:daisy), 2)])))
   controls = css(".presets, input[type=range], .lane[tabindex], [aria-label=Blend], .reach button")
   expect tab.count(controls) == 0 and text_of(tab, ".reach") == "Her legs can't reach this far."
-  tab.click("go back to the loop")
+  expect tab.is_visible("To edit her clips, stride or blend, choose Loop.")
+  tab.click("Loop")
   expect tab.count(controls) == 11 and clips_of(tab) == "1+21 9+21 17+21 25+21"
 }
 

@@ -25,7 +25,8 @@ pub fn Stretch.length(self) -> Int {
   }
 }
 
-// How far her body has come, this many frames in. Her speed changes steadily as she starts or stops.
+// How far her body has come, this many frames in. Her speed changes steadily as she starts or
+// stops.
 pub fn Stretch.covered(self, at: Int) -> Int {
   frames = @frames()
   match @motion {

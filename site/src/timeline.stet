@@ -58,7 +58,9 @@ view Transport() {
     </select>
     <span id="frame" class="muted">"Frame {playback.frame + 1} of {playback.frames}"</span>
     <small class="muted end">
-      if not editor.is_showing_shot {
+      if editor.is_showing_shot {
+        "To edit her clips, stride or blend, choose Loop."
+      } else {
         "A clip is a hoof's time on the ground. Drag it, or either end."
       }
     </small>

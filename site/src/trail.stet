@@ -67,7 +67,11 @@ fn Trail.stance(self, lands: Int, lifts: Int) -> List<Hoof> {
   (x, frames) = (@spot(lands, lifts), lifts - lands)
   first = @beats[lands..lifts].find_where(beat => beat.is_standing)
   last = @beats[lands..lifts].find_last_where(beat => beat.is_standing)
-  List.filled_by(frames, at => Hoof { x, height: 0, progress: progress_at(at, frames, first, last) })
+  List.filled_by(frames, at => Hoof {
+    x,
+    height: 0,
+    progress: progress_at(at, frames, first, last),
+  })
 }
 
 // A hoof waits at the middle of its stance from the first frame of a stand to the last, or its heel

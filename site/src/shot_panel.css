@@ -1,0 +1,19 @@
+section { outline: none }
+#shot-total { margin: 0; font-weight: 600; font-variant-numeric: tabular-nums }
+.row { --gap: 6px }
+
+.parts :global(li) { gap: 2px; padding: 4px }
+
+/* A long list scrolls by itself, so that she stays in sight. */
+@media (width >= 980px) {
+  .parts { max-height: max(19em, 100dvh - 440px); overflow-y: auto }
+}
+
+.part { display: grid; flex: 1; gap: 2px; min-width: 0; padding-left: 5px; border-left: 3px solid transparent }
+.current { border-color: var(--primary) }
+.fields { display: grid; grid-template-columns: minmax(0, 1fr) auto 3.2em auto; gap: 5px; align-items: center }
+.join { display: flex; gap: 5px; align-items: center; margin: 0; font-weight: 400 }
+.cue { margin: 0 }
+.join, .cue, .fields span { font-size: 12px; color: var(--muted-foreground) }
+input { width: 3.4em; padding-inline: 6px; text-align: end }
+.join input { width: 2.6em; min-height: 0; padding-block: 1px }
