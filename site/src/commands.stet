@@ -50,6 +50,11 @@ pub view Help() {
       <p>
         "On a lane, ← and → move the clip, ↑ and ↓ change its length, and Escape abandons a drag."
       </p>
+      <p>
+        <strong>"To plan a shot, "</strong>
+        "choose Shot, and list her stands and strides. On its strip, ← and → move a frame, Page Up "
+        "and Page Down a stride, and Home and End go to its ends."
+      </p>
       <shortcuts.Sheet commands={commands}/>
       <footer><button on.click={@is_help_open = false}>"Close"</button></footer>
     </dialog.Dialog>

@@ -34,6 +34,9 @@ pub fn shot_of(actions: [Action], changes: [ChangeStrides] = []) -> Shot {
   }
 }
 
+// The ticket's shot: she walks, goes lame and stops.
+pub const going_lame = shot_of([:strides(:cow(:daisy), 4), :strides(:cow(:clover), 5), :stand(48)])
+
 // Daisy's schedule, with the cows as they first are. `changes` has a number for each part.
 pub fn schedule_of(actions: [Action], changes: [ChangeStrides] = []) -> Schedule {
   Schedule(Film().with_shot(:daisy, shot_of(actions, changes)), :daisy)

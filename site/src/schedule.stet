@@ -87,3 +87,20 @@ pub fn Schedule.index_at(self, frame: Int) -> Int {
 
   index
 }
+
+// A whole part or a whole join.
+pub data Section { first: Stretch, frames: Int }
+
+pub fn Schedule.sections(self) -> List<Section> {
+  var sections = List<Section>()
+  for stretch in @stretches {
+    first = sections.last()?.first
+    if first?.part != stretch.part or first?.motion != stretch.motion {
+      sections.push(Section { first: stretch, frames: 0 })
+    }
+
+    sections[sections.size - 1].frames += stretch.frames()
+  }
+
+  sections
+}

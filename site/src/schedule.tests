@@ -1,6 +1,6 @@
 import ./film { Role }
 import ./presets { Preset }
-import ./samples { AnyFilm, AnyGait, schedule_of, shot_of }
+import ./samples { AnyFilm, AnyGait, going_lame, schedule_of, shot_of }
 import ./shot { Action }
 import ./stretch { Motion }
 
@@ -18,8 +18,6 @@ fn names_of(schedule: Schedule) -> List<Text> { schedule.stretches.map(it => it.
 fn shifted(film: Film, cow: Cow, frames: Int) -> Film {
   film.with_grip_moved(cow, film.gait(cow), :all_four, frames)
 }
-
-const going_lame = shot_of([:strides(:cow(:daisy), 4), :strides(:cow(:clover), 5), :stand(48)])
 
 test "the first shots stand, start, walk, stop and stand" {
   daisy = Schedule(Film(), :daisy)

@@ -56,7 +56,7 @@ pub view ShotPanel() {
         <Icon name={icons.plus}/>"Add a stand"
       </button>
     </div>
-    <small class="muted">"A shot has 1 to {max_parts} parts. Drag a handle to move one."</small>
+    <small class="muted">"A shot has 1 to {max_parts} parts."</small>
     <FrameRateField/>
   </section>
 }

@@ -1,7 +1,7 @@
 import test_tabs { BrowserTab, css }
 import ./film { Film }
 import ./pages { choose_cow, clips_of, open_shot, text_of }
-import ./samples { shot_of }
+import ./samples { going_lame, shot_of }
 
 with test_tabs
 
@@ -81,9 +81,7 @@ test "parts are added, and each change has its own length" {
 }
 
 test "a number that's out of range is refused, with its range, and nothing is saved" {
-  tab = open_shot(Film().with_shot(:daisy, shot_of([
-    :strides(:cow(:daisy), 4), :strides(:cow(:clover), 5), :stand(48),
-  ])))
+  tab = open_shot(Film().with_shot(:daisy, going_lame))
   (field, refused, longest, range) = each(
     ("Part 3's frames", "601", "600", "A stand is 1 to 600 frames."),
     ("Part 1's strides", "21", "20", "A part is 1 to 20 strides."),
@@ -105,7 +103,7 @@ test "there's no eleventh part" {
   for _ in 0..7 { tab.click("Add a stand") }
   expect tab.count(css(".part")) == 10
   expect tab.is_disabled("Add a stand") and tab.is_disabled("Add strides")
-  expect tab.is_visible("A shot has 1 to 10 parts. Drag a handle to move one.")
+  expect tab.is_visible("A shot has 1 to 10 parts.")
 }
 
 test "a part is moved by the keys, as one step" {

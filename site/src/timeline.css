@@ -15,6 +15,9 @@
   font-variant-numeric: tabular-nums;
 }
 
+/* A shot's lanes aren't dragged, so they make room for the strip. */
+.tracks.compact { --lane-height: 20px; --lane-gap: 4px }
+
 .ruler {
   grid-column: 2;
   position: relative;

@@ -4,11 +4,13 @@ import ./editor
 import ./lanes { LegLane, SupportLane, percent_of }
 import ./legs { Leg }
 import ./playback { Speed }
+import ./strip { Strip }
 
 pub view Timeline() {
   <section class="timeline" aria-label="Timeline">
     <Transport/>
-    <div class="tracks">
+    if editor.is_showing_shot { <Strip/> }
+    <div class="tracks" class.compact={editor.is_showing_shot}>
       <Ruler first={playback.first_frame} frames={playback.chart.frames}/>
       for leg in Leg.all { <LegLane chart={playback.chart} leg={leg}/> }
       <SupportLane chart={playback.chart}/>

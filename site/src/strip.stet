@@ -1,0 +1,90 @@
+// The whole shot to scale: its parts, its joins and when each hoof is down.
+import ./chart { Chart }
+import ./editor
+import ./gait { Clip }
+import ./lanes { percent_of }
+import ./legs { Leg }
+import ./shot_playback
+
+pub view Strip() {
+  var is_scrubbing = false
+  live frames = editor.schedule.frames()
+
+  fn scrub(event: PointerEvent) {
+    if @is_scrubbing {
+      shot_playback.pause_on((event.x / event.width * F64(@frames)).floor().to_int_clamped())
+    }
+  }
+
+  fn press(event: KeyEvent) {
+    if event.alt or event.ctrl or event.meta { return }
+    frame = shot_playback.frame
+    wanted = match event.key {
+      "ArrowLeft" | "ArrowDown" => frame - 1
+      "ArrowRight" | "ArrowUp" => frame + 1
+      "PageDown" => editor.schedule.first_frame(editor.schedule.index_at(max(0, frame - 1)))
+      "PageUp" => editor.schedule.first_frame(shot_playback.index + 1)
+      "Home" => 0
+      "End" => @frames - 1
+      else => return
+    }
+
+    event.prevent_default()
+    shot_playback.pause_on(wanted)
+  }
+
+  <div
+    class="strip"
+    role="slider"
+    tabindex="0"
+    aria-label="Whole shot"
+    aria-valuemin="1"
+    aria-valuemax={@frames}
+    aria-valuenow={shot_playback.frame + 1}
+    aria-valuetext="Frame {shot_playback.frame + 1}, {shot_playback.stretch.name()}"
+    on.pointerdown={
+      @is_scrubbing = event.button == 0
+      scrub(event)
+    }
+    on.pointermove={scrub(event)}
+    on.pointerup={@is_scrubbing = false}
+    on.pointercancel={@is_scrubbing = false}
+    on.keydown={press(event)}
+  >
+    <Sections frames={@frames}/>
+    <Footfalls frames={@frames}/>
+    <div class="cursor" style.left="{percent_of(2 * shot_playback.frame + 1, 2 * @frames)}%"></div>
+  </div>
+}
+
+view Sections(frames: Int) {
+  <div class="sections">
+    for i, section in editor.schedule.sections() key i {
+      <span
+        class.joining={section.first.is_join()}
+        style.width="{percent_of(section.frames, frames)}%"
+      >
+        match section.first.motion {
+          :standing(_) => "Stand"
+          :starting => "Start"
+          :changing => "Change"
+          :stopping => "Stop"
+          :steady => "{editor.shot.parts[section.first.part].action.label()}"
+        }
+      </span>
+    }
+  </div>
+}
+
+// A unit across is a frame, and a unit down is a leg.
+view Footfalls(frames: Int) {
+  live chart = Chart.of_shot(editor.footage, 0, frames)
+
+  <svg viewBox="0 0 {frames} 4" preserveAspectRatio="none" aria-hidden="true">
+    for leg in Leg.all {
+      <path class="leg-{leg.name}" d={@chart.clips.at(leg).map(clip => bar(clip, leg)).join(" ")}/>
+    }
+  </svg>
+}
+
+fn bar(clip: Clip, leg: Leg) -> Text { "M {clip.start} {Int(leg)}.5 h {clip.planted}" }

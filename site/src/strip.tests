@@ -1,0 +1,80 @@
+import test_tabs { BrowserTab, css }
+import ./film { Film }
+import ./pages { attribute_of, open_shot, text_of }
+import ./samples { going_lame, shot_of }
+
+with test_tabs
+
+fn status_of(tab: BrowserTab) -> Text { text_of(tab, "#frame, #gait-name") }
+
+test "the strip shows the parts, the joins and the playhead to scale" {
+  tab = open_shot(Film().with_shot(:daisy, going_lame))
+  expect text_of(tab, ".sections span")
+    == "4 strides of Daisy | Change | 5 strides of Clover | Stop | Stand"
+  strip = tab.bounding_box("Whole shot")
+  expect tab.bounding_boxes(css(".sections span"))
+      .map(box => (box.width / strip.width * 494.0).round())
+    == [128.0, 102.0, 180.0, 36.0, 48.0]
+  tab.press_in("Whole shot", "pageup")
+  expect ((tab.bounding_box(css(".cursor")).x + 1.0 - strip.x) / strip.width * 494.0).is_near(
+    32.5,
+    0.1,
+  )
+}
+
+test "it shows when each hoof is down" {
+  tab = open_shot(Film().with_shot(:daisy, shot_of([:strides(:preset(:trot), 1), :stand(5)])))
+  expect attribute_of(tab, ".strip .leg-left_hind", "d") == "M 0 0.5 h 8 M 18 0.5 h 8 M 36 0.5 h 5"
+  expect attribute_of(tab, ".strip .leg-left_fore", "d") == "M 9 1.5 h 8 M 27 1.5 h 14"
+}
+
+test "it's scrubbed by the keys" {
+  tab = open_shot()
+  for (key, status) in [
+    ("left", "Frame 1 of 240 | Standing"),
+    ("pageup", "Frame 25 of 240 | Starting"),
+    ("right", "Frame 26 of 240 | Starting"),
+    ("pagedown", "Frame 25 of 240 | Starting"),
+    ("end", "Frame 240 of 240 | Standing"),
+    ("pageup", "Frame 240 of 240 | Standing"),
+    ("pagedown", "Frame 217 of 240 | Standing"),
+    ("left", "Frame 216 of 240 | Stopping"),
+    ("home", "Frame 1 of 240 | Standing"),
+  ] {
+    tab.press_in("Whole shot", key)
+    expect status_of(tab) == status
+  }
+}
+
+test "it's scrubbed by the mouse, which pauses her, and the ruler stays within her stride" {
+  tab = open_shot()
+  tab.click("Play")
+  width = tab.bounding_box("Whole shot").width
+  tab.point_at("Whole shot", 20.0, 10.0)
+  tab.pointer_down()
+  tab.point_at("Whole shot", width + 50.0, 10.0)
+  expect status_of(tab) == "Frame 240 of 240 | Standing"
+  tab.point_at("Whole shot", width * 99.5 / 240.0, 10.0)
+  tab.pointer_up()
+  tab.point_at("Whole shot", 10.0, 10.0)
+  expect status_of(tab) == "Frame 100 of 240 | Walk" and tab.is_visible("Play")
+  tab.point_at("Playhead", 1.0, 10.0)
+  tab.pointer_down()
+  tab.point_at("Playhead", -40.0, 10.0)
+  expect status_of(tab) == "Frame 89 of 240 | Walk"
+}
+
+test "on a phone, the shot fits, and a finger scrubs it and moves a part" {
+  tab = open_shot(Film().with_shot(:daisy, going_lame))
+  tab.resize(360, 1500)
+  expect not tab.overflows_horizontally(css("html"))
+  width = tab.bounding_box("Whole shot").width
+  tab.finger_down("Whole shot", 20.0, 10.0)
+  tab.finger_move("Whole shot", width * 0.85, 10.0)
+  tab.finger_up()
+  expect text_of(tab, "#gait-name") == "Stopping"
+  tab.tap("Move Stand for 48 frames")
+  tab.tap("Move 4 strides of Daisy")
+  expect text_of(tab, ".sections span")
+    == "Stand | Start | 4 strides of Daisy | Change | 5 strides of Clover"
+}
