@@ -3,11 +3,12 @@
 import csv
 import fields
 import json { Json }
+import ./footage { Footage }
 import ./legs { Leg, Legs, each_leg }
 import ./measures { FrameRate }
 import ./naming { name_of }
 import ./track { Hoof }
-import ./walk { Walk }
+import ./walk { Pose, Walk }
 
 pub type Meters = Decimal(3)
 pub type StrideCount = Int where 1 <= it <= 100
@@ -71,12 +72,51 @@ fn frames_of(walk: Walk, count: u16, rate: FrameRate) -> List<ExportedFrame> {
     }
   }
 
-  List.filled_by(count, frame => ExportedFrame {
+  List.filled_by(count, frame => row_of(frame, walk.pose(frame), rate))
+}
+
+pub fn Export.of_shot(footage: Footage, rate: FrameRate) -> Export {
+  // There's a row for each frame, with her body and every hoof where the picture has them.
+  claim result.frames.size == footage.poses.size
+  claim every i, row in result.frames { row.frame == i + 1 and shows_pose(row, footage.poses[i]) }
+
+  // A hoof that's exported as planted on two frames running has the same position on both.
+  claim every i in 1..result.frames.size {
+    every leg: Leg {
+      if result.frames[i - 1].hooves.at(leg).planted and result.frames[i].hooves.at(leg).planted {
+        result.frames[i - 1].hooves.at(leg) == result.frames[i].hooves.at(leg)
+      }
+    }
+  }
+
+  schedule = footage.schedule
+  Export {
+    frames_per_second: rate,
+    strides: List.filled_by(schedule.stretches.size, i => ExportedStride {
+      first_frame: schedule.first_frame(i) + 1,
+      frames: schedule.stretches[i].frames(),
+      length: Meters.units(schedule.stretches[i].length()),
+      gait: schedule.stretches[i].name(),
+    }),
+    frames: List.filled_by(footage.poses.size, frame => row_of(frame, footage.poses[frame], rate)),
+  }
+}
+
+spec fn shows_pose(row: ExportedFrame, pose: Pose) -> Bool {
+  row.body_x.units == pose.body and every leg: Leg {
+    row.hooves.at(leg).x.units == pose.hooves.at(leg).x
+      and row.hooves.at(leg).z.units == pose.hooves.at(leg).height
+      and row.hooves.at(leg).planted == (pose.hooves.at(leg).height == 0)
+  }
+}
+
+fn row_of(frame: Int, pose: Pose, rate: FrameRate) -> ExportedFrame {
+  ExportedFrame {
     frame: frame + 1,
     seconds: (F64(frame) / F64(rate)).round_to(4),
-    body_x: Meters.units(walk.route.body_at(frame)),
-    hooves: each_leg(leg => position_of(leg, walk.hoof(leg, frame))),
-  })
+    body_x: Meters.units(pose.body),
+    hooves: each_leg(leg => position_of(leg, pose.hooves.at(leg))),
+  }
 }
 
 fn position_of(leg: Leg, hoof: Hoof) -> HoofPosition {

@@ -10,7 +10,11 @@ import ./walk { one_way_cycles }
 
 pub view ExportDialog(on.close) {
   var strides: StrideCount? = if editor.is_in_transition { one_way_cycles } else { 1 }
-  live exported = @strides.map(count => Export(editor.movement, count, editor.frame_rate))
+  live exported: Export? = if editor.is_showing_shot {
+    Export.of_shot(editor.footage, editor.frame_rate)
+  } else {
+    @strides.map(count => Export(editor.movement, count, editor.frame_rate))
+  }
 
   fn download(text: Text?, extension: Str) {
     contents = text else return
@@ -21,7 +25,11 @@ pub view ExportDialog(on.close) {
     <div class="stack">
       <h2 id="export-title">"{editor.cow.label}'s hoof positions"</h2>
       <div class="row">
-        <label class="inline">"Strides" <input inputmode="numeric" value={edit @strides}/></label>
+        if editor.is_showing_shot {
+          <strong>"Her whole shot"</strong>
+        } else {
+          <label class="inline">"Strides" <input inputmode="numeric" value={edit @strides}/></label>
+        }
         <span id="export-summary" role="status" class.danger={@exported is none}>
           {@exported.map(it => summary(it)) else "Enter a whole number from 1 to 100."}
         </span>

@@ -1,6 +1,9 @@
 import json
 import test_tabs { BrowserTab, css }
-import ./pages { choose_cow, open_paused, text_of }
+import ./film { Film }
+import ./pages { attribute_of, choose_cow, open_paused, open_shot, text_of }
+import ./presets { Preset }
+import ./samples { shot_of }
 
 with test_tabs
 
@@ -76,4 +79,44 @@ test "the longest export is whole" {
   tab.type("Strides", "100")
   tab.click("Download CSV")
   expect tab.downloads()[0].text().lines().size == 6401
+}
+
+test "the whole shot is exported while it's showing, with each hoof where the picture has it" {
+  set_time_limit(120s)
+  tab = open_shot()
+  tab.click("Export")
+  expect text_of(tab, "#export-summary") == "240 frames at 24 fps: 7.500 m in 10.00 s"
+  file = download_json(tab)
+  expect file.strides[..3].map(it => it.gait) == ["Standing", "Starting", "Walk with no limp"]
+  tab.click("Close")
+
+  // These are some frames of each stride, as it begins.
+  for stride in file.strides {
+    for row in file.frames[stride.first_frame - 1..][..3] {
+      expect text_of(tab, "#frame") == "Frame {row.frame} of 240"
+      for leg in Leg.all {
+        hoof = row.hooves.at(leg)
+        expect attribute_of(tab, ".leg-{leg.name} .hoof", "transform")
+          .starts_with("translate({(hoof.x - row.body_x).units + 70} {hoof.z.units})")
+      }
+
+      tab.press_in("Whole shot", "right")
+    }
+
+    tab.press_in("Whole shot", "pageup")
+  }
+}
+
+test "the longest shot is shown and exported whole" {
+  set_time_limit(180s)
+  longest = shot_of(List.filled(10, :strides(:cow(:daisy), 20)), List.filled(10, 8))
+  tab = open_shot(
+    Film().with_gait(:daisy, Preset.walk.gait().retimed(64)).with_shot(:daisy, longest)
+  )
+  tab.press_in("Whole shot", "end")
+  expect text_of(tab, "#frame, #shot-total")
+    == "Frame 17408 of 17408 | 17,408 frames, 725.33 s, 408.00 m"
+  tab.click("Export")
+  tab.click("Download CSV")
+  expect tab.downloads()[0].text().lines().size == 17409
 }
