@@ -1,5 +1,5 @@
 // The gaits that lie between two others.
-import ./gait { Clip, Gait, rounded_div, shifting_keeps_the_rhythm }
+import ./gait { Clip, Frames, Gait, max_frames, rounded_div, shifting_keeps_the_rhythm }
 import ./legs { Leg, each_leg, partner_of }
 import ./limp { lameness, lameness_of, planted_frames }
 import ./naming { name_of }
@@ -68,7 +68,7 @@ pub proof fn shifting_keeps_a_blends_name(
 fn mix_rhythms(from: Gait, to: Gait, percent: Percent) -> Gait {
   claim adds_no_limp(from, to, result)
 
-  frames = mix(from.frames, to.frames, percent)
+  frames: Frames = mix(from.frames, to.frames, percent)
 
   // Times are worked out in ticks so small that a frame of either gait is a whole number of them.
   ticks = from.frames * to.frames
@@ -108,12 +108,21 @@ proof fn mixing_is_no_lamer(from: Gait, to: Gait, percent: Percent, leg: Leg) {
 // How many ticks after the left hind a leg lands. The right fore is timed from the left fore, or
 // the two could go opposite ways round the loop and hop together in the middle of the blend.
 fn blended_lag(from: Gait, to: Gait, percent: Percent, leg: Leg) -> Int {
-  if leg == :left_hind { return 0 }
-  anchor = if leg == :right_fore { Leg.left_fore } else { Leg.left_hind }
+  claim -4 * max_frames * max_frames <= result <= 4 * max_frames * max_frames
+
+  match leg {
+    :left_hind => 0
+    :left_fore | :right_hind => mixed_lag(from, to, percent, :left_hind, leg)
+    :right_fore => mixed_lag(from, to, percent, :left_hind, :left_fore)
+      + mixed_lag(from, to, percent, :left_fore, :right_fore)
+  }
+}
+
+fn mixed_lag(from: Gait, to: Gait, percent: Percent, anchor: Leg, leg: Leg) -> Int {
   first = from.lag(anchor, leg) * to.frames
   last = to.lag(anchor, leg) * from.frames
   change = shorter_way(last - first, from.frames * to.frames)
-  blended_lag(from, to, percent, anchor) + mix(first, first + change, percent)
+  mix(first, first + change, percent)
 }
 
 // The smallest move, forward or back, that gets to the same place on a loop as `change` does.

@@ -34,7 +34,7 @@ test "a transition's chart counts the hooves that are down" (
 test "a shot's chart counts the hooves that are down" {
   footage = Footage(Schedule(Film(), :clover))
   (first, frames) = each((0, 24), (24, 36), (204, 36), (240, 24), (0, 264))
-  chart = Chart.of_shot(footage, first, frames)
+  chart = Chart.of_shot(footage).excerpt(first, frames)
   supports = footage.poses[first..first + frames].map(pose => pose.support())
   expect chart.support_spans().flat_map(span => List.filled(span.frames, span.hooves_down))
     == supports.map(support => support.size)

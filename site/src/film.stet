@@ -187,3 +187,20 @@ pub proof fn shifting_a_cow_keeps_the_names(
   only_rhythms_are_blended(film.role(cow).own, film.target_gait(cow), film.role(cow).percent)
   only_rhythms_are_blended(after.role(cow).own, after.target_gait(cow), film.role(cow).percent)
 }
+
+// So it changes no shot's list, and the rhythm of no gait that a shot could use.
+pub proof fn shifting_a_cow_keeps_the_rhythms(film: Film, moved: Cow, shown: Gait, amount: Int) {
+  spec after = film.with_grip_moved(moved, shown, :all_four, amount)
+  claim every cow: Cow { after.shot(cow) == film.shot(cow) }
+  claim every source: Source {
+    after.gait_of(source).rhythm() == film.gait_of(source).rhythm()
+  }
+
+  prove every cow: Cow { after.gait(cow).rhythm() == film.gait(cow).rhythm() } by {
+    prove after.role(cow).percent == film.role(cow).percent
+    prove after.role(cow).own.rhythm() == film.role(cow).own.rhythm()
+    prove after.target_gait(cow).rhythm() == film.target_gait(cow).rhythm()
+    only_rhythms_are_blended(film.role(cow).own, film.target_gait(cow), film.role(cow).percent)
+    only_rhythms_are_blended(after.role(cow).own, after.target_gait(cow), film.role(cow).percent)
+  }
+}

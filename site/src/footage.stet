@@ -1,12 +1,49 @@
 // Her pose on every frame of a shot. The picture and the export both read it from here.
 import ./legs { Leg, each_leg }
 import ./schedule { Schedule }
-import ./trail { Trail }
+import ./timing { is_settled }
+import ./trail { Beat, Trail }
 import ./walk { Pose, Print }
 
 pub type Footage { pub readonly schedule: Schedule, pub readonly poses: List<Pose> }
+  // A planted hoof never slides.
+  claim every frame in 1..@poses.size {
+    every leg: Leg {
+      @poses[frame - 1].hooves.at(leg).x == @poses[frame].hooves.at(leg).x
+        or @poses[frame - 1].hooves.at(leg).height > 0
+        or @poses[frame].hooves.at(leg).height > 0
+    }
+  }
+  // No hoof ever goes backward.
+  claim every frame in 1..@poses.size {
+    every leg: Leg {
+      @poses[frame - 1].hooves.at(leg).x <= @poses[frame].hooves.at(leg).x
+    }
+  }
 
 pub fn Footage.new(schedule: Schedule) -> Footage {
+  claim result.schedule == schedule and result.poses.size == schedule.frames()
+
+  // Through a stand, her body stays where it is, and each hoof is planted under its hip or
+  // shoulder.
+  claim every i, stretch in schedule.stretches {
+    every frame in schedule.first_frame(i)..schedule.first_frame(i + 1) {
+      if stretch.is_stand() { stands_square(result.poses[frame], schedule.distance_at(i)) }
+    }
+  }
+
+  // In a stride between two of its own gait, each hoof is down just when its clip says.
+  claim every i in 1..schedule.stretches.size - 1 {
+    every frame in schedule.first_frame(i)..schedule.first_frame(i + 1) {
+      every leg: Leg {
+        if is_settled(schedule.stretches[i - 1], schedule.stretches[i], schedule.stretches[i + 1]) {
+          result.poses[frame].hooves.at(leg).is_planted()
+            == schedule.stretches[i].gait.is_planted(leg, frame - schedule.first_frame(i))
+        }
+      }
+    }
+  }
+
   trails = each_leg(leg => trail_through(schedule, leg))
   hooves = each_leg(leg => trails.at(leg).hooves())
   lead = schedule.stretches[0].frames()
@@ -18,23 +55,56 @@ pub fn Footage.new(schedule: Schedule) -> Footage {
   Footage { schedule, poses }
 }
 
+spec fn stands_square(pose: Pose, distance: Int) -> Bool {
+  pose.body == distance and every leg: Leg {
+    pose.hooves.at(leg).height == 0 and pose.hooves.at(leg).x == distance + leg.ahead
+  }
+}
+
+// The trail has a stretch's frames, `lead` frames late.
+spec fn holds(beats: [Beat], lead: Int, schedule: Schedule, leg: Leg, i: Int) -> Bool {
+  require 0 <= i < schedule.stretches.size
+
+  stretches = schedule.stretches
+  first = lead + schedule.first_frame(i)
+  0 <= first
+    and first + stretches[i].frames() <= beats.size
+    and every at in first..first + stretches[i].frames() {
+      beats[at].is_standing == stretches[i].is_stand()
+        and (if stretches[i].is_stand() { beats[at].body == schedule.distance_at(i) })
+        and (if 0 < i < stretches.size - 1
+            and is_settled(stretches[i - 1], stretches[i], stretches[i + 1]) {
+              beats[at].is_down == stretches[i].gait.is_planted(leg, at - first)
+            })
+    }
+}
+
 // A shot may begin or end in mid stride. So the trail begins a stretch early, to find where a hoof
 // has come from, and goes on for two more, to find where it will land.
 fn trail_through(schedule: Schedule, leg: Leg) -> Trail {
+  claim result.leg == leg
+  claim every i in 0..schedule.stretches.size {
+    holds(result.beats, schedule.stretches[0].frames(), schedule, leg, i)
+  }
+
   stretches = schedule.stretches
   (first, last) = (stretches[0], stretches[stretches.size - 1])
   var trail = Trail(leg, -first.length())
   trail.add(first, first, first)
   for i, now in stretches {
+    invariant trail.leg == leg and trail.distance == schedule.distance_at(i)
+    invariant trail.beats.size == first.frames() + schedule.first_frame(i)
+    invariant every done in 0..i { holds(trail.beats, first.frames(), schedule, leg, done) }
+
     trail.add(stretches.get(i - 1) else first, now, stretches.get(i + 1) else last)
   }
 
-  for _ in 0..2 { trail.add(last, last, last) }
-
+  trail.add(last, last, last)
+  trail.add(last, last, last)
   trail
 }
 
-pub fn Footage.is_down(self, leg: Leg, frame: Int) -> Bool {
+fn Footage.is_down(self, leg: Leg, frame: Int) -> Bool {
   0 <= frame < @poses.size and @poses[frame].hooves.at(leg).is_planted()
 }
 

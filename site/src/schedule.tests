@@ -2,7 +2,6 @@ import ./film { Role }
 import ./presets { Preset }
 import ./samples { AnyFilm, AnyGait, going_lame, schedule_of, shot_of }
 import ./shot { Action }
-import ./stretch { Motion }
 
 // Each part's first frame, counting from 1, and the body's distance there.
 fn cues_of(schedule: Schedule) -> List<(Int, Int)> {

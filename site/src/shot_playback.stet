@@ -13,7 +13,8 @@ pub live frame = @player.frame
 pub live index = editor.schedule.index_at(@frame)
 pub live stretch = editor.schedule.stretches[@index]
 pub live first_frame = editor.schedule.first_frame(@index)
-pub live chart = Chart.of_shot(editor.footage, @first_frame, @stretch.frames())
+pub live whole_chart = Chart.of_shot(editor.footage)
+pub live chart = @whole_chart.excerpt(@first_frame, @stretch.frames())
 
 pub fn toggle() { @stored = @player.toggled(@last) }
 

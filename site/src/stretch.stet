@@ -13,6 +13,8 @@ pub fn Stretch.is_stand(self) -> Bool { @motion is :standing(_) }
 
 pub fn Stretch.is_join(self) -> Bool { @motion is :starting | :changing | :stopping }
 
+pub fn Stretch.precedes(self, part: Int) -> Bool { @part < part or (@part == part and @is_join()) }
+
 pub fn Stretch.frames(self) -> Int {
   if @motion is :standing(frames) { frames } else { @gait.frames }
 }
@@ -58,3 +60,29 @@ pub fn Motion.label(self) -> Str? {
 }
 
 pub fn Stretch.name(self) -> Text { @motion.label() else name_of(@gait).in_full() }
+
+pub proof fn her_body_goes_forward(stretch: Stretch) {
+  claim stretch.covered(0) == 0
+  claim every at in 0..stretch.frames() {
+    0 <= stretch.covered(at) <= stretch.length()
+      and every earlier in 0..at { stretch.covered(earlier) <= stretch.covered(at) }
+  }
+
+  prove every at in 0..stretch.frames() {
+    every earlier in 0..at { stretch.covered(earlier) <= stretch.covered(at) }
+  } by {
+    later_is_farther(stretch, earlier, at)
+  }
+}
+
+proof fn later_is_farther(stretch: Stretch, earlier: Int, at: Int) {
+  require 0 <= earlier < at < stretch.frames()
+  claim stretch.covered(earlier) <= stretch.covered(at)
+
+  spec frames = stretch.frames()
+  spec length = stretch.length()
+  prove earlier * earlier <= at * at
+  prove length * earlier * earlier <= length * at * at
+  prove earlier * (2 * frames - earlier) <= at * (2 * frames - at)
+  prove length * earlier * (2 * frames - earlier) <= length * at * (2 * frames - at)
+}

@@ -52,7 +52,7 @@ pub view Strip() {
     on.keydown={press(event)}
   >
     <Sections frames={@frames}/>
-    <Footfalls frames={@frames}/>
+    <Footfalls chart={shot_playback.whole_chart}/>
     <div class="cursor" style.left="{percent_of(2 * shot_playback.frame + 1, 2 * @frames)}%"></div>
   </div>
 }
@@ -77,12 +77,10 @@ view Sections(frames: Int) {
 }
 
 // A unit across is a frame, and a unit down is a leg.
-view Footfalls(frames: Int) {
-  live chart = Chart.of_shot(editor.footage, 0, frames)
-
-  <svg viewBox="0 0 {frames} 4" preserveAspectRatio="none" aria-hidden="true">
+view Footfalls(chart: Chart) {
+  <svg viewBox="0 0 {chart.frames} 4" preserveAspectRatio="none" aria-hidden="true">
     for leg in Leg.all {
-      <path class="leg-{leg.name}" d={@chart.clips.at(leg).map(clip => bar(clip, leg)).join(" ")}/>
+      <path class="leg-{leg.name}" d={chart.clips.at(leg).map(clip => bar(clip, leg)).join(" ")}/>
     }
   </svg>
 }

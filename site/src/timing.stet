@@ -7,6 +7,11 @@ import ./stretch { Stretch }
 
 // Whether a hoof is down `at` frames into the stretch `now`.
 pub fn is_down(before: Stretch, now: Stretch, after: Stretch, leg: Leg, at: Int) -> Bool {
+  claim if now.is_stand() { result }
+  claim if is_settled(before, now, after) and 0 <= at < now.gait.frames {
+    result == now.gait.is_planted(leg, at)
+  }
+
   gait = now.gait
   lands = gait.start(leg)
   lifts = lands + gait.planted(leg)
@@ -19,6 +24,11 @@ pub fn is_down(before: Stretch, now: Stretch, after: Stretch, leg: Leg, at: Int)
       gait.is_planted(leg, at) or (at >= lifts and 2 * (gait.frames - lifts) < gait.swinging(leg))
     :steady | :changing => is_down_between(before.gait, gait, after.gait, leg, at)
   }
+}
+
+// A part's stride, between two of the same gait.
+pub spec fn is_settled(before: Stretch, now: Stretch, after: Stretch) -> Bool {
+  now.motion == :steady and before.gait == now.gait and after.gait == now.gait
 }
 
 // A stride follows its own clip, unless meeting a neighbor's would double a step or miss one.
@@ -48,3 +58,17 @@ fn frames_carried_in(before: Gait, gait: Gait, leg: Leg) -> Int {
 
 // How many frames a clip runs past the end of its cycle.
 fn overhang(gait: Gait, leg: Leg) -> Int { gait.start(leg) + gait.planted(leg) - gait.frames }
+
+// So a hoof can always get from one stand to the next without sliding.
+pub proof fn every_stride_lifts_each_hoof(before: Stretch, now: Stretch, after: Stretch, leg: Leg) {
+  claim now.is_stand() or not is_down(before, now, after, leg, frame_in_the_air(now, leg))
+}
+
+pub spec fn frame_in_the_air(stretch: Stretch, leg: Leg) -> Int {
+  claim 0 <= result < stretch.gait.frames
+
+  (gait, lands) = (stretch.gait, stretch.gait.start(leg))
+  if lands == 0 { return gait.frames - 1 }
+  if stretch.motion == :starting and 2 * lands < gait.swinging(leg) { return gait.frames - 1 }
+  lands - 1
+}

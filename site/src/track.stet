@@ -30,6 +30,9 @@ fn Step.hoof(self, frame: Int) -> Hoof {
 
 // The hoof eases off the ground and onto it, along a smoothstep, and its height is a parabola.
 pub fn flying_hoof(from: Int, to: Int, lift: Int, frame: Int, frames: Int) -> Hoof {
+  require 0 <= frame < frames
+  claim result.height > 0 and result.x == flown(from, to, 1000 * (frame + 1) / (frames + 1))
+
   progress = 1000 * (frame + 1) / (frames + 1)
   eased = progress * progress * (3000 - 2 * progress)
   Hoof {
@@ -37,6 +40,38 @@ pub fn flying_hoof(from: Int, to: Int, lift: Int, frame: Int, frames: Int) -> Ho
     height: max(1, lift * 4 * progress * (1000 - progress) / 1_000_000),
     progress,
   }
+}
+
+spec fn flown(from: Int, to: Int, progress: Int) -> Int {
+  from + (to - from) * smoothstep(progress) / 1_000_000_000
+}
+
+spec fn smoothstep(progress: Int) -> Int { progress * progress * (3000 - 2 * progress) }
+
+pub proof fn a_flying_hoof_goes_forward(from: Int, to: Int, frame: Int, frames: Int) {
+  require from <= to and 0 <= frame < frames
+
+  spec before = 1000 * frame / (frames + 1)
+  spec now = 1000 * (frame + 1) / (frames + 1)
+  claim from <= flown(from, to, before) <= flown(from, to, now) <= to
+
+  prove 0 <= before <= now <= 1000
+  smoothstep_rises(0, before)
+  smoothstep_rises(before, now)
+  smoothstep_rises(now, 1000)
+  prove 0
+    <= (to - from) * smoothstep(before)
+    <= (to - from) * smoothstep(now)
+    <= (to - from) * 1_000_000_000
+}
+
+proof fn smoothstep_rises(before: Int, now: Int) {
+  require 0 <= before <= now <= 1000
+  claim smoothstep(before) <= smoothstep(now)
+
+  if before == now { return }
+  smoothstep_rises(before, now - 1)
+  prove smoothstep(now) - smoothstep(now - 1) == 6 * (now - 1) * (1000 - now) + 2998
 }
 
 // One lap of steps, which begins on the frame `first_landing` and repeats for ever, each time
