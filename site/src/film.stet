@@ -179,7 +179,6 @@ pub proof fn shifting_a_cow_keeps_the_names(
   claim name_of(blend(after.role(cow).own, after.target_gait(cow), percent))
     == name_of(blend(film.role(cow).own, film.target_gait(cow), percent))
 
-  prove after.role(cow).percent == film.role(cow).percent
   prove after.role(cow).own.rhythm() == film.role(cow).own.rhythm()
   prove after.target_gait(cow).rhythm() == film.target_gait(cow).rhythm()
   only_rhythms_are_blended(film.role(cow).own, film.target_gait(cow), percent)

@@ -201,13 +201,8 @@ proof fn plans_are_alike(a: Film, b: Film, cow: Cow, count: Int) {
   if count == 0 { return }
   spec earlier_a = planned(a, cow, count - 1)
   spec earlier_b = planned(b, cow, count - 1)
-  spec added_a = join_and_part(a, cow, count - 1, earlier_a.last())
-  spec added_b = join_and_part(b, cow, count - 1, earlier_b.last())
   plans_are_alike(a, b, cow, count - 1)
   parts_are_alike(a, b, cow, count - 1, earlier_a.last(), earlier_b.last())
-  prove are_alike(added_a, added_b)
-  prove planned(a, cow, count) == earlier_a + added_a
-  prove planned(b, cow, count) == earlier_b + added_b
 }
 
 proof fn parts_are_alike(
@@ -254,6 +249,7 @@ proof fn changes_are_alike(
     blend(from_a, to_a, percent_at(done + 1, n)).rhythm()
       == blend(from_b, to_b, percent_at(done + 1, n)).rhythm()
   } by {
+    // Both blends have the rhythm of the same mix.
     only_rhythms_are_blended(from_a, to_a, percent_at(done + 1, n))
     only_rhythms_are_blended(from_b, to_b, percent_at(done + 1, n))
   }

@@ -55,14 +55,8 @@ pub proof fn a_flying_hoof_goes_forward(from: Int, to: Int, frame: Int, frames: 
   spec now = 1000 * (frame + 1) / (frames + 1)
   claim from <= flown(from, to, before) <= flown(from, to, now) <= to
 
-  prove 0 <= before <= now <= 1000
   smoothstep_rises(0, before)
   smoothstep_rises(before, now)
-  smoothstep_rises(now, 1000)
-  prove 0
-    <= (to - from) * smoothstep(before)
-    <= (to - from) * smoothstep(now)
-    <= (to - from) * 1_000_000_000
 }
 
 proof fn smoothstep_rises(before: Int, now: Int) {
@@ -71,7 +65,6 @@ proof fn smoothstep_rises(before: Int, now: Int) {
 
   if before == now { return }
   smoothstep_rises(before, now - 1)
-  prove smoothstep(now) - smoothstep(now - 1) == 6 * (now - 1) * (1000 - now) + 2998
 }
 
 // One lap of steps, which begins on the frame `first_landing` and repeats for ever, each time

@@ -54,11 +54,9 @@ pub fn Trail.add(edit self, before: Stretch, now: Stretch, after: Stretch) {
   })
 
   proof her_body_goes_forward(now)
-  spec up = frame_in_the_air(now, @leg)
   proof every_stride_lifts_each_hoof(before, now, after, @leg)
   @beats.append(added)
   @distance += now.length()
-  prove now.is_stand() or not @beats[first + up].is_down
 }
 
 // The hoof on each frame. A trail may begin or end in the air, and the hoof is then taken to come
@@ -69,7 +67,6 @@ pub fn Trail.hooves(self) -> List<Hoof> {
 
   var hooves = List<Hoof>()
   while hooves.size < @beats.size {
-    invariant hooves.size <= @beats.size and @is_followed_by(hooves) and goes_forward(hooves)
     invariant if 0 < hooves.size < @beats.size {
       @beats[hooves.size - 1].is_down != @beats[hooves.size].is_down
         and hooves[hooves.size - 1].x
