@@ -1,5 +1,5 @@
 import test_tabs { css, open_tab, wait }
-import ./pages { open_paused }
+import ./pages { open_paused, open_shot }
 import ./presets { Preset }
 
 test "the cow is walking when the page opens" with test_tabs {
@@ -37,4 +37,11 @@ test "nothing that's done at random breaks the page" with test_tabs {
   tab = open_paused()
   tab.set_frame_rate(4)
   tab.run_random_steps(120)
+}
+
+test "nor does anything that's done at random to a shot" with test_tabs {
+  set_time_limit(180s)
+  tab = open_shot()
+  tab.set_frame_rate(4)
+  tab.run_random_steps(80)
 }

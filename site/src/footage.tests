@@ -1,6 +1,6 @@
 import ./film { Cow, Film }
 import ./presets { Preset }
-import ./samples { AnyFilm, AnyGait, schedule_of, shot_of }
+import ./samples { AnyFilm, AnyGait, going_lame, schedule_of, shot_of }
 import ./shot { Action, ChangeStrides, PartStrides }
 import ./walk { Walk }
 
@@ -106,4 +106,33 @@ test "a shot that begins in mid stride has no print of a step before it" {
   footage = Footage(schedule_of([:strides(:preset(:walk), 1)]))
   expect footage.prints(0, 3800).map(print => (print.leg, print.x))
     == [(:left_hind, -92), (:right_hind, -842), (:right_fore, 653)]
+}
+
+test "she goes lame on two hooves or more, however she's shifted" {
+  film = Film().with_grip_moved(:daisy, Film().gait(:daisy), :all_four, each(0..32))
+  footage = Footage(Schedule(film.with_shot(:daisy, going_lame), :daisy))
+  expect footage.poses.all(pose => pose.support().size >= 2)
+}
+
+test "no hoof is left behind, or runs ahead, in any shot" (sample: AnyFilm) {
+  set_time_limit(120s)
+  footage = Footage(Schedule(sample.film(), :daisy))
+  longest = footage.schedule.stretches.map(it => it.gait.stride).max() else panic("it has a part")
+  for pose in footage.poses {
+    expect Leg.all.all(leg => (pose.hooves.at(leg).x - leg.ahead - pose.body).abs() <= longest)
+  }
+}
+
+test "a change between presets follows its strides' clips as nearly as README.md says" {
+  actions = [each(Preset.all), each(Preset.all)].map(preset => Action.strides(:preset(preset), 1))
+  footage = Footage(schedule_of(actions))
+  for i, stretch in footage.schedule.stretches {
+    first = footage.schedule.first_frame(i)
+    frames = List.filled_by(stretch.frames(), at => at)
+    for leg in Leg.all {
+      expect frames.count(
+        at => footage.is_down(leg, first + at) != stretch.gait.is_planted(leg, at)
+      ) <= 7
+    }
+  }
 }
