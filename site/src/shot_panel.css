@@ -1,4 +1,4 @@
-section { outline: none }
+section, .part { outline: none }
 #shot-total { margin: 0; font-weight: 600; font-variant-numeric: tabular-nums }
 .row { --gap: 6px }
 

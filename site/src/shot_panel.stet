@@ -22,7 +22,11 @@ pub view ShotPanel() {
   live is_full = editor.shot.parts.size == max_parts
 
   fn add(action: Action) {
-    if editor.shot.with_added(action) is some(longer) { editor.set_shot(longer) }
+    longer = editor.shot.with_added(action) else return
+    editor.set_shot(longer)
+
+    // This brings it into sight, if the list has to scroll.
+    Window.focus("part-{longer.parts[longer.parts.size - 1].id}")
   }
 
   fn reorder(move: sortable.Move<Int>) {
@@ -85,7 +89,12 @@ view PartRow(part: Part) {
   index = schedule.beginning_of(at)
   unit = if part.action is :stand(_) { "frames" } else { "strides" }
 
-  <div class="part" class.current={shot_playback.stretch.part == at}>
+  <div
+    id="part-{part.id}"
+    class="part"
+    tabindex="-1"
+    class.current={shot_playback.stretch.part == at}
+  >
     match schedule.stretches.get(index - 1)?.motion {
       some(:starting) => <small class="join">"After a starting stride"</small>
       some(:stopping) => <small class="join">"After a stopping stride"</small>

@@ -152,3 +152,11 @@ test "another tab's edit to the shot is shown, and Undo can't erase it" {
   enter(second, "Part 3's frames", "10")
   expect text_of(first, "#shot-total") == "212 frames, 8.83 s, 7.50 m" and first.is_disabled("Undo")
 }
+
+test "a new part is brought into sight" {
+  tab = open_shot()
+  tab.resize(1280, 800)
+  for _ in 0..7 { tab.click("Add strides") }
+  (list, field) = (tab.bounding_box(css(".parts")), tab.bounding_box("Part 10"))
+  expect list.y <= field.y and field.y + field.height <= list.y + list.height
+}

@@ -69,7 +69,9 @@ view Sections(frames: Int) {
           :starting => "Start"
           :changing => "Change"
           :stopping => "Stop"
-          :steady => "{editor.shot.parts[section.first.part].action.label()}"
+          :steady => if editor.shot.parts[section.first.part].action is :strides(source, count) {
+            "{source.label()} × {count}"
+          }
         }
       </span>
     }

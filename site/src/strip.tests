@@ -9,8 +9,7 @@ fn status_of(tab: BrowserTab) -> Text { text_of(tab, "#frame, #gait-name") }
 
 test "the strip shows the parts, the joins and the playhead to scale" {
   tab = open_shot(Film().with_shot(:daisy, going_lame))
-  expect text_of(tab, ".sections span")
-    == "4 strides of Daisy | Change | 5 strides of Clover | Stop | Stand"
+  expect text_of(tab, ".sections span") == "Daisy × 4 | Change | Clover × 5 | Stop | Stand"
   strip = tab.bounding_box("Whole shot")
   expect tab.bounding_boxes(css(".sections span"))
       .map(box => (box.width / strip.width * 494.0).round())
@@ -75,6 +74,5 @@ test "on a phone, the shot fits, and a finger scrubs it and moves a part" {
   expect text_of(tab, "#gait-name") == "Stopping"
   tab.tap("Move Stand for 48 frames")
   tab.tap("Move 4 strides of Daisy")
-  expect text_of(tab, ".sections span")
-    == "Stand | Start | 4 strides of Daisy | Change | 5 strides of Clover"
+  expect text_of(tab, ".sections span") == "Stand | Start | Daisy × 4 | Change | Clover × 5"
 }
