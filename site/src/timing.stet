@@ -64,7 +64,7 @@ pub proof fn every_stride_lifts_each_hoof(before: Stretch, now: Stretch, after: 
   claim now.is_stand() or not is_down(before, now, after, leg, frame_in_the_air(now, leg))
 }
 
-pub spec fn frame_in_the_air(stretch: Stretch, leg: Leg) -> Int {
+spec fn frame_in_the_air(stretch: Stretch, leg: Leg) -> Int {
   claim 0 <= result < stretch.gait.frames
 
   (gait, lands) = (stretch.gait, stretch.gait.start(leg))

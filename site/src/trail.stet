@@ -3,7 +3,7 @@ import ./gait { max_stride }
 import ./legs { Leg }
 import ./steps { lift_for }
 import ./stretch { Stretch, her_body_goes_forward }
-import ./timing { every_stride_lifts_each_hoof, frame_in_the_air, is_down }
+import ./timing { every_stride_lifts_each_hoof, is_down }
 import ./track { Hoof, a_flying_hoof_goes_forward, flying_hoof, slides }
 
 // One frame, as a leg sees it. `body` is how far along the ground her body is.
