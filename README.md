@@ -2,7 +2,8 @@
 
 A looping timeline of a cow's footfalls. You say when each hoof is on the ground, and the page walks
 her down a lane, shows her supporting hooves and her prints from above, names the gait, and exports
-where every hoof is on every frame. It runs in the browser, with no server.
+where every hoof is on every frame. Each cow also has a shot, in which she can stand, set off, change
+gait and stop. It runs in the browser, with no server.
 
 It's written in Stet, whose pages are experimental. It has been tried only in Chromium.
 
@@ -10,6 +11,16 @@ It's written in Stet, whose pages are experimental. It has been tried only in Ch
     stet test           # runs the tests, some of them in Chromium
     stet prove          # proves the claims
     stet release        # writes the site to site/dist
+
+## Questions for the owner
+
+- **Must a change's strides follow their clips to the frame?** The ticket says that each hoof does
+  so "outside a part's first two and last two strides". That's read as being about a part's own
+  strides. A change follows its clips too, except where two strides meet and that would make a hoof
+  touch down twice or miss a step. Between two presets, over 3 strides, a hoof differs on at most 7
+  frames of a stride. The lanes, the strip and the export all show the steps that she takes.
+- **Should a stand at the start show the limp that she's about to walk with?** It does. Any later
+  stand keeps the back that she stopped with, and a shot that's only stands goes by her own gait.
 
 ## How to use it
 
@@ -22,9 +33,11 @@ It's written in Stet, whose pages are experimental. It has been tried only in Ch
   the leg. Turn on Hoofbeats to hear it.
 - **Blend** toward a preset or another cow with the slider, or play the change as a transition, over
   several strides. If you edit a blend, other than by shifting all four, it becomes her own gait.
-- **Export** CSV or JSON of whatever is playing, including a transition. Positions are the middle of
-  each sole, in meters, with x forward, y to her left and z up. Frames count from 1. Subtract
-  `body_x` for a walk on the spot.
+- **Plan a shot** by choosing Shot, beside Play. Add, change, reorder and remove its parts in the
+  list, and scrub it on the strip. Choose Loop to edit her gait again.
+- **Export** CSV or JSON of whatever is playing, including a transition or a whole shot. Positions
+  are the middle of each sole, in meters, with x forward, y to her left and z up. Frames count from 1.
+  Subtract `body_x` for a walk on the spot.
 
 Press ? for the keys. The last 1,000 edits can be undone, until the page is reloaded or another tab
 saves.
@@ -46,7 +59,7 @@ handler, so it's only tested that the controls call the proved code and the page
   exported (`player.stet`, `playhead.stet`, `footing.stet`).
 - **Only tested:** that she catches up within a cycle, that a hoof lands in a sensible place, its
   path through the air, the body's even speed, and writing the rows as CSV and JSON.
-- **Left out:** an edit during a pause, which does move her hooves.
+- **Left out:** an edit during a pause or in a shot, which does move her hooves.
 
 ### Each leg's planted and swinging frames add up exactly to the cycle
 
@@ -95,10 +108,27 @@ last of any transition's 16 strides it's none. Very unlike gaits can differ for 
   print". That border, and each one below for a name or a limp, is tested at the nearest values on
   both sides.
 
+### Shots
+
+- **Proved:** through a stand, her body stays where it is, and all four hooves are planted exactly
+  under her hips and shoulders (`footage.stet`).
+- **Proved:** in any shot, a planted hoof never slides and no hoof goes backward (`footage.stet`).
+  The exported rows have her body and hooves just where those poses do (`export.stet`).
+- **Proved:** shifting all four of any cow's clips changes no stride's name in any shot, and no
+  part's first frame or distance (`schedule.stet`).
+- **Proved:** a shot has each part's strides or stand, with the joins and the blends given below
+  (`schedule.stet`). In a part's stride that lies between two of the same gait, each hoof is down just
+  when its clip says (`footage.stet`). That covers all of a part but its first and last strides.
+- **Proved:** the clips on the strip and in the lanes cover just the frames on which each hoof is
+  down (`chart.stet`).
+- **Only tested:** a join's frames and length, her speed in it and the steps that she takes there,
+  the list's figures, the JSON's strides, her arched back, the prints, playing, and that the picture
+  draws those poses.
+
 Everything else is only tested: the blend's arithmetic, the speed and tracking figures, the prints,
-the legs' reach, dragging, Undo and saving. That a saved gait's clips fit its cycle is checked as
-it's read. Her look was checked by eye in still pictures. Nobody has listened to the hoofbeats, and a
-test shows only that she walks on with them turned on.
+the legs' reach, dragging, Undo and saving. That a saved gait's clips fit its cycle, and that a
+saved shot is in range, is checked as it's read. Her look was checked by eye in still pictures.
+Nobody has listened to the hoofbeats, and a test shows only that she walks on with them turned on.
 
 ## A shot's rules
 
@@ -120,6 +150,17 @@ gaits are, and a preset leaves them alone.
   number, or goes to the last frame if that one is gone.
 - **Her gait can't be edited while her shot is showing,** and Export then gives the whole shot.
 
+The ticket left these open:
+
+- **A change's length belongs to the part after it,** and moves with that part.
+- **The loop and the shot each wait where they were left.** The page opens on the loop. Choosing
+  another cow keeps the frame's number, as an edit does.
+- **Undo stays on the shot that's showing if that changes,** even for an edit to another cow's gait.
+  Otherwise it turns to the cow that changes, and to her shot or her loop.
+- **The hooves that are down on frame 1 leave the first prints.**
+- **A distance in the list has a third decimal** if it isn't whole centimeters.
+- **An older build of the page drops the shots** when it saves.
+
 ## Where the brief is silent
 
 - **An edit isn't a slide.** It makes a new walk, with its prints in new places. While she's moving
@@ -127,7 +168,8 @@ gaits are, and a preset leaves them alone.
   out. It goes on waiting if she's then paused, stepped or scrubbed. An edit during a pause that
   changes the frame shows it exactly, so that does move her hooves. Choosing another cow, Undo and
   ending a transition count as edits. The prints behind her are redrawn at once, so a hoof that's
-  waiting is off its print, and off its place in the export.
+  waiting is off its print, and off its place in the export. In a shot, an edit is always shown
+  exactly.
 - **An edit in a transition replaces her gait.** It ends the transition, and the stride that was
   showing becomes her own gait, with the edit. Only Undo brings the old one back.
 - **A name follows the rounded clips.** A blend is named after rounding to whole frames, so near a
@@ -153,12 +195,13 @@ It's all in site/src, with each file's tests and styles beside it.
 | Part | Files |
 |-|-|
 | Gaits | `legs`, `gait`, `presets`, `grip`, `limp`, `naming`, `measures`, `blend`, `film` |
+| Shots | `shot`, `stretch`, `schedule`, `timing`, `trail`, `footage`, `shot_player` |
 | Movement | `route`, `steps`, `track`, `walk`, `footing`, `playhead`, `player`, `chart`, `export` |
 | The cow's body | `point`, `skeleton`, `leg_outline` |
-| State | `editor`, `playback`, `hoofbeats`, `commands` |
+| State | `editor`, `playback`, `shot_playback`, `hoofbeats`, `commands` |
 | Views | `app`, and the rest |
 
-The page uses Stet's look, icons, tabs, dialogs, tooltips, shortcuts, data table and undo. The lanes
-are written by hand, since a clip wraps round its loop and `range_slider` can't, and `sortable` only
-reorders. It leaves out `zoomable` and `panes`, because the two pictures have to stay lined up at
-one scale, with a camera that follows the cow.
+The page uses Stet's look, icons, tabs, dialogs, tooltips, shortcuts, data table, sortable list and
+undo. The lanes are written by hand, since a clip wraps round its loop and `range_slider` can't, and
+`sortable` only reorders. It leaves out `zoomable` and `panes`, because the two pictures have to stay
+lined up at one scale, with a camera that follows the cow, and the strip always shows the whole shot.
