@@ -14,13 +14,10 @@ It's written in Stet, whose pages are experimental. It has been tried only in Ch
 
 ## Questions for the owner
 
-- **Must a change's strides follow their clips to the frame?** The ticket says that each hoof does
-  so "outside a part's first two and last two strides". That's read as being about a part's own
-  strides. A change follows its clips too, except where two strides meet and that would make a hoof
-  touch down twice or miss a step. Between two presets, over 3 strides, a hoof differs on at most 7
-  frames of a stride. The lanes, the strip and the export all show the steps that she takes.
-- **Should a stand at the start show the limp that she's about to walk with?** It does. Any later
-  stand keeps the back that she stopped with, and a shot that's only stands goes by her own gait.
+- **What should a step do that's too quick for the export's rows?** Below the page's rate, a swing or
+  a stance of a frame or two can fall between two rows. Leaving it out would slide a planted hoof or
+  lose a print, so it takes the row before, and that hoof is then not where the page has it at that
+  moment. No preset's own stride is that quick.
 
 ## How to use it
 
@@ -146,6 +143,12 @@ gaits are, and a preset leaves them alone.
 - **Between a stand and a gait is a starting or stopping stride,** with that gait's frames and half
   its stride. Her speed changes steadily, and no hoof steps backward. Two stands have no join.
 - **Outside a part's first two and last two strides,** each hoof is down just when its clip says.
+- **A change follows its clips,** except where that would double or miss a step. Between two presets,
+  over 3 strides, a hoof differs on at most 7 frames of a stride. The lanes, the strip and the export
+  all show the steps that she takes.
+- **An opening stand shows the limp that she's about to walk with.** Any later stand keeps the back
+  that she stopped with, and a shot that's only stands goes by her own gait.
+- **As she stands, all four legs can be seen from the side.** That doesn't change the export.
 - **A shot plays once,** and Play on its last frame cuts back to frame 1. An edit keeps the frame's
   number, or goes to the last frame if that one is gone.
 - **Her gait can't be edited while her shot is showing,** and Export then gives the whole shot.
@@ -160,6 +163,23 @@ The ticket left these open:
 - **The hooves that are down on frame 1 leave the first prints.**
 - **A distance in the list has a third decimal** if it isn't whole centimeters.
 - **An older build of the page drops the shots** when it saves.
+
+## An export's rules
+
+The export rate is 12, 24, 25, 30, 50 or 60 fps, and is the page's rate whenever the dialog opens. It
+applies to the table, the summary and both files. It isn't an edit, and changes nothing else.
+
+- **She covers the same ground in the same time at every export rate.**
+- **At the page's own rate, the rows are the page's frames.**
+- **A planted hoof never slides at any rate,** and she stands square on every row of a stand.
+- **Row n shows her (n − 1) / rate seconds in,** and there's a row for each such moment before the
+  end. `frame`, `seconds` and `frames_per_second` go by the export rate.
+- **Her body, and a hoof in mid swing, lie in proportion between the page's frames either side,** to
+  within a millimeter. Past the last frame she carries on as she would have, so a loop joins up.
+- **A hoof lands on the same prints,** and lands and lifts as near as the rows allow to when it does
+  on the page.
+- **The JSON's strides keep their lengths and names.** Each begins on the first row at or after its
+  beginning, and `frames` counts its rows, even if there are none.
 
 ## Where the brief is silent
 
