@@ -1,12 +1,13 @@
 // The hoof positions that are exported. They're in meters, with x forward, y to the cow's left and
-// z up. Frames count from 1, as they do on the timeline.
+// z up. Frames count from 1, as they do on the timeline, but go by the export's rate.
 import csv
 import fields
 import json { Json }
 import ./footage { Footage }
 import ./legs { Leg, Legs, each_leg }
-import ./measures { FrameRate }
 import ./naming { name_of }
+import ./rates { ExportRate, Rates }
+import ./resample { resampled }
 import ./track { Hoof }
 import ./walk { Pose, Walk }
 
@@ -26,16 +27,29 @@ pub data Export {
 pub Export is Json
 pub ExportedFrame is fields.Fields
 
-pub fn Export.new(walk: Walk, strides: StrideCount, rate: FrameRate) -> Export {
-  // There's a row for each frame of those strides, with every hoof where the walk has it.
-  claim result.frames.size == walk.route.beginning_of(strides)
-  claim every i, row in result.frames { is_row_for(row, walk, i) }
-
-  Export {
-    frames_per_second: rate,
-    strides: List.filled_by(strides, cycle => stride_of(walk, cycle)),
-    frames: frames_of(walk, u16(walk.route.first_frame(strides)), rate),
+pub fn Export.new(walk: Walk, strides: StrideCount, rates: Rates) -> Export {
+  // There's a row for each moment of those strides. At the page's rate, those are its frames, with
+  // every hoof where the walk has it.
+  claim are_rows_until(result.frames, walk.route.beginning_of(strides), rates)
+  claim if rates.export == rates.page {
+    result.frames.size == walk.route.beginning_of(strides)
+      and every i, row in result.frames { is_row_for(row, walk, i) }
   }
+
+  claim never_slide(result.frames)
+
+  // The last rows depend on the stride that would come next.
+  poses = List.filled_by(u16(walk.route.first_frame(strides + 1)), frame => walk.pose(frame))
+  Export {
+    frames_per_second: rates.export,
+    strides: List.filled_by(strides, cycle => stride_of(walk, cycle, rates)),
+    frames: rows_of(poses, List.filled(poses.size, false), walk.route.first_frame(strides), rates),
+  }
+}
+
+spec fn are_rows_until(rows: [ExportedFrame], end: Int, rates: Rates) -> Bool {
+  (rows.size - 1) * rates.page < end * rates.export <= rows.size * rates.page
+    and every i, row in rows { row.frame == i + 1 }
 }
 
 pub spec fn is_row_for(row: ExportedFrame, walk: Walk, frame: Int) -> Bool {
@@ -46,60 +60,58 @@ pub spec fn is_row_for(row: ExportedFrame, walk: Walk, frame: Int) -> Bool {
   }
 }
 
-fn stride_of(walk: Walk, cycle: Int) -> ExportedStride {
+// A hoof that's exported as planted on two rows running has the same position on both.
+spec fn never_slide(rows: [ExportedFrame]) -> Bool {
+  every i in 1..rows.size {
+    every leg: Leg {
+      if rows[i - 1].hooves.at(leg).planted and rows[i].hooves.at(leg).planted {
+        rows[i - 1].hooves.at(leg) == rows[i].hooves.at(leg)
+      }
+    }
+  }
+}
+
+fn stride_of(walk: Walk, cycle: Int, rates: Rates) -> ExportedStride {
   gait = walk.route.gait_in(cycle)
+  stride_at(walk.route.first_frame(cycle), gait.frames, gait.stride, name_of(gait).in_full(), rates)
+}
+
+// `first` and `frames` are in the page's frames.
+fn stride_at(first: Int, frames: Int, length: Int, name: Str, rates: Rates) -> ExportedStride {
   ExportedStride {
-    first_frame: walk.route.first_frame(cycle) + 1,
-    frames: gait.frames,
-    length: Meters.units(gait.stride),
-    gait: name_of(gait).in_full(),
+    first_frame: rates.first_row(first) + 1,
+    frames: rates.first_row(first + frames) - rates.first_row(first),
+    length: Meters.units(length),
+    gait: name,
   }
 }
 
-fn frames_of(walk: Walk, count: u16, rate: FrameRate) -> List<ExportedFrame> {
-  claim result.size == count
-  claim every i, row in result { is_row_for(row, walk, i) }
-  claim every i, row in result {
-    every leg: Leg { row.hooves.at(leg).planted == walk.hoof(leg, i).is_planted() }
+pub fn Export.of_shot(footage: Footage, rates: Rates) -> Export {
+  // There's a row for each moment of the shot. At the page's rate, those are its frames, with her
+  // body and every hoof where its poses have them.
+  claim are_rows_until(result.frames, footage.poses.size, rates)
+  claim if rates.export == rates.page {
+    result.frames.size == footage.poses.size
+      and every i, row in result.frames { shows_pose(row, footage.poses[i]) }
   }
 
-  // A hoof that's exported as planted on two frames running has the same position on both.
-  claim every i in 1..result.size {
-    every leg: Leg {
-      if result[i - 1].hooves.at(leg).planted and result[i].hooves.at(leg).planted {
-        result[i - 1].hooves.at(leg) == result[i].hooves.at(leg)
-      }
-    }
-  }
-
-  List.filled_by(count, frame => row_of(frame, walk.pose(frame), rate))
-}
-
-pub fn Export.of_shot(footage: Footage, rate: FrameRate) -> Export {
-  // There's a row for each frame, with her body and every hoof where the picture has them.
-  claim result.frames.size == footage.poses.size
-  claim every i, row in result.frames { row.frame == i + 1 and shows_pose(row, footage.poses[i]) }
-
-  // A hoof that's exported as planted on two frames running has the same position on both.
-  claim every i in 1..result.frames.size {
-    every leg: Leg {
-      if result.frames[i - 1].hooves.at(leg).planted and result.frames[i].hooves.at(leg).planted {
-        result.frames[i - 1].hooves.at(leg) == result.frames[i].hooves.at(leg)
-      }
-    }
-  }
+  claim never_slide(result.frames)
 
   schedule = footage.schedule
   Export {
-    frames_per_second: rate,
-    strides: List.filled_by(schedule.stretches.size, i => ExportedStride {
-      first_frame: schedule.first_frame(i) + 1,
-      frames: schedule.stretches[i].frames(),
-      length: Meters.units(schedule.stretches[i].length()),
-      gait: schedule.stretches[i].name(),
+    frames_per_second: rates.export,
+    strides: List.filled_by(schedule.stretches.size, i => {
+      stretch = schedule.stretches[i]
+      stride_at(schedule.first_frame(i), stretch.frames(), stretch.length(), stretch.name(), rates)
     }),
-    frames: List.filled_by(footage.poses.size, frame => row_of(frame, footage.poses[frame], rate)),
+    frames: rows_of(footage.poses + footage.beyond, footage.standing(), footage.poses.size, rates),
   }
+}
+
+// The rows that come before the frame `end`.
+fn rows_of(poses: [Pose], standing: [Bool], end: Int, rates: Rates) -> List<ExportedFrame> {
+  rows = resampled(poses, standing, rates)
+  List.filled_by(rates.first_row(end), row => row_of(row, rows[row], rates.export))
 }
 
 spec fn shows_pose(row: ExportedFrame, pose: Pose) -> Bool {
@@ -110,7 +122,7 @@ spec fn shows_pose(row: ExportedFrame, pose: Pose) -> Bool {
   }
 }
 
-fn row_of(frame: Int, pose: Pose, rate: FrameRate) -> ExportedFrame {
+fn row_of(frame: Int, pose: Pose, rate: ExportRate) -> ExportedFrame {
   ExportedFrame {
     frame: frame + 1,
     seconds: (F64(frame) / F64(rate)).round_to(4),

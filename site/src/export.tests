@@ -1,11 +1,19 @@
-import ./film { Film }
+import codec
+import sha256
+import ./film { Cow, Film }
+import ./gait { Gait }
+import ./measures { FrameRate, frame_rates }
 import ./presets { Preset }
-import ./samples { AnyGait, going_lame, schedule_of }
+import ./rates { export_rates }
+import ./samples { AnyFilm, AnyGait, gait_of, going_lame, schedule_of, shot_of }
 import ./schedule { Schedule }
+import ./shot { Action, ChangeStrides }
+
+fn from_24(export: ExportRate) -> Rates { Rates { page: 24, export } }
 
 test "both files read back as the walk, to the millimeter" (from: AnyGait, to: AnyGait) {
   walk = Walk.transition(from.gait(), to.gait())
-  exported = Export(walk, 4, 25)
+  exported = Export(walk, 4, Rates { page: 25, export: 25 })
   expect json.decode<Export>(exported.as_json()) == exported
 
   rows = exported.as_csv().lines().map(line => line.split(',').list().map(cell => "{cell}"))
@@ -24,14 +32,15 @@ test "both files read back as the walk, to the millimeter" (from: AnyGait, to: A
 }
 
 test "each exported stride has its own length and name" {
-  strides = Export(Walk.transition(Preset.hind_limp.gait(), Preset.trot.gait()), 7, 24).strides
+  walk = Walk.transition(Preset.hind_limp.gait(), Preset.trot.gait())
+  strides = Export(walk, 7, from_24(24)).strides
   expect strides.map(stride => stride.frames) == [36, 36, 32, 29, 25, 22, 18]
   expect strides.map(stride => stride.length.units) == [1300, 1300, 1460, 1620, 1780, 1940, 2100]
   expect strides[1].gait == "Walk with a slight limp on the left hind"
   expect strides[6].gait == "Trot with no limp"
 }
 
-fn exported(schedule: Schedule) -> Export { Export.of_shot(Footage(schedule), 24) }
+fn exported(schedule: Schedule) -> Export { Export.of_shot(Footage(schedule), from_24(24)) }
 
 test "Daisy's first shot is exported standing at each end, with two hooves down or more" {
   rows = exported(Schedule(Film(), :daisy)).frames
@@ -61,7 +70,7 @@ test "a shot's strides include its joins and its stands" {
 
 test "a shot of four strides has the same CSV as four strides of her loop" {
   expect exported(schedule_of([:strides(:cow(:daisy), 4)])).as_csv()
-    == Export(Walk.steady(Film().gait(:daisy)), 4, 24).as_csv()
+    == Export(Walk.steady(Film().gait(:daisy)), 4, from_24(24)).as_csv()
 }
 
 test "the rows of the longest stand differ only in frame and seconds" {
@@ -72,4 +81,245 @@ test "the rows of the longest stand differ only in frame and seconds" {
   for i, row in rows {
     expect row == "{i + 1},{(F64(i) / 24.0).to_fixed(4)},{still}"
   }
+}
+
+fn loop_of(cow: Cow) -> Walk { Walk.steady(Film().gait(cow)) }
+
+fn lame_footage() -> Footage {
+  Footage(Schedule(Film().with_shot(:daisy, going_lame), :daisy))
+}
+
+test "at the page's rate, the files are those that were written before there was an export rate" {
+  (rate, hash) = each(
+    (FrameRate(12), "f1f85cf18a17831d"),
+    (FrameRate(24), "13c5c3910b6fff09"),
+    (FrameRate(25), "70e2928574a1056c"),
+    (FrameRate(30), "b53b231926622786"),
+  )
+  rates = Rates { page: rate, export: rate }
+  files = [
+    Export(Walk.steady(Preset.hind_limp.gait()), 3, rates),
+    Export(Walk.transition(Preset.walk.gait(), Preset.trot.gait()), 16, rates),
+    Export.of_shot(lame_footage(), rates),
+  ]
+  text = files.map(it => it.as_csv() + it.as_json()).join("")
+  expect codec.hex(sha256.sha256(text))[..16] == hash
+}
+
+test "one stride of Daisy has 80 rows at 60 fps" {
+  file = Export(loop_of(:daisy), 1, from_24(60))
+  rows = file.frames
+  expect file.frames_per_second == 60 and rows.size == 80 and rows[79].body_x == 1.481
+  expect file.as_csv()
+    .lines()[2]
+    .starts_with("2,0.0167,0.018,-0.092,0.200,0.000,1,0.361,0.120,0.088,0,")
+  third = Export(loop_of(:daisy), 1, from_24(24)).frames[2]
+  expect rows[5] == ExportedFrame { ..third, frame: 6, seconds: 0.0833 }
+}
+
+test "and 16 at 12 fps" {
+  rows = Export(loop_of(:daisy), 1, from_24(12)).frames
+  expect rows.size == 16 and rows[15].body_x == 1.406
+  expect rows[1].seconds == 0.0833 and rows[1].body_x == 0.093
+  expect rows[1].hooves.left_fore.x == 0.653 and rows[1].hooves.left_fore.z == 0.096
+}
+
+fn strides_of(file: Export) -> List<Text> {
+  file.strides.map(it => "{it.first_frame} {it.frames} {it.length} {it.gait}")
+}
+
+test "each stride begins on the first row at or after its beginning" {
+  file = Export(loop_of(:bess), 4, from_24(25))
+  expect file.frames.size == 75
+  expect strides_of(file)
+    == ["1 19", "20 19", "39 19", "58 18"].map(it => "{it} 2.100 Trot with no limp")
+}
+
+test "a shot at 50 fps has its strides and its stand on the right rows" {
+  file = Export.of_shot(lame_footage(), from_24(50))
+  expect file.frames.size == 1030 and file.frames[1029].body_x == 17.350
+  expect strides_of(file)[7] == "481 75 1.300 Walk with a slight limp on the left hind"
+  expect strides_of(file)[13] == "931 100 0.000 Standing"
+}
+
+test "a stand between two rows is listed with no frames" {
+  footage = Footage(schedule_of([:stand(1), :stand(1), :stand(1), :stand(1)]))
+  expect strides_of(Export.of_shot(footage, from_24(12)))
+    == ["1 1", "2 0", "2 1", "3 0"].map(it => "{it} 0.000 Standing")
+}
+
+test "a shot that ends in mid stride carries on as her loop does" (sample: AnyGait, rates: Rates) {
+  film =
+    Film().with_gait(:daisy, sample.gait()).with_shot(:daisy, shot_of([:strides(:cow(:daisy), 2)]))
+  expect Export.of_shot(Footage(Schedule(film, :daisy)), rates)
+    == Export(Walk.steady(sample.gait()), 2, rates)
+}
+
+// A row's positions, as they'd be this much farther back.
+fn positions(row: ExportedFrame, back: Int) -> List<Int> {
+  [row.body_x.units - back]
+    + Leg.all.flat_map(leg => [row.hooves.at(leg).x.units - back, row.hooves.at(leg).z.units])
+}
+
+fn expect_to_join_up(gait: Gait, rates: Rates) {
+  var strides = 1
+  while strides * gait.frames * rates.export % rates.page != 0 { strides += 1 }
+
+  once = Export(Walk.steady(gait), strides, rates).frames.map(row => positions(row, 0))
+  twice = Export(Walk.steady(gait), 2 * strides, rates).frames
+  expect twice[..once.size].map(row => positions(row, 0)) == once
+  expect twice[once.size..].map(row => positions(row, strides * gait.stride)) == once
+}
+
+test "a loop that's a whole number of rows joins up" (sample: AnyGait, rates: Rates) {
+  set_time_limit(120s)
+  expect_to_join_up(sample.gait(), rates)
+}
+
+// A hoof lands or lifts. `print` is none for a lift.
+data Event { row: Int, print: Meters? }
+
+fn print_of(row: ExportedFrame, leg: Leg) -> Meters? {
+  if row.hooves.at(leg).planted { row.hooves.at(leg).x } else { none }
+}
+
+fn events_of(rows: [ExportedFrame], leg: Leg) -> List<Event> {
+  List
+    .filled_by(rows.size, row => Event { row, print: print_of(rows[row], leg) })
+    .filter(it => it.row > 0 and it.print != print_of(rows[it.row - 1], leg))
+}
+
+fn is_in_proportion(place: Meters, from: Meters, to: Meters, share: F64) -> Bool {
+  (F64(place.units) - (1.0 - share) * F64(from.units) - share * F64(to.units)).abs() < 1.0
+}
+
+// A swing or a stance that's quicker than a row can disturb the rows within five frames of it, and
+// several together reach farther. `quick` has the frames on which they begin.
+fn is_crowded_by(quick: [Int], frame: Int) -> Bool {
+  [1, 2].any(n => quick.count(it => (it - frame).abs() <= 5 * n) >= n)
+}
+
+// The ticket's rules, row by row. `page` has the page's frames, and goes on past the file's `end`.
+fn expect_the_rules(file: Export, page: [ExportedFrame], end: Int, rates: Rates) {
+  frames_a_row = F64(rates.page) / F64(rates.export)
+  rows = file.frames
+  expect file.strides.sum(it => it.frames) == rows.size
+  expect (rows.size - 1) * rates.page < end * rates.export <= rows.size * rates.page
+  for leg in Leg.all {
+    // She takes the same steps. One that's too quick for a row may be under way on the first.
+    (taken, all) = (events_of(rows, leg), events_of(page, leg))
+    is_ahead = print_of(rows[0], leg) != print_of(page[0], leg)
+    wanted = all[if is_ahead { 1 } else { 0 }..]
+    expect taken.map(it => it.print) == wanted[..taken.size].map(it => it.print)
+    if is_ahead { expect print_of(rows[0], leg) == all[0].print }
+    if wanted.get(taken.size) is some(next) { expect F64(next.row) > F64(end) - 2.0 * frames_a_row }
+
+    quick = List
+      .filled_by(max(0, all.size - 1), i => (all[i].row, all[i + 1].row))
+      .filter(it => F64(it.1 - it.0) < frames_a_row)
+      .map(it => it.0)
+    for i, event in taken {
+      rows_late = F64(event.row) - F64(wanted[i].row) / frames_a_row
+      is_crowded = is_crowded_by(quick, wanted[i].row)
+
+      // A stand can hold back a lift, and so the landing if that's on the very next row.
+      first_moving = if taken.get(i - 1)?.row == event.row - 1 { event.row - 1 } else { event.row }
+      stood = file.strides.any(
+        it => it.gait == "Standing" and it.first_frame + it.frames == first_moving + 1
+      )
+      expect if is_crowded {
+        rows_late.abs() < 2.0
+      } else if rates.export < rates.page or stood {
+        -0.5 < rows_late < 1.0
+      } else {
+        rows_late.abs() < 0.5001
+      }
+    }
+
+    for i, row in rows {
+      frame = i * rates.page / rates.export
+      share = F64(i) * frames_a_row - F64(frame)
+      expect row.frame == i + 1 and row.seconds.is_near(F64(i) / F64(rates.export), 0.00005)
+      expect is_in_proportion(row.body_x, page[frame].body_x, page[frame + 1].body_x, share)
+
+      (hoof, from, to) =
+        (row.hooves.at(leg), page[frame].hooves.at(leg), page[frame + 1].hooves.at(leg))
+      expect hoof.planted == (hoof.z == 0.000)
+      if is_crowded_by(quick, frame) { continue }
+      if from.planted == to.planted { expect hoof.planted == from.planted }
+      if not hoof.planted {
+        expect is_in_proportion(hoof.x, from.x, to.x, share)
+        expect is_in_proportion(hoof.z, from.z, to.z, share)
+      }
+    }
+  }
+}
+
+fn expect_the_rules_of_a_walk(walk: Walk, strides: StrideCount, rates: Rates) {
+  page =
+    List.filled_by(walk.route.first_frame(strides + 1), at => row_of(at, walk.pose(at), rates.page))
+  expect_the_rules(Export(walk, strides, rates), page, walk.route.first_frame(strides), rates)
+}
+
+fn expect_the_rules_of_a_shot(film: Film, rates: Rates) {
+  footage = Footage(Schedule(film, :daisy))
+  (file, poses) = (Export.of_shot(footage, rates), footage.poses + footage.beyond)
+  page = List.filled_by(poses.size, at => row_of(at, poses[at], rates.page))
+  expect_the_rules(file, page, footage.poses.size, rates)
+
+  // She stands square, having come as far as the strides say, and no hoof goes backward.
+  var distance = 0
+  for stride in file.strides {
+    for row in file.frames[stride.first_frame - 1..][..stride.frames] {
+      if stride.gait == "Standing" {
+        expect positions(row, distance) == [0, -560, 0, 560, 0, -560, 0, 560, 0]
+      }
+
+      before = file.frames[max(0, row.frame - 2)]
+      expect Leg.all.all(leg => before.hooves.at(leg).x <= row.hooves.at(leg).x)
+    }
+
+    distance += stride.length.units
+  }
+}
+
+test "any transition keeps the rules at any rate" (from: AnyGait, to: AnyGait, rates: Rates) {
+  set_time_limit(120s)
+  expect_the_rules_of_a_walk(Walk.transition(from.gait(), to.gait()), 16, rates)
+}
+
+test "so does any shot" (sample: AnyFilm, rates: Rates) {
+  set_time_limit(180s)
+  expect_the_rules_of_a_shot(sample.film(), rates)
+}
+
+test "so does each preset, between any two rates" {
+  rates = Rates { page: each(frame_rates), export: each(export_rates) }
+  expect_the_rules_of_a_walk(Walk.steady(each(Preset.all).gait()), 3, rates)
+}
+
+test "so do the quickest steps, in a loop and between the shortest stands" {
+  rates = Rates { page: each(frame_rates), export: each(export_rates) }
+  gait = gait_of(8, [0, 0, 0, 0], [1, 2, 6, 7]).shifted(each(0..8))
+  expect_the_rules_of_a_walk(Walk.steady(gait), 5, rates)
+  expect_to_join_up(gait, rates)
+
+  (stand, stride) = (Action.stand(1), Action.strides(:cow(:daisy), 1))
+  shot = shot_of([stand, stride, stand, stride, stand, stride, stand, stride, stand, stride])
+  expect_the_rules_of_a_shot(Film().with_gait(:daisy, gait).with_shot(:daisy, shot), rates)
+}
+
+test "and any shot of the shortest cycles, with the fewest rows" (sample: AnyFilm) {
+  set_time_limit(120s)
+  later =
+    sample.later.map(it => (it.0.with_amount(1) else panic("1 is in range"), ChangeStrides(1)))
+  hurried = AnyFilm {
+    ..sample,
+    daisy: AnyGait { ..sample.daisy, frames: 8 },
+    clover: AnyGait { ..sample.clover, frames: 8 },
+    bess: AnyGait { ..sample.bess, frames: 8 },
+    later,
+  }
+
+  expect_the_rules_of_a_shot(hurried.film(), Rates { page: 30, export: 12 })
 }

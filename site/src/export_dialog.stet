@@ -6,14 +6,16 @@ import widgets/dialog
 import ./editor
 import ./legs { Leg }
 import ./export { Export, ExportedFrame, StrideCount }
+import ./rates { Rates }
 import ./walk { one_way_cycles }
 
 pub view ExportDialog(on.close) {
   var strides: StrideCount? = if editor.is_in_transition { one_way_cycles } else { 1 }
+  live rates = Rates { page: editor.frame_rate, export: editor.frame_rate }
   live exported: Export? = if editor.is_showing_shot {
-    Export.of_shot(editor.footage, editor.frame_rate)
+    Export.of_shot(editor.footage, @rates)
   } else {
-    @strides.map(count => Export(editor.movement, count, editor.frame_rate))
+    @strides.map(count => Export(editor.movement, count, @rates))
   }
 
   fn download(text: Text?, extension: Str) {

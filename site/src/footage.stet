@@ -5,7 +5,12 @@ import ./timing { is_settled }
 import ./trail { Beat, Trail }
 import ./walk { Pose, Print }
 
-pub type Footage { pub readonly schedule: Schedule, pub readonly poses: List<Pose> }
+// `beyond` is how she would carry on after the last frame, with her last stride or stand once more.
+pub type Footage {
+  pub readonly schedule: Schedule,
+  pub readonly poses: List<Pose>,
+  pub readonly beyond: List<Pose>,
+}
   // A planted hoof never slides.
   claim every frame in 1..@poses.size {
     every leg: Leg {
@@ -47,12 +52,14 @@ pub fn Footage.new(schedule: Schedule) -> Footage {
   trails = each_leg(leg => trail_through(schedule, leg))
   hooves = each_leg(leg => trails.at(leg).hooves())
   lead = schedule.stretches[0].frames()
-  poses = List.filled_by(schedule.frames(), frame => Pose {
+  frames = schedule.frames()
+  more = schedule.stretches[schedule.stretches.size - 1].frames()
+  poses = List.filled_by(frames + more, frame => Pose {
     body: trails.left_hind.beats[lead + frame].body,
     hooves: each_leg(leg => hooves.at(leg)[lead + frame]),
   })
 
-  Footage { schedule, poses }
+  Footage { schedule, poses: poses[..frames], beyond: poses[frames..] }
 }
 
 spec fn stands_square(pose: Pose, distance: Int) -> Bool {
@@ -102,6 +109,12 @@ fn trail_through(schedule: Schedule, leg: Leg) -> Trail {
   trail.add(last, last, last)
   trail.add(last, last, last)
   trail
+}
+
+// Whether each frame is in a stand, and then each of those beyond.
+pub fn Footage.standing(self) -> List<Bool> {
+  stretches = @schedule.stretches
+  (stretches + [stretches[stretches.size - 1]]).flat_map(it => List.filled(it.frames(), it.is_stand()))
 }
 
 fn Footage.is_down(self, leg: Leg, frame: Int) -> Bool {

@@ -69,7 +69,7 @@ fn frames_followed(changes: [Int], standing: [Bool], rates: Rates) -> List<Int> 
 }
 
 // Each row's own frame, except that a swing or a stance with no row takes the one before it, unless
-// that's in a stand. Both of its ends are then within a row of where the page has them.
+// that's in a stand. Taking the row after would put its end over a row late.
 fn hurried_frames(changes: [Int], standing: [Bool], rates: Rates) -> List<Int> {
   var frames = List.filled_by(rates.first_row(changes.size - 1), row => rates.frame_at(row))
   for row in reverse 0..frames.size - 1 {

@@ -54,6 +54,8 @@ test "a swing keeps its only row, though that's the nearest to its landing" {
 
 test "quick steps in a row each get a row" {
   expect places("_______^_^___", 24, 12).map(it => it.0) == [0, 0, 100, 200, 300, 400]
+  expect places("___^^^^____^^_^______", 30, 12).map(it => it.0)
+    == [0, 50, 500, 600, 800, 900, 1000, 1000]
 }
 
 test "a hoof never lifts in a stand, to be nearer or to make room for a swing" {
