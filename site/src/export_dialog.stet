@@ -6,16 +6,24 @@ import widgets/dialog
 import ./editor
 import ./legs { Leg }
 import ./export { Export, ExportedFrame, StrideCount }
-import ./rates { Rates }
+import ./rates { ExportRate, Rates, export_rates }
 import ./walk { one_way_cycles }
 
 pub view ExportDialog(on.close) {
   var strides: StrideCount? = if editor.is_in_transition { one_way_cycles } else { 1 }
-  live rates = Rates { page: editor.frame_rate, export: editor.frame_rate }
+  var export_rate = ExportRate(editor.frame_rate)
+  live rates = Rates { page: editor.frame_rate, export: @export_rate }
   live exported: Export? = if editor.is_showing_shot {
     Export.of_shot(editor.footage, @rates)
   } else {
     @strides.map(count => Export(editor.movement, count, @rates))
+  }
+
+  // The last row can run past the end, so the time goes by the page's frames and not by the rows.
+  live page_frames: Int? = if editor.is_showing_shot {
+    editor.schedule.frames()
+  } else {
+    @strides.map(count => editor.movement.route.first_frame(count))
   }
 
   fn download(text: Text?, extension: Str) {
@@ -32,8 +40,18 @@ pub view ExportDialog(on.close) {
         } else {
           <label class="inline">"Strides" <input inputmode="numeric" value={edit @strides}/></label>
         }
+        <label class="inline">
+          "Export rate"
+          <select value={edit @export_rate}>
+            for rate in export_rates { <option value="{rate}">"{rate} fps"</option> }
+          </select>
+        </label>
         <span id="export-summary" role="status" class.danger={@exported is none}>
-          {@exported.map(it => summary(it)) else "Enter a whole number from 1 to 100."}
+          if @exported is some(exported) and @page_frames is some(frames) {
+            {summary(exported, F64(frames) / F64(editor.frame_rate))}
+          } else {
+            "Enter a whole number from 1 to 100."
+          }
         </span>
       </div>
       <FrameTable frames={@exported?.frames else []}/>
@@ -58,8 +76,7 @@ pub view ExportDialog(on.close) {
   </dialog.Dialog>
 }
 
-fn summary(exported: Export) -> Text {
-  seconds = F64(exported.frames.size) / F64(exported.frames_per_second)
+fn summary(exported: Export, seconds: F64) -> Text {
   distance = exported.strides.sum(stride => stride.length)
   "{exported.frames.size} frames at {exported.frames_per_second} fps: {distance} m in {seconds.to_fixed(2)} s"
 }

@@ -3,7 +3,7 @@ import test_tabs { BrowserTab, css }
 import ./film { Film }
 import ./pages { attribute_of, choose_cow, open_paused, open_shot, text_of }
 import ./presets { Preset }
-import ./samples { shot_of }
+import ./samples { going_lame, shot_of }
 
 with test_tabs
 
@@ -119,4 +119,89 @@ test "the longest shot is shown and exported whole" {
   tab.click("Export")
   tab.click("Download CSV")
   expect tab.downloads()[0].text().lines().size == 17409
+}
+
+test "the export rate applies to the summary, the table and both files" {
+  set_time_limit(120s)
+  tab = open_paused()
+  tab.click("Export")
+  expect tab.texts(css("dialog option")) == [12, 24, 25, 30, 50, 60].map(rate => "{rate} fps")
+  tab.type("Export rate", "60 fps")
+  expect text_of(tab, "#export-summary") == "80 frames at 60 fps: 1.500 m in 1.33 s"
+  expect tab.texts(css("tbody tr"))
+    .any(it => it.starts_with("2 0.018 -0.092 planted 0.361 ↑ 0.088"))
+  file = download_json(tab)
+  expect file.frames_per_second == 60 and file.frames.size == 80
+  tab.type("Export rate", "12 fps")
+  tab.click("Download CSV")
+  lines = tab.downloads()[1].text().lines()
+  expect lines.size == 17 and lines[16].starts_with("16,1.2500,1.406,")
+}
+
+test "she covers the same ground in the same time, even if the last row runs past the end" {
+  set_time_limit(120s)
+  tab = open_paused()
+  tab.click("Export")
+  for (rate, rows) in [(12, 16), (24, 32), (25, 34), (30, 40), (50, 67), (60, 80)] {
+    tab.type("Export rate", "{rate} fps")
+    expect text_of(tab, "#export-summary") == "{rows} frames at {rate} fps: 1.500 m in 1.33 s"
+  }
+
+  tab.click("Close")
+  choose_cow(tab, "Bess")
+  tab.click("Export")
+  tab.type("Strides", "4")
+  tab.type("Export rate", "25 fps")
+  expect text_of(tab, "#export-summary") == "75 frames at 25 fps: 8.400 m in 3.00 s"
+}
+
+test "so she does in a transition, there and back" {
+  set_time_limit(120s)
+  tab = open_paused()
+  tab.click("Play as a transition")
+  tab.click("Export")
+  tab.type("Strides", "16")
+  expect text_of(tab, "#export-summary") == "400 frames at 24 fps: 28.800 m in 16.67 s"
+  tab.type("Export rate", "60 fps")
+  expect text_of(tab, "#export-summary") == "1000 frames at 60 fps: 28.800 m in 16.67 s"
+}
+
+test "a shot is exported at 50 fps, and its list keeps the page's frames" {
+  set_time_limit(120s)
+  tab = open_shot(Film().with_shot(:daisy, going_lame))
+  tab.click("Export")
+  tab.type("Export rate", "50 fps")
+  expect text_of(tab, "#export-summary") == "1030 frames at 50 fps: 17.350 m in 20.58 s"
+  expect download_json(tab).frames.size == 1030
+  expect text_of(tab, "#shot-total") == "494 frames, 20.58 s, 17.35 m"
+}
+
+test "the export rate begins as the page's each time, and isn't an edit" {
+  set_time_limit(120s)
+  tab = open_paused()
+  tab.type("Frame rate", "30 fps")
+  saved = tab.stored(:local, "film")
+  tab.click("Export")
+  expect tab.value("Export rate") == "30"
+  tab.type("Export rate", "60 fps")
+  rows = download_json(tab).frames
+  expect rows.size == 64 and rows[2].seconds == 0.0333 and rows[2].body_x == 0.046
+  tab.click("Close")
+  expect tab.value("Frame rate") == "30" and tab.stored(:local, "film") == saved
+  tab.click("Export")
+  expect tab.value("Export rate") == "30"
+  tab.click("Close")
+  tab.click("Undo")
+  expect tab.value("Frame rate") == "24" and tab.is_disabled("Undo")
+}
+
+test "keys that are pressed on the export rate don't reach the page" {
+  set_time_limit(120s)
+  tab = open_paused()
+  tab.type("Frame rate", "30 fps")
+  tab.click("Export")
+  for key in [".", "ctrl+z", "space"] { tab.press_in("Export rate", key) }
+
+  expect text_of(tab, ".play, #frame") == "Play | Frame 1 of 32"
+  expect text_of(tab, "#export-summary") == "32 frames at 30 fps: 1.500 m in 1.07 s"
 }
