@@ -12,8 +12,10 @@ pub view CowDrawing(skeleton: Skeleton) {
   <g class="cow">
     <g class="far">
       for leg in [Leg.left_hind, Leg.left_fore] {
-        <path class="hide" d={haunch_path(leg, skeleton.limbs.at(leg))}/>
-        <LowerLeg leg={leg} limb={skeleton.limbs.at(leg)}/>
+        <g transform="translate({skeleton.offsets.at(leg)} 0)">
+          <path class="hide" d={haunch_path(leg, skeleton.limbs.at(leg))}/>
+          <LowerLeg leg={leg} limb={skeleton.limbs.at(leg)}/>
+        </g>
       }
     </g>
     <g transform={carried}><Tail swish={skeleton.swish}/><Udder/></g>

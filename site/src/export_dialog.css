@@ -2,6 +2,7 @@
 .stack { --gap: 12px }
 .buttons { justify-content: end }
 .row { align-items: center }
+.choices { column-gap: 18px }
 h2 { margin: 0 }
 input { width: 4.5em }
 .positions { max-width: 100%; height: min(48dvh, 420px); font-variant-numeric: tabular-nums }

@@ -34,7 +34,7 @@ pub view ExportDialog(on.close) {
   <dialog.Dialog class="export" aria-labelledby="export-title" on.close={on.close()}>
     <div class="stack">
       <h2 id="export-title">"{editor.cow.label}'s hoof positions"</h2>
-      <div class="row">
+      <div class="row choices">
         if editor.is_showing_shot {
           <strong>"Her whole shot"</strong>
         } else {

@@ -90,7 +90,7 @@ test "the whole shot is exported while it's showing, with each hoof where the pi
   expect file.strides[..3].map(it => it.gait) == ["Standing", "Starting", "Walk with no limp"]
   tab.click("Close")
 
-  // These are some frames of each stride, as it begins.
+  // These are some frames of each stride, as it begins. Near a stand, a far leg is then moved whole.
   for stride in file.strides {
     for row in file.frames[stride.first_frame - 1..][..3] {
       expect text_of(tab, "#frame") == "Frame {row.frame} of 240"

@@ -6,7 +6,7 @@ import ./legs { Leg }
 import ./player { Player }
 import ./scenery { view_left }
 import ./shot_playback
-import ./skeleton { skeleton_for, skeleton_in }
+import ./skeleton { offset_in, skeleton_for, skeleton_in }
 import ./stretch { Motion }
 import ./track { Hoof }
 import ./walk { transition_percent }
@@ -56,11 +56,14 @@ pub live prints = if @in_shot {
   @playhead.prints(editor.movement, print_reach)
 }
 
-// Where a hoof was on each frame of the past cycle, measured from the body now.
+// Where a hoof was drawn on each frame of the past cycle, measured from the body now.
 pub fn path_of(leg: Leg) -> List<Hoof> {
   if @in_shot {
     past = editor.footage.poses[max(0, @frame - @shown_gait.frames)..=@frame]
-    return past.map(it => Hoof { ..it.hooves.at(leg), x: it.hooves.at(leg).x - @pose.body })
+    return past.map(it => {
+      hoof = it.hooves.at(leg)
+      Hoof { ..hoof, x: hoof.x + offset_in(editor.schedule, leg, hoof.x) - @pose.body }
+    })
   }
 
   now = @playhead.film_frame(@route)

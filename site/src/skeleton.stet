@@ -5,6 +5,7 @@ import ./footage { Footage }
 import ./gait { Gait }
 import ./legs { Leg, Legs, each_leg }
 import ./point { Point, joint_between }
+import ./schedule { Schedule }
 import ./track { Hoof }
 import ./walk { Pose }
 
@@ -17,13 +18,27 @@ const pivot_height = 1200.0
 // The shoulder blade and the thigh give as the leg swings, but only until they're this long.
 const max_haunch = 680.0
 
+// As she stands, each far leg is drawn this much nearer her middle, or the near one would hide it.
+// That fades to nothing once its hoof is `offset_reach` from where it stands.
+const standing_offset = 190
+const offset_reach = 600
+
 // `top` is the elbow or the stifle, and `middle` is the knee or the hock. The hoof is tipped
 // forward about its toe by `tilt` degrees.
 pub data Limb { pivot: Point, top: Point, middle: Point, fetlock: Point, toe: Point, tilt: F64 }
 
 // `shoulders` and `hips` are how far each has risen, and `arch` is how far the back is humped.
-// `nod` raises the head and `swish` swings the tail, in degrees.
-pub data Skeleton { limbs: Legs<Limb>, shoulders: F64, hips: F64, arch: F64, nod: F64, swish: F64 }
+// `nod` raises the head and `swish` swings the tail, in degrees. Each whole limb is drawn
+// farther forward by its offset.
+pub data Skeleton {
+  limbs: Legs<Limb>,
+  offsets: Legs<Int> = each_leg(_ => 0),
+  shoulders: F64,
+  hips: F64,
+  arch: F64,
+  nod: F64,
+  swish: F64,
+}
 
 // `standing` is the distance from `top` to the fetlock when the leg bears weight.
 data Bones { pivot_x: F64, upper: F64, lower: F64, standing: F64, bends: F64 }
@@ -51,7 +66,26 @@ pub fn skeleton_in(footage: Footage, frame: Int) -> Skeleton {
   // If she sets off in another gait than she stopped in, her back changes as she gathers speed.
   stood = worst_sparing(schedule.stretches[max(0, index - 1)].gait)
   worst = effort * worst_sparing(stretch.gait) + (1.0 - effort) * stood
-  fitted(stretch.gait, footage.poses[frame], effort, worst)
+  pose = footage.poses[frame]
+  offsets = each_leg(leg => offset_in(schedule, leg, pose.hooves.at(leg).x))
+  Skeleton { ..fitted(stretch.gait, pose, effort, worst), offsets }
+}
+
+// How far forward of its place a leg is drawn from the side, when its hoof is at `x`. That goes by
+// the ground and not by the frame, so a planted hoof still never slides in the picture.
+pub fn offset_in(schedule: Schedule, leg: Leg, x: Int) -> Int {
+  if leg.right > 0 { return 0 }
+  var distance = 0, from_a_stand = offset_reach
+  for stretch in schedule.stretches {
+    if stretch.is_stand() {
+      from_a_stand = min(from_a_stand, (x - leg.ahead - distance).abs())
+    }
+
+    distance += stretch.length()
+  }
+
+  offset = standing_offset * (offset_reach - from_a_stand) / offset_reach
+  if leg.is_fore() { -offset } else { offset }
 }
 
 // Her bounce and her flinch die away with her `effort`, but her back stays arched.

@@ -1,8 +1,7 @@
 import ./film { Cow, Film }
 import ./measures { longest_stride }
 import ./presets { Preset }
-import ./samples { AnyGait, schedule_of, shot_of }
-import ./schedule { Schedule }
+import ./samples { AnyFilm, AnyGait, schedule_of, shot_of }
 import ./shot { Action }
 import ./walk { Walk }
 
@@ -104,5 +103,37 @@ test "nor does a change between two presets, even in one stride" {
   footage = Footage(schedule_of(actions, [3, each(1, 3)]))
   for frame in 0..footage.poses.size {
     expect not Leg.all.any(leg => has_stretched(skeleton_in(footage, frame), leg))
+  }
+}
+
+fn drawn_x(schedule: Schedule, pose: Pose, leg: Leg) -> Int {
+  pose.hooves.at(leg).x + offset_in(schedule, leg, pose.hooves.at(leg).x)
+}
+
+test "her far legs are drawn apart in every stand, and never slide or go back" (sample: AnyFilm) {
+  set_time_limit(120s)
+  footage = Footage(Schedule(sample.film(), :daisy))
+  (schedule, standing) = (footage.schedule, footage.standing())
+  var before = Leg.all.map(leg => drawn_x(schedule, footage.poses[0], leg))
+  for frame, pose in footage.poses {
+    drawn = Leg.all.map(leg => drawn_x(schedule, pose, leg))
+    if standing[frame] {
+      expect drawn.map(x => x - pose.body) == [-370, 370, -560, 560]
+    }
+
+    for i, leg in Leg.all {
+      stays = pose.hooves.at(leg).is_planted()
+        and footage.poses[max(0, frame - 1)].hooves.at(leg).is_planted()
+      expect if stays { before[i] == drawn[i] } else { before[i] <= drawn[i] }
+    }
+
+    before = drawn
+  }
+}
+
+test "between her stands, she's drawn just as in her loop" {
+  footage = Footage(Schedule(Film(), :daisy))
+  for frame in 88..152 {
+    expect skeleton_in(footage, frame) == skeleton_at(Preset.walk.gait(), frame - 56)
   }
 }

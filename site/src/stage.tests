@@ -1,6 +1,6 @@
 import test_tabs { BrowserTab, css, open_tab, wait }
 import ./legs { Leg }
-import ./pages { attribute_of, choose_cow, hold_lane, open_paused }
+import ./pages { attribute_of, choose_cow, hold_lane, open_paused, open_shot }
 
 with test_tabs
 
@@ -151,4 +151,33 @@ test "the lane, the prints and a planted hoof all go by together" {
   expect place_of(tab, "g:has(> g > .pebble)") == (-375, 0)
   expect place_of(tab, ".foot.leg-left_hind") == (-467, -200)
   expect place_of(tab, ".print:nth-of-type(2)") == (-1967, -200)
+}
+
+test "as she stands, four legs can be told apart from the side, on a phone too" {
+  set_time_limit(120s)
+  tab = open_shot()
+  width = each(1280, 390, 320)
+  tab.resize(width, 800)
+  for part in [".hoof", ".band"] {
+    boxes = [Leg.right_hind, Leg.left_hind, Leg.left_fore, Leg.right_fore].map(
+      leg => tab.bounding_box(css("#side .leg-{leg.name} {part}"))
+    )
+    expect boxes[0].x > 0.0 and boxes[3].x + boxes[3].width < F64(width)
+    for i in 1..4 {
+      expect boxes[i].x > boxes[i - 1].x + boxes[i - 1].width + 2.0
+    }
+  }
+
+  // From above, and in the export, she's still square.
+  expect Leg.all.map(leg => place_of(tab, ".foot.leg-{leg.name}").0) == [-560, 560, -560, 560]
+  tab.click("Export")
+  expect tab.texts(css("tbody tr"))
+    .has("1 0.000 -0.560 planted 0.560 planted -0.560 planted 0.560 planted")
+}
+
+test "a far hoof's path leads to where it's drawn as she stands" {
+  tab = open_shot()
+  tab.click("Hoof paths")
+  expect Leg.all.map(leg => attribute_of(tab, ".hoof-path.leg-{leg.name} circle", "cx"))
+    == ["-370", "370", "-560", "560"]
 }
