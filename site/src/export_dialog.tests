@@ -90,7 +90,8 @@ test "the whole shot is exported while it's showing, with each hoof where the pi
   expect file.strides[..3].map(it => it.gait) == ["Standing", "Starting", "Walk with no limp"]
   tab.click("Close")
 
-  // These are some frames of each stride, as it begins. Near a stand, a far leg is then moved whole.
+  // These are some frames of each stride, as it begins. Near a stand, a far leg is then moved
+  // whole.
   for stride in file.strides {
     for row in file.frames[stride.first_frame - 1..][..3] {
       expect text_of(tab, "#frame") == "Frame {row.frame} of 240"
@@ -204,4 +205,17 @@ test "keys that are pressed on the export rate don't reach the page" {
 
   expect text_of(tab, ".play, #frame") == "Play | Frame 1 of 32"
   expect text_of(tab, "#export-summary") == "32 frames at 30 fps: 1.500 m in 1.07 s"
+}
+
+test "the longest shot is exported whole at five rows to a frame" {
+  set_time_limit(300s)
+  longest = shot_of(List.filled(10, :strides(:cow(:daisy), 20)), List.filled(10, 8))
+  film = Film().with_gait(:daisy, Preset.walk.gait().retimed(64)).with_shot(:daisy, longest)
+  tab = open_shot(Film { ..film, frame_rate: 12 })
+  tab.click("Export")
+  tab.type("Export rate", "60 fps")
+  expect text_of(tab, "#export-summary") == "87040 frames at 60 fps: 408.000 m in 1450.67 s"
+  tab.click("Download CSV")
+  lines = tab.downloads()[0].text().lines()
+  expect lines.size == 87041 and lines[87040].starts_with("87040,1450.6500,407.995,")
 }
