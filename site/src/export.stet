@@ -7,9 +7,9 @@ import ./footage { Footage }
 import ./legs { Leg, Legs, each_leg }
 import ./naming { name_of }
 import ./rates { ExportRate, Rates }
-import ./resample { resampled }
-import ./track { Hoof }
-import ./walk { Pose, Walk }
+import ./resample { goes_forward, is_sure_footed, resampled }
+import ./track { Hoof, slides }
+import ./walk { Pose, Walk, no_place_changes_underfoot }
 
 pub type Meters = Decimal(3)
 pub type StrideCount = Int where 1 <= it <= 100
@@ -39,12 +39,33 @@ pub fn Export.new(walk: Walk, strides: StrideCount, rates: Rates) -> Export {
   claim never_slide(result.frames)
 
   // The last rows depend on the stride that would come next.
-  poses = List.filled_by(u16(walk.route.first_frame(strides + 1)), frame => walk.pose(frame))
+  poses = poses_of(walk, u16(walk.route.first_frame(strides + 1)))
   Export {
     frames_per_second: rates.export,
     strides: List.filled_by(strides, cycle => stride_of(walk, cycle, rates)),
     frames: rows_of(poses, List.filled(poses.size, false), walk.route.first_frame(strides), rates),
   }
+}
+
+fn poses_of(walk: Walk, count: u16) -> List<Pose> {
+  claim result.size == count and is_sure_footed(result)
+  claim every frame, pose in result {
+    every leg: Leg {
+      pose.hooves.at(leg).x == walk.place(leg, frame)
+        and pose.hooves.at(leg).is_planted() == walk.is_down(leg, frame)
+    }
+  }
+
+  poses = List.filled_by(count, frame => walk.pose(frame))
+  prove every frame in 1..poses.size {
+    every leg: Leg {
+      not slides(poses[frame - 1].hooves.at(leg), poses[frame].hooves.at(leg))
+    }
+  } by {
+    no_place_changes_underfoot(walk, frame - 1)
+  }
+
+  poses
 }
 
 spec fn are_rows_until(rows: [ExportedFrame], end: Int, rates: Rates) -> Bool {
@@ -71,6 +92,21 @@ spec fn never_slide(rows: [ExportedFrame]) -> Bool {
   }
 }
 
+spec fn never_go_back(rows: [ExportedFrame]) -> Bool {
+  every i in 1..rows.size {
+    every leg: Leg { rows[i - 1].hooves.at(leg).x <= rows[i].hooves.at(leg).x }
+  }
+}
+
+// On each row, her body has come as far as it has on the page by that moment.
+spec fn keep_pace(rows: [ExportedFrame], poses: [Pose], rates: Rates) -> Bool {
+  every i, row in rows {
+    0 <= rates.frame_of(i) < poses.size - 1
+      and row.body_x.units
+        == rates.place_of(i, poses[rates.frame_of(i)].body, poses[rates.frame_of(i) + 1].body)
+  }
+}
+
 fn stride_of(walk: Walk, cycle: Int, rates: Rates) -> ExportedStride {
   gait = walk.route.gait_in(cycle)
   stride_at(walk.route.first_frame(cycle), gait.frames, gait.stride, name_of(gait).in_full(), rates)
@@ -78,6 +114,13 @@ fn stride_of(walk: Walk, cycle: Int, rates: Rates) -> ExportedStride {
 
 // `first` and `frames` are in the page's frames.
 fn stride_at(first: Int, frames: Int, length: Int, name: Str, rates: Rates) -> ExportedStride {
+  // It begins on the first row at or after its beginning, and runs up to the first after its end.
+  spec row = result.first_frame - 1
+  claim (row - 1) * rates.page < first * rates.export <= row * rates.page
+  claim (row + result.frames - 1) * rates.page
+    < (first + frames) * rates.export
+    <= (row + result.frames) * rates.page
+
   ExportedStride {
     first_frame: rates.first_row(first) + 1,
     frames: rates.first_row(first + frames) - rates.first_row(first),
@@ -95,7 +138,8 @@ pub fn Export.of_shot(footage: Footage, rates: Rates) -> Export {
       and every i, row in result.frames { shows_pose(row, footage.poses[i]) }
   }
 
-  claim never_slide(result.frames)
+  claim never_slide(result.frames) and never_go_back(result.frames)
+  claim keep_pace(result.frames, footage.poses + footage.beyond, rates)
 
   schedule = footage.schedule
   Export {
@@ -110,6 +154,15 @@ pub fn Export.of_shot(footage: Footage, rates: Rates) -> Export {
 
 // The rows that come before the frame `end`.
 fn rows_of(poses: [Pose], standing: [Bool], end: Int, rates: Rates) -> List<ExportedFrame> {
+  require 0 <= end < poses.size
+  claim are_rows_until(result, end, rates) and keep_pace(result, poses, rates)
+  claim if rates.export == rates.page {
+    result.size == end and every i, row in result { shows_pose(row, poses[i]) }
+  }
+
+  claim if is_sure_footed(poses) { never_slide(result) }
+  claim if goes_forward(poses) { never_go_back(result) }
+
   rows = resampled(poses, standing, rates)
   List.filled_by(rates.first_row(end), row => row_of(row, rows[row], rates.export))
 }

@@ -1,7 +1,9 @@
 // Her pose on every frame of a shot. The picture and the export both read it from here.
-import ./legs { Leg, each_leg }
+import ./legs { Leg, Legs, each_leg }
+import ./resample { goes_forward, is_sure_footed }
 import ./schedule { Schedule }
 import ./timing { is_settled }
+import ./track { Hoof }
 import ./trail { Beat, Trail }
 import ./walk { Pose, Print }
 
@@ -25,6 +27,8 @@ pub type Footage {
       @poses[frame - 1].hooves.at(leg).x <= @poses[frame].hooves.at(leg).x
     }
   }
+  // Both are still so as she carries on.
+  claim is_sure_footed(@poses + @beyond) and goes_forward(@poses + @beyond)
 
 pub fn Footage.new(schedule: Schedule) -> Footage {
   claim result.schedule == schedule and result.poses.size == schedule.frames()
@@ -54,12 +58,15 @@ pub fn Footage.new(schedule: Schedule) -> Footage {
   lead = schedule.stretches[0].frames()
   frames = schedule.frames()
   more = schedule.stretches[schedule.stretches.size - 1].frames()
-  poses = List.filled_by(frames + more, frame => Pose {
-    body: trails.left_hind.beats[lead + frame].body,
-    hooves: each_leg(leg => hooves.at(leg)[lead + frame]),
-  })
+  Footage {
+    schedule,
+    poses: List.filled_by(frames, at => pose_on(lead + at, trails.left_hind, hooves)),
+    beyond: List.filled_by(more, at => pose_on(lead + frames + at, trails.left_hind, hooves)),
+  }
+}
 
-  Footage { schedule, poses: poses[..frames], beyond: poses[frames..] }
+fn pose_on(beat: Int, trail: Trail, hooves: Legs<List<Hoof>>) -> Pose {
+  Pose { body: trail.beats[beat].body, hooves: each_leg(leg => hooves.at(leg)[beat]) }
 }
 
 spec fn stands_square(pose: Pose, distance: Int) -> Bool {
@@ -114,7 +121,9 @@ fn trail_through(schedule: Schedule, leg: Leg) -> Trail {
 // Whether each frame is in a stand, and then each of those beyond.
 pub fn Footage.standing(self) -> List<Bool> {
   stretches = @schedule.stretches
-  (stretches + [stretches[stretches.size - 1]]).flat_map(it => List.filled(it.frames(), it.is_stand()))
+  (stretches + [stretches[stretches.size - 1]]).flat_map(
+    it => List.filled(it.frames(), it.is_stand())
+  )
 }
 
 fn Footage.is_down(self, leg: Leg, frame: Int) -> Bool {

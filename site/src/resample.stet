@@ -1,12 +1,22 @@
 // Turns her poses on the page's frames into her poses on an export's rows.
-import ./legs { each_leg }
-import ./rates { Rates }
-import ./track { Hoof }
+import ./legs { Leg, each_leg }
+import ./rates { Rates, a_later_row_is_farther, rows_come_in_order }
+import ./track { Hoof, slides }
 import ./walk { Pose }
 
 // There's a row for each moment before the last pose. `standing` says which frames are in a stand.
 pub fn resampled(poses: [Pose], standing: [Bool], rates: Rates) -> List<Pose> {
   require poses.size == standing.size > 0
+  claim (result.size - 1) * rates.page < (poses.size - 1) * rates.export <= result.size * rates.page
+  claim every row, pose in result {
+    0 <= rates.frame_of(row) < poses.size - 1
+      and pose.body
+        == rates.place_of(row, poses[rates.frame_of(row)].body, poses[rates.frame_of(row) + 1].body)
+  }
+
+  claim if rates.export == rates.page { result == poses[..poses.size - 1] }
+  claim if is_sure_footed(poses) { is_sure_footed(result) }
+  claim if goes_forward(poses) { goes_forward(result) }
 
   hooves = each_leg(leg => hooves_on_rows(poses.map(pose => pose.hooves.at(leg)), standing, rates))
   List.filled_by(rates.first_row(poses.size - 1), row => {
@@ -18,9 +28,72 @@ pub fn resampled(poses: [Pose], standing: [Bool], rates: Rates) -> List<Pose> {
   })
 }
 
+pub spec fn is_sure_footed(poses: [Pose]) -> Bool {
+  every i in 1..poses.size {
+    every leg: Leg {
+      not slides(poses[i - 1].hooves.at(leg), poses[i].hooves.at(leg))
+    }
+  }
+}
+
+pub spec fn goes_forward(poses: [Pose]) -> Bool {
+  every i in 1..poses.size {
+    every leg: Leg { poses[i - 1].hooves.at(leg).x <= poses[i].hooves.at(leg).x }
+  }
+}
+
+spec fn never_slides(hooves: [Hoof]) -> Bool {
+  every i in 1..hooves.size { not slides(hooves[i - 1], hooves[i]) }
+}
+
+spec fn never_goes_back(hooves: [Hoof]) -> Bool {
+  every i in 1..hooves.size { hooves[i - 1].x <= hooves[i].x }
+}
+
+spec fn has_a_row_for_each_moment(rows: Int, frames: Int, rates: Rates) -> Bool {
+  (rows - 1) * rates.page < (frames - 1) * rates.export <= rows * rates.page
+    and every row in 0..rows { 0 <= rates.frame_of(row) < frames - 1 }
+}
+
 fn hooves_on_rows(hooves: [Hoof], standing: [Bool], rates: Rates) -> List<Hoof> {
+  proved require hooves.size == standing.size > 0
+  claim has_a_row_for_each_moment(result.size, hooves.size, rates)
+  claim if rates.export == rates.page { result == hooves[..hooves.size - 1] }
+  claim if never_slides(hooves) { never_slides(result) }
+  claim if never_goes_back(hooves) { never_goes_back(result) }
+
   frames = frames_followed(changes_of(hooves), standing, rates)
-  List.filled_by(frames.size, row => hoof_on(row, frames[row], hooves, rates))
+  rows = List.filled_by(frames.size, row => hoof_on(row, frames[row], hooves, rates))
+  prove every row in 1..rows.size {
+    if never_goes_back(hooves) { rows[row - 1].x <= rows[row].x }
+  } by {
+    rows_come_in_order(rates, row - 1)
+    if never_goes_back(hooves) {
+      spec own = rates.frame_of(row)
+      if rates.frame_of(row - 1) == own {
+        a_later_row_is_farther(rates, row - 1, hooves[own].x, hooves[own + 1].x)
+      }
+
+      later_is_no_farther_back(hooves, frames[row - 1], frames[row])
+    }
+  }
+
+  rows
+}
+
+proof fn later_is_no_farther_back(hooves: [Hoof], earlier: Int, later: Int) {
+  require never_goes_back(hooves) and 0 <= earlier <= later < hooves.size
+  decreases later - earlier
+  claim every i in earlier..=later {
+    hooves[i].x <= hooves[later].x and hooves[earlier].x <= hooves[i].x
+  }
+
+  claim if earlier + 1 < later { hooves[earlier + 1].x <= hooves[later - 1].x }
+
+  if earlier < later {
+    later_is_no_farther_back(hooves, earlier + 1, later)
+    later_is_no_farther_back(hooves, earlier, later - 1)
+  }
 }
 
 // A hoof is down or up as it is on the frame that its row follows. It's just where that frame has
@@ -40,6 +113,21 @@ fn hoof_on(row: Int, followed: Int, hooves: [Hoof], rates: Rates) -> Hoof {
 
 // How many times a hoof has landed or lifted by each frame.
 fn changes_of(hooves: [Hoof]) -> List<Int> {
+  proved require hooves.size > 0
+  claim result.size == hooves.size and counts_up(result)
+  claim if never_slides(hooves) {
+    every later in 0..result.size {
+      every earlier in 0..=later {
+        (if result[later] == result[earlier] {
+          hooves[earlier].is_planted() == hooves[later].is_planted()
+        })
+          and (if result[later] - result[earlier] <= 1 {
+            not slides(hooves[earlier], hooves[later])
+          })
+      }
+    }
+  }
+
   var changes: List<Int> = [0]
   for frame in 1..hooves.size {
     has_changed = hooves[frame].is_planted() != hooves[frame - 1].is_planted()
@@ -49,18 +137,60 @@ fn changes_of(hooves: [Hoof]) -> List<Int> {
   changes
 }
 
+spec fn counts_up(changes: [Int]) -> Bool {
+  (every i in 1..changes.size { changes[i] - changes[i - 1] <= 1 })
+    and every later in 0..changes.size {
+      every earlier in 0..later { changes[earlier] <= changes[later] }
+    }
+}
+
 // The frame that each row follows. A hoof lands or lifts at most once from one row to the next,
 // since it would slide if a swing fell between them, and lose a print if a stance did.
 fn frames_followed(changes: [Int], standing: [Bool], rates: Rates) -> List<Int> {
+  proved require changes.size == standing.size > 0 and counts_up(changes)
+  claim has_a_row_for_each_moment(result.size, changes.size, rates)
+  claim every frame in result { 0 <= frame < changes.size }
+  claim every row in 1..result.size {
+    may_follow(result[row - 1], result[row], row, changes, rates)
+  }
+
+  claim if rates.export == rates.page {
+    every row, frame in result { frame == row }
+  }
+
   var frames = hurried_frames(changes, standing, rates)
+  spec hurried = frames
   for row in 1..frames.size {
+    invariant frames.size == hurried.size
+    invariant every later in row..frames.size { frames[later] == hurried[later] }
+    invariant every frame in frames { 0 <= frame < changes.size }
+    invariant every done in 1..row {
+      may_follow(frames[done - 1], frames[done], done, changes, rates)
+    }
+
+    invariant if rates.export == rates.page {
+      every at, frame in frames { frame == at }
+    }
+
+    invariant if row <= frames.size {
+      frames[row - 1] <= hurried[row - 1]
+        or (frames[row - 1] == rates.frame_of(row - 1) + 1 and is_early(row - 1, rates))
+    }
+
+    proof rows_come_in_order(rates, row - 1)
+
     // A landing or a lift goes on the nearest row, but a stand keeps all of its rows.
     own = rates.frame_at(row)
     var frame = frames[row]
     if frame == own and rates.is_nearest_to_next_frame(row) and not standing[own] { frame += 1 }
 
     // It waits if the swing or the stance before it still has no row.
-    while changes[frame] - changes[frames[row - 1]] > 1 { frame -= 1 }
+    spec wanted = frame
+    while changes[frame] - changes[frames[row - 1]] > 1 {
+      invariant frames[row - 1] <= frame <= wanted and (frame == wanted or frame > frames[row - 1])
+
+      frame -= 1
+    }
 
     frames[row] = frame
   }
@@ -68,14 +198,57 @@ fn frames_followed(changes: [Int], standing: [Bool], rates: Rates) -> List<Int> 
   frames
 }
 
+spec fn is_early(row: Int, rates: Rates) -> Bool {
+  rates.part_of(row) > 0 and 2 * (rates.export - rates.part_of(row)) < rates.page
+}
+
+// Two rows share a frame only if both are next to it.
+spec fn may_follow(before: Int, frame: Int, row: Int, changes: [Int], rates: Rates) -> Bool {
+  0 <= before <= frame < changes.size
+    and changes[frame] - changes[before] <= 1
+    and (before < frame or (is_next_to(row - 1, frame, rates) and is_next_to(row, frame, rates)))
+}
+
+spec fn is_next_to(row: Int, frame: Int, rates: Rates) -> Bool {
+  frame == rates.frame_of(row) or (frame == rates.frame_of(row) + 1 and rates.part_of(row) > 0)
+}
+
 // Each row's own frame, except that a swing or a stance with no row takes the one before it, unless
 // that's in a stand. Taking the row after would put its end over a row late.
 fn hurried_frames(changes: [Int], standing: [Bool], rates: Rates) -> List<Int> {
+  proved require changes.size == standing.size > 0 and counts_up(changes)
+  claim has_a_row_for_each_moment(result.size, changes.size, rates)
+  claim every row, frame in result { rates.frame_of(row) <= frame < changes.size - 1 }
+  claim every row in 0..result.size - 1 {
+    result[row] == rates.frame_of(row) or result[row] < result[row + 1]
+  }
+
+  claim if rates.export == rates.page {
+    every row, frame in result { frame == row }
+  }
+
   var frames = List.filled_by(rates.first_row(changes.size - 1), row => rates.frame_at(row))
+  spec rows = frames.size
   for row in reverse 0..frames.size - 1 {
+    invariant frames.size == rows
+    invariant every at, frame in frames { rates.frame_of(at) <= frame < changes.size - 1 }
+    invariant every at in 0..row { frames[at] == rates.frame_of(at) }
+    invariant every at in 0..rows - 1 {
+      frames[at] == rates.frame_of(at) or frames[at] < frames[at + 1]
+    }
+
+    invariant if rates.export == rates.page {
+      every at, frame in frames { frame == at }
+    }
+
+    proof rows_come_in_order(rates, row)
     var frame = frames[row]
     if standing[frame] { continue }
-    while changes[frames[row + 1]] - changes[frame] > 1 { frame += 1 }
+    while changes[frames[row + 1]] - changes[frame] > 1 {
+      invariant frame == frames[row] or frames[row] < frame < frames[row + 1]
+
+      frame += 1
+    }
 
     frames[row] = frame
   }
