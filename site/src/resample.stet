@@ -17,6 +17,19 @@ pub fn resampled(poses: [Pose], standing: [Bool], rates: Rates) -> List<Pose> {
   claim if rates.export == rates.page { result == poses[..poses.size - 1] }
   claim if is_sure_footed(poses) { is_sure_footed(result) }
   claim if goes_forward(poses) { goes_forward(result) }
+  claim if rates.export >= rates.page {
+    every row, pose in result {
+      every leg: Leg {
+        lies_between(
+          pose.hooves.at(leg),
+          poses[rates.frame_of(row)].hooves.at(leg),
+          poses[rates.frame_of(row) + 1].hooves.at(leg),
+          row,
+          rates,
+        )
+      }
+    }
+  }
 
   hooves = each_leg(leg => hooves_on_rows(poses.map(pose => pose.hooves.at(leg)), standing, rates))
   List.filled_by(rates.first_row(poses.size - 1), row => {
@@ -28,39 +41,17 @@ pub fn resampled(poses: [Pose], standing: [Bool], rates: Rates) -> List<Pose> {
   })
 }
 
-pub spec fn is_sure_footed(poses: [Pose]) -> Bool {
-  every i in 1..poses.size {
-    every leg: Leg {
-      not slides(poses[i - 1].hooves.at(leg), poses[i].hooves.at(leg))
-    }
-  }
-}
-
-pub spec fn goes_forward(poses: [Pose]) -> Bool {
-  every i in 1..poses.size {
-    every leg: Leg { poses[i - 1].hooves.at(leg).x <= poses[i].hooves.at(leg).x }
-  }
-}
-
-spec fn never_slides(hooves: [Hoof]) -> Bool {
-  every i in 1..hooves.size { not slides(hooves[i - 1], hooves[i]) }
-}
-
-spec fn never_goes_back(hooves: [Hoof]) -> Bool {
-  every i in 1..hooves.size { hooves[i - 1].x <= hooves[i].x }
-}
-
-spec fn has_a_row_for_each_moment(rows: Int, frames: Int, rates: Rates) -> Bool {
-  (rows - 1) * rates.page < (frames - 1) * rates.export <= rows * rates.page
-    and every row in 0..rows { 0 <= rates.frame_of(row) < frames - 1 }
-}
-
 fn hooves_on_rows(hooves: [Hoof], standing: [Bool], rates: Rates) -> List<Hoof> {
   proved require hooves.size == standing.size > 0
   claim has_a_row_for_each_moment(result.size, hooves.size, rates)
   claim if rates.export == rates.page { result == hooves[..hooves.size - 1] }
   claim if never_slides(hooves) { never_slides(result) }
   claim if never_goes_back(hooves) { never_goes_back(result) }
+  claim if rates.export >= rates.page {
+    every row, hoof in result {
+      lies_between(hoof, hooves[rates.frame_of(row)], hooves[rates.frame_of(row) + 1], row, rates)
+    }
+  }
 
   frames = frames_followed(changes_of(hooves), standing, rates)
   rows = List.filled_by(frames.size, row => hoof_on(row, frames[row], hooves, rates))
@@ -79,21 +70,6 @@ fn hooves_on_rows(hooves: [Hoof], standing: [Bool], rates: Rates) -> List<Hoof> 
   }
 
   rows
-}
-
-proof fn later_is_no_farther_back(hooves: [Hoof], earlier: Int, later: Int) {
-  require never_goes_back(hooves) and 0 <= earlier <= later < hooves.size
-  decreases later - earlier
-  claim every i in earlier..=later {
-    hooves[i].x <= hooves[later].x and hooves[earlier].x <= hooves[i].x
-  }
-
-  claim if earlier + 1 < later { hooves[earlier + 1].x <= hooves[later - 1].x }
-
-  if earlier < later {
-    later_is_no_farther_back(hooves, earlier + 1, later)
-    later_is_no_farther_back(hooves, earlier, later - 1)
-  }
 }
 
 // A hoof is down or up as it is on the frame that its row follows. It's just where that frame has
@@ -118,12 +94,7 @@ fn changes_of(hooves: [Hoof]) -> List<Int> {
   claim if never_slides(hooves) {
     every later in 0..result.size {
       every earlier in 0..=later {
-        (if result[later] == result[earlier] {
-          hooves[earlier].is_planted() == hooves[later].is_planted()
-        })
-          and (if result[later] - result[earlier] <= 1 {
-            not slides(hooves[earlier], hooves[later])
-          })
+        are_changes_apart(hooves[earlier], hooves[later], result[later] - result[earlier])
       }
     }
   }
@@ -137,13 +108,6 @@ fn changes_of(hooves: [Hoof]) -> List<Int> {
   changes
 }
 
-spec fn counts_up(changes: [Int]) -> Bool {
-  (every i in 1..changes.size { changes[i] - changes[i - 1] <= 1 })
-    and every later in 0..changes.size {
-      every earlier in 0..later { changes[earlier] <= changes[later] }
-    }
-}
-
 // The frame that each row follows. A hoof lands or lifts at most once from one row to the next,
 // since it would slide if a swing fell between them, and lose a print if a stance did.
 fn frames_followed(changes: [Int], standing: [Bool], rates: Rates) -> List<Int> {
@@ -154,8 +118,8 @@ fn frames_followed(changes: [Int], standing: [Bool], rates: Rates) -> List<Int> 
     may_follow(result[row - 1], result[row], row, changes, rates)
   }
 
-  claim if rates.export == rates.page {
-    every row, frame in result { frame == row }
+  claim if rates.export >= rates.page {
+    every row, frame in result { is_next_to(row, frame, rates) }
   }
 
   var frames = hurried_frames(changes, standing, rates)
@@ -168,8 +132,8 @@ fn frames_followed(changes: [Int], standing: [Bool], rates: Rates) -> List<Int> 
       may_follow(frames[done - 1], frames[done], done, changes, rates)
     }
 
-    invariant if rates.export == rates.page {
-      every at, frame in frames { frame == at }
+    invariant if rates.export >= rates.page {
+      every at, frame in frames { is_next_to(at, frame, rates) }
     }
 
     invariant if row <= frames.size {
@@ -198,21 +162,6 @@ fn frames_followed(changes: [Int], standing: [Bool], rates: Rates) -> List<Int> 
   frames
 }
 
-spec fn is_early(row: Int, rates: Rates) -> Bool {
-  rates.part_of(row) > 0 and 2 * (rates.export - rates.part_of(row)) < rates.page
-}
-
-// Two rows share a frame only if both are next to it.
-spec fn may_follow(before: Int, frame: Int, row: Int, changes: [Int], rates: Rates) -> Bool {
-  0 <= before <= frame < changes.size
-    and changes[frame] - changes[before] <= 1
-    and (before < frame or (is_next_to(row - 1, frame, rates) and is_next_to(row, frame, rates)))
-}
-
-spec fn is_next_to(row: Int, frame: Int, rates: Rates) -> Bool {
-  frame == rates.frame_of(row) or (frame == rates.frame_of(row) + 1 and rates.part_of(row) > 0)
-}
-
 // Each row's own frame, except that a swing or a stance with no row takes the one before it, unless
 // that's in a stand. Taking the row after would put its end over a row late.
 fn hurried_frames(changes: [Int], standing: [Bool], rates: Rates) -> List<Int> {
@@ -223,8 +172,8 @@ fn hurried_frames(changes: [Int], standing: [Bool], rates: Rates) -> List<Int> {
     result[row] == rates.frame_of(row) or result[row] < result[row + 1]
   }
 
-  claim if rates.export == rates.page {
-    every row, frame in result { frame == row }
+  claim if rates.export >= rates.page {
+    every row, frame in result { frame == rates.frame_of(row) }
   }
 
   var frames = List.filled_by(rates.first_row(changes.size - 1), row => rates.frame_at(row))
@@ -237,8 +186,8 @@ fn hurried_frames(changes: [Int], standing: [Bool], rates: Rates) -> List<Int> {
       frames[at] == rates.frame_of(at) or frames[at] < frames[at + 1]
     }
 
-    invariant if rates.export == rates.page {
-      every at, frame in frames { frame == at }
+    invariant if rates.export >= rates.page {
+      every at, frame in frames { frame == rates.frame_of(at) }
     }
 
     proof rows_come_in_order(rates, row)
@@ -254,4 +203,85 @@ fn hurried_frames(changes: [Int], standing: [Bool], rates: Rates) -> List<Int> {
   }
 
   frames
+}
+
+// The rest of this file is for the claims.
+
+pub spec fn is_sure_footed(poses: [Pose]) -> Bool {
+  every i in 1..poses.size {
+    every leg: Leg {
+      not slides(poses[i - 1].hooves.at(leg), poses[i].hooves.at(leg))
+    }
+  }
+}
+
+pub spec fn goes_forward(poses: [Pose]) -> Bool {
+  every i in 1..poses.size {
+    every leg: Leg { poses[i - 1].hooves.at(leg).x <= poses[i].hooves.at(leg).x }
+  }
+}
+
+// A hoof is on the print that it has on the frame before or after. Or else it's in the air on one
+// of them, and in proportion between the two, though never less than a millimeter up.
+spec fn lies_between(hoof: Hoof, from: Hoof, to: Hoof, row: Int, rates: Rates) -> Bool {
+  if hoof.height == 0 { return hoof == from or hoof == to }
+  (from.height > 0 or to.height > 0)
+    and hoof.x == rates.place_of(row, from.x, to.x)
+    and hoof.height == max(1, rates.place_of(row, from.height, to.height))
+}
+
+spec fn never_slides(hooves: [Hoof]) -> Bool {
+  every i in 1..hooves.size { not slides(hooves[i - 1], hooves[i]) }
+}
+
+spec fn never_goes_back(hooves: [Hoof]) -> Bool {
+  every i in 1..hooves.size { hooves[i - 1].x <= hooves[i].x }
+}
+
+spec fn has_a_row_for_each_moment(rows: Int, frames: Int, rates: Rates) -> Bool {
+  (rows - 1) * rates.page < (frames - 1) * rates.export <= rows * rates.page
+    and every row in 0..rows { 0 <= rates.frame_of(row) < frames - 1 }
+}
+
+proof fn later_is_no_farther_back(hooves: [Hoof], earlier: Int, later: Int) {
+  require never_goes_back(hooves) and 0 <= earlier <= later < hooves.size
+  decreases later - earlier
+  claim every i in earlier..=later {
+    hooves[i].x <= hooves[later].x and hooves[earlier].x <= hooves[i].x
+  }
+
+  claim if earlier + 1 < later { hooves[earlier + 1].x <= hooves[later - 1].x }
+
+  if earlier < later {
+    later_is_no_farther_back(hooves, earlier + 1, later)
+    later_is_no_farther_back(hooves, earlier, later - 1)
+  }
+}
+
+// It takes a lift and a landing to get from one print to another.
+spec fn are_changes_apart(before: Hoof, after: Hoof, changes: Int) -> Bool {
+  (changes > 0 or before.is_planted() == after.is_planted())
+    and (changes > 1 or not slides(before, after))
+}
+
+spec fn counts_up(changes: [Int]) -> Bool {
+  (every i in 1..changes.size { changes[i] - changes[i - 1] <= 1 })
+    and every later in 0..changes.size {
+      every earlier in 0..later { changes[earlier] <= changes[later] }
+    }
+}
+
+spec fn is_early(row: Int, rates: Rates) -> Bool {
+  rates.part_of(row) > 0 and 2 * (rates.export - rates.part_of(row)) < rates.page
+}
+
+// Two rows share a frame only if both are next to it.
+spec fn may_follow(before: Int, frame: Int, row: Int, changes: [Int], rates: Rates) -> Bool {
+  0 <= before <= frame < changes.size
+    and changes[frame] - changes[before] <= 1
+    and (before < frame or (is_next_to(row - 1, frame, rates) and is_next_to(row, frame, rates)))
+}
+
+spec fn is_next_to(row: Int, frame: Int, rates: Rates) -> Bool {
+  frame == rates.frame_of(row) or (frame == rates.frame_of(row) + 1 and rates.part_of(row) > 0)
 }
