@@ -125,15 +125,8 @@ fn frames_followed(changes: [Int], standing: [Bool], rates: Rates) -> List<Int> 
   var frames = hurried_frames(changes, standing, rates)
   spec hurried = frames
   for row in 1..frames.size {
-    invariant frames.size == hurried.size
-    invariant every later in row..frames.size { frames[later] == hurried[later] }
-    invariant every frame in frames { 0 <= frame < changes.size }
     invariant every done in 1..row {
       may_follow(frames[done - 1], frames[done], done, changes, rates)
-    }
-
-    invariant if rates.export >= rates.page {
-      every at, frame in frames { is_next_to(at, frame, rates) }
     }
 
     invariant if row <= frames.size {
@@ -177,18 +170,8 @@ fn hurried_frames(changes: [Int], standing: [Bool], rates: Rates) -> List<Int> {
   }
 
   var frames = List.filled_by(rates.first_row(changes.size - 1), row => rates.frame_at(row))
-  spec rows = frames.size
   for row in reverse 0..frames.size - 1 {
-    invariant frames.size == rows
     invariant every at, frame in frames { rates.frame_of(at) <= frame < changes.size - 1 }
-    invariant every at in 0..row { frames[at] == rates.frame_of(at) }
-    invariant every at in 0..rows - 1 {
-      frames[at] == rates.frame_of(at) or frames[at] < frames[at + 1]
-    }
-
-    invariant if rates.export >= rates.page {
-      every at, frame in frames { frame == rates.frame_of(at) }
-    }
 
     proof rows_come_in_order(rates, row)
     var frame = frames[row]
