@@ -16,8 +16,9 @@ It's written in Stet, whose pages are experimental. It has been tried only in Ch
 
 - **What should a step do that's too quick for the export's rows?** Below the page's rate, a swing or
   a stance of a frame or two can fall between two rows. Leaving it out would slide a planted hoof or
-  lose a print, so it takes the row before, and that hoof is then not where the page has it at that
-  moment. No preset's own stride is that quick.
+  lose a print, so it takes the row before, or the row after if that one is in a stand. The hoof
+  then isn't where the page has it at that moment, and several such steps together can move its
+  other rows nearby. No preset's own stride is that quick.
 
 ## How to use it
 
@@ -32,9 +33,9 @@ It's written in Stet, whose pages are experimental. It has been tried only in Ch
   several strides. If you edit a blend, other than by shifting all four, it becomes her own gait.
 - **Plan a shot** by choosing Shot, beside Play. Add, change, reorder and remove its parts in the
   list, and scrub it on the strip. Choose Loop to edit her gait again.
-- **Export** CSV or JSON of whatever is playing, including a transition or a whole shot. Positions
-  are the middle of each sole, in meters, with x forward, y to her left and z up. Frames count from 1.
-  Subtract `body_x` for a walk on the spot.
+- **Export** CSV or JSON of whatever is playing, including a transition or a whole shot, at the
+  film's own frame rate. Positions are the middle of each sole, in meters, with x forward, y to her
+  left and z up. Frames count from 1. Subtract `body_x` for a walk on the spot.
 
 Press ? for the keys. The last 1,000 edits can be undone, until the page is reloaded or another tab
 saves.
@@ -49,7 +50,7 @@ handler, so it's only tested that the controls call the proved code and the page
 ### A planted hoof never slides along the ground
 
 - **Proved:** a hoof that's on the ground for two frames running is in the same place on both, in
-  any gait, blend or transition (`walk.stet`) and in the rows that are exported (`export.stet`).
+  any gait, blend or transition (`walk.stet`) and in the exported rows, at any rate (`export.stet`).
 - **Proved:** so it is in the pose on show, as she's played or stepped forward or back. Play, Pause
   and an edit as she plays move no hoof. A scrub moves none that's down all the way, unless it needs
   the extra step that's described below. Once she has caught up with an edit, she's posed as she's
@@ -110,7 +111,8 @@ last of any transition's 16 strides it's none. Very unlike gaits can differ for 
 - **Proved:** through a stand, her body stays where it is, and all four hooves are planted exactly
   under her hips and shoulders (`footage.stet`).
 - **Proved:** in any shot, a planted hoof never slides and no hoof goes backward (`footage.stet`).
-  The exported rows have her body and hooves just where those poses do (`export.stet`).
+  That's so in the exported rows too, at any rate. At the page's rate, they have her body and hooves
+  just where those poses do (`export.stet`).
 - **Proved:** shifting all four of any cow's clips changes no stride's name in any shot, and no
   part's first frame or distance (`schedule.stet`).
 - **Proved:** a shot has each part's strides or stand, with the joins and the blends given below
@@ -120,7 +122,22 @@ last of any transition's 16 strides it's none. Very unlike gaits can differ for 
   down (`chart.stet`).
 - **Only tested:** a join's frames and length, her speed in it and the steps that she takes there,
   the list's figures, the JSON's strides, her arched back, the prints, playing, and that the picture
-  draws those poses.
+  draws those poses, with her far legs apart in a stand and no slide.
+
+### Export rates
+
+- **Proved:** there's a row for each moment before the end, and no more. At the page's rate, each
+  has every hoof on the page's place for that frame, and planted just when it is there
+  (`export.stet`).
+- **Proved:** on each row of a shot, her body is in proportion between the page's frames either
+  side, to half a millimeter (`export.stet`). A loop's rows go through the same code, and it's only
+  tested that it's given her body's places.
+- **Proved:** at the page's rate or above, a hoof is either on the print that it has on a frame next
+  to the row, or in the air and in proportion between those frames (`resample.stet`).
+- **Only tested:** a hoof's place below the page's rate, the rows on which it lands and lifts, that
+  no print is lost, that she stands square at other rates than the page's, and that a loop joins up.
+  So are `seconds`, the JSON's strides, the summary and the dialog. That the files are byte for byte
+  as they were before there was an export rate is tested on twelve exports.
 
 Everything else is only tested: the blend's arithmetic, the speed and tracking figures, the prints,
 the legs' reach, dragging, Undo and saving. That a saved gait's clips fit its cycle, and that a
@@ -148,7 +165,9 @@ gaits are, and a preset leaves them alone.
   all show the steps that she takes.
 - **An opening stand shows the limp that she's about to walk with.** Any later stand keeps the back
   that she stopped with, and a shot that's only stands goes by her own gait.
-- **As she stands, all four legs can be seen from the side.** That doesn't change the export.
+- **As she stands, all four legs can be seen from the side.** Her far legs are drawn 19 cm nearer her
+  middle, and that fades as each hoof steps away, so that her walk looks even. The view from above
+  and the export have her square.
 - **A shot plays once,** and Play on its last frame cuts back to frame 1. An edit keeps the frame's
   number, or goes to the last frame if that one is gone.
 - **Her gait can't be edited while her shot is showing,** and Export then gives the whole shot.
@@ -180,6 +199,16 @@ applies to the table, the summary and both files. It isn't an edit, and changes 
   on the page.
 - **The JSON's strides keep their lengths and names.** Each begins on the first row at or after its
   beginning, and `frames` counts its rows, even if there are none.
+
+The ticket left these open:
+
+- **The summary's seconds are the page's.** The last row can run past the end, so a stride of 32
+  frames at 24 fps is 34 rows at 25, and still 1.33 s. To repeat a loop exactly, export strides that
+  come to a whole number of rows, as three of those do.
+- **A hoof lands on its first frame down, and lifts on its first frame up.** Each goes on the nearest
+  row, or the later of two that are as near. It waits for the next row if the nearest is in a stand
+  that it's leaving, or is a whole frame or more early.
+- **A shot that ends in mid stride carries on** with another of its last stride.
 
 ## Where the brief is silent
 
@@ -216,7 +245,8 @@ It's all in site/src, with each file's tests and styles beside it.
 |-|-|
 | Gaits | `legs`, `gait`, `presets`, `grip`, `limp`, `naming`, `measures`, `blend`, `film` |
 | Shots | `shot`, `stretch`, `schedule`, `timing`, `trail`, `footage`, `shot_player` |
-| Movement | `route`, `steps`, `track`, `walk`, `footing`, `playhead`, `player`, `chart`, `export` |
+| Movement | `route`, `steps`, `track`, `walk`, `footing`, `playhead`, `player`, `chart` |
+| Export | `rates`, `resample`, `export` |
 | The cow's body | `point`, `skeleton`, `leg_outline` |
 | State | `editor`, `playback`, `shot_playback`, `hoofbeats`, `commands` |
 | Views | `app`, and the rest |
