@@ -50,11 +50,12 @@ handler, so it's only tested that the controls call the proved code and the page
 ### A planted hoof never slides along the ground
 
 - **Proved:** a hoof that's on the ground for two frames running is in the same place on both, in
-  any gait, blend or transition (`walk.stet`) and in the exported rows, at any rate (`export.stet`).
-- **Proved:** so it is in the pose on show, as she's played or stepped forward or back. Play, Pause
+  any gait, blend or transition (`walk.stet`). In an export at any rate, so is a hoof that's marked
+  as planted on two rows running (`export.stet`).
+- **Proved:** no planted hoof slides as her loop is played, or stepped forward or back. Play, Pause
   and an edit as she plays move no hoof. A scrub moves none that's down all the way, unless it needs
-  the extra step that's described below. Once she has caught up with an edit, she's posed as she's
-  exported (`player.stet`, `playhead.stet`, `footing.stet`).
+  an extra step after an edit. Once she has caught up with an edit, each hoof is back on the steps
+  that are exported (`player.stet`, `playhead.stet`, `footing.stet`).
 - **Only tested:** that she catches up within a cycle, that a hoof lands in a sensible place, its
   path through the air, the body's even speed, and writing the rows as CSV and JSON.
 - **Left out:** an edit during a pause or in a shot, which does move her hooves.
@@ -111,8 +112,7 @@ last of any transition's 16 strides it's none. Very unlike gaits can differ for 
 - **Proved:** through a stand, her body stays where it is, and all four hooves are planted exactly
   under her hips and shoulders (`footage.stet`).
 - **Proved:** in any shot, a planted hoof never slides and no hoof goes backward (`footage.stet`).
-  That's so in the exported rows too, at any rate. At the page's rate, they have her body and hooves
-  just where those poses do (`export.stet`).
+  That's so in the exported rows too, at any rate (`export.stet`).
 - **Proved:** shifting all four of any cow's clips changes no stride's name in any shot, and no
   part's first frame or distance (`schedule.stet`).
 - **Proved:** a shot has each part's strides or stand, with the joins and the blends given below
@@ -121,23 +121,26 @@ last of any transition's 16 strides it's none. Very unlike gaits can differ for 
 - **Proved:** the clips on the strip and in the lanes cover just the frames on which each hoof is
   down (`chart.stet`).
 - **Only tested:** a join's frames and length, her speed in it and the steps that she takes there,
-  the list's figures, the JSON's strides, her arched back, the prints, playing, and that the picture
-  draws those poses, with her far legs apart in a stand and no slide.
+  the list's figures, the JSON's strides, her arched back, the prints, playing, and the picture,
+  including that her far legs are drawn apart in a stand and don't slide.
 
 ### Export rates
 
-- **Proved:** there's a row for each moment before the end, and no more. At the page's rate, each
-  has every hoof on the page's place for that frame, and planted just when it is there
-  (`export.stet`).
-- **Proved:** on each row of a shot, her body is in proportion between the page's frames either
-  side, to half a millimeter (`export.stet`). A loop's rows go through the same code, and it's only
-  tested that it's given her body's places.
-- **Proved:** at the page's rate or above, a hoof is either on the print that it has on a frame next
-  to the row, or in the air and in proportion between those frames (`resample.stet`).
-- **Only tested:** a hoof's place below the page's rate, the rows on which it lands and lifts, that
-  no print is lost, that she stands square at other rates than the page's, and that a loop joins up.
-  So are `seconds`, the JSON's strides, the summary and the dialog. That the files are byte for byte
-  as they were before there was an export rate is tested on twelve exports.
+- **Proved:** there's a row for each moment before the end, and no more (`export.stet`).
+- **Proved:** at the page's rate, a row has each hoof as far forward as its frame does, and planted
+  just when it is there. A shot's rows also have the frame's heights and `body_x` (`export.stet`).
+- **Proved:** in a shot at any rate, `body_x` is in proportion between the page's frames either side,
+  to half a millimeter (`export.stet`).
+- **Partly proved:** above the page's rate, a hoof is either on its print from one of the frames
+  either side, or in the air and in proportion between them. Working out that place is proved
+  (`resample.stet`), and putting it in the row is only tested.
+- **Only tested, in a loop or a transition:** `body_x` and the hooves' heights, at any rate, and that
+  a loop joins up.
+- **Only tested, at other rates than the page's:** which rows mark a hoof as planted, that no print
+  is lost, that she stands square, and a hoof's place at a lower rate.
+- **Only tested:** `seconds`, a hoof's y, the JSON's strides, the summary and the dialog. Twelve
+  exports at the page's rate are tested to be byte for byte as they were before there was an export
+  rate.
 
 Everything else is only tested: the blend's arithmetic, the speed and tracking figures, the prints,
 the legs' reach, dragging, Undo and saving. That a saved gait's clips fit its cycle, and that a
