@@ -1,3 +1,4 @@
+import ./presets { Preset }
 import ./samples { AnyGait, gait_of }
 import ./walk { Walk }
 
@@ -11,6 +12,29 @@ test tracking_at {
   1370 => "in the fore print"             // 24 mm short
   1430 => "in the fore print"             // 24 mm past
   1431 => "3 cm past the fore print"      // 25 mm past
+}
+
+fn both_sides(gait: Gait) -> Text {
+  sides = [tracking(gait, :left_hind, :left_fore), tracking(gait, :right_hind, :right_fore)]
+  sides.join(", ").replace(" the fore print", "")
+}
+
+fn preset_tracking(preset: Preset) -> Text { both_sides(preset.gait()) }
+
+test preset_tracking {
+  :walk      => "in, in"
+  :hind_limp => "20 cm short of, 16 cm short of"
+  :fore_limp => "13 cm short of, 13 cm short of"
+  :amble     => "23 cm past, 23 cm past"
+  :trot      => "7 cm short of, 7 cm short of"
+  :pace      => "98 cm past, 98 cm past"
+  :canter    => "83 cm past, 83 cm past"
+  :gallop    => "94 cm past, 71 cm past"
+  :bound     => "18 cm past, 18 cm past"
+}
+
+test "a fore hoof that lands on the same frame hasn't landed before" {
+  expect both_sides(Gait { ..Preset.pace.gait(), stride: 2600 }) == "148 cm past, 148 cm past"
 }
 
 test "tracking is the distance between the prints that she leaves" (sample: AnyGait) {

@@ -1,5 +1,5 @@
 import test_tabs
-import ./pages { drag_lane, open_paused, text_of }
+import ./pages { choose_cow, drag_lane, open_paused, text_of }
 
 with test_tabs
 
@@ -27,5 +27,21 @@ test "a shortened clip is a limp, and keeps its name all the way round the loop"
   for _ in 0..32 {
     tab.press_in("All four clips", "right")
     expect text_of(tab, "#gait-name, #soundness") == "Walk | with a slight limp on the right fore"
+  }
+}
+
+test "the shorter her stride, the farther she falls short of the fore print" {
+  tab = open_paused()
+  for (cow, stride, left, right) in [
+    ("Clover", "930", 46, 44),
+    ("Clover", "920", 47, 44),
+    ("Clover", "650", 66, 64),
+    ("Daisy", "800", 52, 52),
+    ("Daisy", "400", 82, 82),
+  ] {
+    choose_cow(tab, cow)
+    tab.type("Stride length", stride)
+    expect text_of(tab, ".tracking")
+      == "{left} cm short of the fore print | {right} cm short of the fore print"
   }
 }
