@@ -14,9 +14,10 @@ test tracking_at {
   1431 => "3 cm past the fore print"      // 25 mm past
 }
 
+const sides = [(Leg.left_hind, Leg.left_fore), (Leg.right_hind, Leg.right_fore)]
+
 fn both_sides(gait: Gait) -> Text {
-  sides = [tracking(gait, :left_hind, :left_fore), tracking(gait, :right_hind, :right_fore)]
-  sides.join(", ").replace(" the fore print", "")
+  sides.map(((hind, fore)) => tracking(gait, hind, fore)).join(", ").replace(" the fore print", "")
 }
 
 fn preset_tracking(preset: Preset) -> Text { both_sides(preset.gait()) }
@@ -37,22 +38,46 @@ test "a fore hoof that lands on the same frame hasn't landed before" {
   expect both_sides(Gait { ..Preset.pace.gait(), stride: 2600 }) == "148 cm past, 148 cm past"
 }
 
-test "tracking is the distance between the prints that she leaves" (sample: AnyGait) {
+fn lands_on(walk: Walk, leg: Leg, frame: Int) -> Bool {
+  walk.hoof(leg, frame).is_planted() and not walk.hoof(leg, frame - 1).is_planted()
+}
+
+// Watches her walk until the hind hoof lands, and then goes back to the fore hoof's last landing.
+fn seen_past(gait: Gait, hind: Leg, fore: Leg) -> Int {
+  walk = Walk.steady(gait)
+  var frame = 0
+  while not lands_on(walk, hind, frame) { frame += 1 }
+
+  var earlier = frame - 1
+  while not lands_on(walk, fore, earlier) { earlier -= 1 }
+
+  walk.hoof(hind, frame).x - walk.hoof(fore, earlier).x
+}
+
+test "tracking is the distance from the print of the fore hoof's last landing" (sample: AnyGait) {
   gait = sample.gait()
-  prints = Walk.steady(gait).prints(12 * gait.frames, -12 * gait.stride)
-  hind = prints.filter(print => print.leg == :left_hind).min_by(print => print.x.abs())
-    else panic("the hind hoof left no print")
-  past = prints
-      .filter(print => print.leg == :left_fore)
-      .map(print => hind.x - print.x)
-      .min_by(it => it.abs())
-    else panic("the fore hoof left no print")
-  expect tracking(gait, :left_hind, :left_fore)
-    == if past >= 25 {
-      "{(past + 5) / 10} cm past the fore print"
-    } else if past <= -25 {
-      "{(5 - past) / 10} cm short of the fore print"
-    } else {
-      "in the fore print"
+  for (hind, fore) in sides {
+    past = seen_past(gait, hind, fore)
+    expect tracking(gait, hind, fore)
+      == if past >= 25 {
+        "{(past + 5) / 10} cm past the fore print"
+      } else if past <= -25 {
+        "{(5 - past) / 10} cm short of the fore print"
+      } else {
+        "in the fore print"
+      }
+  }
+}
+
+// A blend's stride can be any number of millimeters, so this tries them all.
+test "once she falls short, she does at every shorter stride" (sample: AnyGait) {
+  set_time_limit(120s)
+  for (hind, fore) in sides {
+    var was_short = false
+    for stride in reverse min_stride..=max_stride {
+      is_short = tracking(Gait { ..sample.gait(), stride }, hind, fore).contains("short of")
+      expect is_short or not was_short
+      was_short = is_short
     }
+  }
 }
