@@ -238,7 +238,9 @@ The ticket left these open:
   frame. A pair alternates if it lands at least 36% apart, and she's running if her hooves are down
   for under half of the time. A leg that's down for 5% less of the cycle than its partner has a
   slight limp, 13% a marked one, and 22% a severe one. That's not a veterinary score.
-- **A hind hoof lands "in the fore print"** if it's within 2 cm of it, to the nearest centimeter.
+- **A hind hoof is measured from the print of the fore hoof's last landing before its own,** on the
+  same side. A landing on the same frame isn't before. It's "in the fore print" if it's within 2 cm
+  of it, to the nearest centimeter.
 
 ## The code
 

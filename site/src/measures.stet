@@ -29,12 +29,17 @@ pub fn meters_a_second(gait: Gait, rate: FrameRate) -> F64 {
   F64(gait.stride * rate) / F64(1000 * gait.frames)
 }
 
-// Where a hind hoof lands, measured from the nearest print of a fore hoof. A sound cow "tracks up",
-// which is to step in that print, and a lame one falls short of it.
+// Where a hind hoof lands, measured from the fore hoof's print. A sound cow "tracks up", which is
+// to step in that print, and a lame one falls short of it.
 pub fn tracking(gait: Gait, hind: Leg, fore: Leg) -> Text {
-  past = (steady_step(gait, hind).from - steady_step(gait, fore).from).floor_mod(gait.stride)
-  short = gait.stride - past
-  centimeters = rounded_div(min(past, short), 10)
+  centimeters = rounded_div(overstep(gait, hind, fore).abs(), 10)
   if centimeters <= 2 { return "in the fore print" }
-  "{centimeters} cm {if past < short { "past" } else { "short of" }} the fore print"
+  "{centimeters} cm {if overstep(gait, hind, fore) > 0 { "past" } else { "short of" }} the fore print"
+}
+
+// How far a hind hoof lands past the print of the fore hoof's last landing. That was in the cycle
+// before, unless the fore's clip begins on an earlier frame.
+fn overstep(gait: Gait, hind: Leg, fore: Leg) -> Int {
+  back = if gait.start(fore) < gait.start(hind) { 0 } else { gait.stride }
+  steady_step(gait, hind).from - (steady_step(gait, fore).from - back)
 }
