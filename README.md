@@ -107,6 +107,13 @@ last of any transition's 16 strides it's none. Very unlike gaits can differ for 
   print". That border, and each one below for a name or a limp, is tested at the nearest values on
   both sides.
 
+### With the same clips, a shorter stride never turns "short of" the fore print into "in" or "past"
+
+- **Proved:** a hind hoof that's judged to fall short is judged so at every shorter stride, to the
+  millimeter (`measures.stet`).
+- **Only tested:** that the print is the one from the fore hoof's last landing, and the card's words
+  and centimeters.
+
 ### Shots
 
 - **Proved:** through a stand, her body stays where it is, and all four hooves are planted exactly
@@ -142,9 +149,9 @@ last of any transition's 16 strides it's none. Very unlike gaits can differ for 
   exports at the page's rate are tested to be byte for byte as they were before there was an export
   rate.
 
-Everything else is only tested: the blend's arithmetic, the speed and tracking figures, the prints,
-the legs' reach, dragging, Undo and saving. That a saved gait's clips fit its cycle, and that a
-saved shot is in range, is checked as it's read. Her look was checked by eye in still pictures.
+Everything else is only tested: the blend's arithmetic, the speed, the prints, the legs' reach,
+dragging, Undo and saving. That a saved gait's clips fit its cycle, and that a saved shot is in
+range, is checked as it's read. Her look was checked by eye in still pictures.
 Nobody has listened to the hoofbeats, and a test shows only that she walks on with them turned on.
 
 ## A shot's rules
@@ -240,7 +247,8 @@ The ticket left these open:
   slight limp, 13% a marked one, and 22% a severe one. That's not a veterinary score.
 - **A hind hoof is measured from the print of the fore hoof's last landing before its own,** on the
   same side. A landing on the same frame isn't before. It's "in the fore print" if it's within 2 cm
-  of it, to the nearest centimeter.
+  of it, to the nearest centimeter. Prints lie on whole millimeters, so on that border a longer
+  stride can fall a millimeter shorter. The shorter stride is then "3 cm short" too.
 
 ## The code
 

@@ -54,6 +54,22 @@ fn seen_past(gait: Gait, hind: Leg, fore: Leg) -> Int {
   walk.hoof(hind, frame).x - walk.hoof(fore, earlier).x
 }
 
+fn is_seen_short_at_a_longer_stride(gait: Gait, hind: Leg, fore: Leg) -> Bool {
+  for stride in gait.stride + 1..=max_stride {
+    if seen_past(Gait { ..gait, stride }, hind, fore) <= -25 { return true }
+  }
+
+  false
+}
+
+test "a print's rounding doesn't take her back over the border" {
+  gaits =
+    [1460, 1461, 1462].map(stride => gait_of(32, [18, 27, 0, 0], [22, 20, 1, 1], stride: stride))
+  expect gaits.map(gait => seen_past(gait, :left_hind, :left_fore)) == [-24, -25, -24]
+  expect gaits.map(gait => tracking(gait, :left_hind, :left_fore))
+    == ["3 cm short of", "3 cm short of", "in"].map(it => "{it} the fore print")
+}
+
 test "tracking is the distance from the print of the fore hoof's last landing" (sample: AnyGait) {
   gait = sample.gait()
   for (hind, fore) in sides {
@@ -63,6 +79,8 @@ test "tracking is the distance from the print of the fore hoof's last landing" (
         "{(past + 5) / 10} cm past the fore print"
       } else if past <= -25 {
         "{(5 - past) / 10} cm short of the fore print"
+      } else if past < -20 and is_seen_short_at_a_longer_stride(gait, hind, fore) {
+        "3 cm short of the fore print"
       } else {
         "in the fore print"
       }

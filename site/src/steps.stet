@@ -6,6 +6,8 @@ import ./route { Route, a_span_keeps_its_share, each_cycle_begins_as_the_last_en
 import ./track { Step, Track }
 
 pub fn steady_step(gait: Gait, leg: Leg) -> Step {
+  claim result.from == steady_spot(gait, gait.stride, leg)
+
   from = landing_spot(Route([gait]), leg, gait.start(leg), gait.planted(leg))
   Step {
     from,
@@ -14,6 +16,12 @@ pub fn steady_step(gait: Gait, leg: Leg) -> Step {
     swinging: gait.swinging(leg),
     lift: lift_for(gait.stride),
   }
+}
+
+// Where a hoof with this gait's clip lands in the first cycle, at any stride.
+pub spec fn steady_spot(gait: Gait, stride: Int, leg: Leg) -> Int {
+  (first, last) = (gait.start(leg), gait.start(leg) + gait.planted(leg) - 1)
+  (first * stride / gait.frames + last * stride / gait.frames) / 2 + leg.ahead
 }
 
 // A hoof lands where it will be under its hip or shoulder halfway through its time on the ground.
