@@ -5,7 +5,7 @@ import ./gait { Gait }
 import ./measures { FrameRate, frame_rates }
 import ./presets { Preset }
 import ./rates { export_rates }
-import ./samples { AnyFilm, AnyGait, gait_of, going_lame, schedule_of, shot_of }
+import ./samples { AnyFilm, AnyGait, gait_of, going_lame, schedule_of, shot_of, stances, stutters }
 import ./schedule { Schedule }
 import ./shot { Action, ChangeStrides }
 
@@ -81,6 +81,31 @@ test "the rows of the longest stand differ only in frame and seconds" {
   for i, row in rows {
     expect row == "{i + 1},{(F64(i) / 24.0).to_fixed(4)},{still}"
   }
+}
+
+fn stuttering_legs(file: Export) -> List<Leg> {
+  Leg.all.filter(leg => stutters(stances(file.frames.map(row => row.hooves.at(leg).planted))))
+}
+
+test "no hoof stutters in one stride between Pace and Bound, and the strides are as they were" {
+  (pace, bound) = (Action.strides(:preset(:pace), 4), Action.strides(:preset(:bound), 4))
+  file = exported(schedule_of([pace, bound], [3, 1]))
+  expect file.frames.size == 153 and file.strides.sum(it => it.length) == 21.150
+  expect file.strides[5].first_frame == 90 and file.frames[89].body_x == 10.750
+  expect stuttering_legs(file) == []
+  expect stuttering_legs(exported(schedule_of([bound, pace], [3, 1]))) == []
+}
+
+fn late_trot_to_gallop(change: ChangeStrides) -> Export {
+  shot = shot_of([:strides(:cow(:daisy), 4), :strides(:preset(:gallop), 4)], [3, change])
+  film = Film().with_gait(:daisy, Preset.trot.gait().shifted(2)).with_shot(:daisy, shot)
+  exported(Schedule(film, :daisy))
+}
+
+test "nor from a shifted Trot to Gallop, whose change of three strides is as it was" {
+  file = late_trot_to_gallop(3)
+  expect codec.hex(sha256.sha256(file.as_csv() + file.as_json()))[..16] == "418a3941e767289a"
+  expect stuttering_legs(late_trot_to_gallop(1)) == []
 }
 
 fn loop_of(cow: Cow) -> Walk { Walk.steady(Film().gait(cow)) }
