@@ -1,7 +1,9 @@
+import codec
+import sha256
 import ./film { Cow, Film }
 import ./presets { Preset }
-import ./samples { AnyFilm, AnyGait, going_lame, schedule_of, shot_of }
-import ./shot { Action, ChangeStrides, PartStrides }
+import ./samples { AnyFilm, AnyGait, going_lame, schedule_of, shot_of, stances, stutters }
+import ./shot { Action, ChangeStrides, PartStrides, max_change }
 import ./walk { Walk }
 
 fn is_square(pose: Pose) -> Bool {
@@ -135,4 +137,59 @@ test "a change between presets follows its strides' clips as nearly as README.md
       ) <= 7
     }
   }
+}
+
+fn stances_in(film: Film) -> List<Text> {
+  poses = Footage(Schedule(film, :daisy)).poses
+  Leg.all.map(leg => stances(poses.map(pose => pose.hooves.at(leg).is_planted())))
+}
+
+// Each leg's frames in a change from a preset to every other, at every shift. The later gait is
+// lined up with the earlier, so its own shift makes no difference.
+fn changes_from(from: Preset, change: ChangeStrides) -> List<Text> {
+  var legs = List<Text>()
+  for to in Preset.all {
+    shot = shot_of([:strides(:cow(:daisy), 2), :strides(:preset(to), 2)], [3, change])
+    for shift in 0..from.frames {
+      legs.append(
+        stances_in(Film().with_gait(:daisy, from.gait().shifted(shift)).with_shot(:daisy, shot))
+      )
+    }
+  }
+
+  legs
+}
+
+test "no hoof stutters between any two presets, at any shift, over any number of strides" {
+  expect changes_from(each(Preset.all), each(1..=max_change)).filter(it => stutters(it)) == []
+}
+
+test "nor in a shot of several presets, however short its parts are" (
+  first: Preset,
+  shift: u8,
+  later: List<(Preset, Bool, Bool)>,
+) {
+  parts = later[..min(later.size, 7)]
+  actions = [Action.stand(2), Action.strides(:cow(:daisy), 1)]
+    + parts.map(
+      ((preset, is_short, _)) => Action.strides(:preset(preset), if is_short { 1 } else { 2 })
+    )
+    + [Action.stand(2)]
+  shot = shot_of(actions, [3, 3] + parts.map(((_, _, is_quick)) => if is_quick { 1 } else { 2 }))
+  film = Film().with_gait(:daisy, first.gait().shifted(shift)).with_shot(:daisy, shot)
+  expect stances_in(film).filter(it => stutters(it)) == []
+}
+
+test "a change of three strides or more between presets has the steps that it always had" {
+  set_time_limit(120s)
+  (change, hash) = each(
+    (ChangeStrides(3), "2ccbdeae29efac9f"),
+    (ChangeStrides(4), "046175bb1d98174c"),
+    (ChangeStrides(5), "b4bf43f4864af9d8"),
+    (ChangeStrides(6), "aac07c9697e50741"),
+    (ChangeStrides(7), "378d4811c0ee8328"),
+    (ChangeStrides(8), "bb249e03d8415fe6"),
+  )
+  text = Preset.all.flat_map(from => changes_from(from, change)).join("")
+  expect codec.hex(sha256.sha256(text))[..16] == hash
 }

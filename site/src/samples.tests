@@ -64,7 +64,9 @@ pub fn AnyFilm.film(self) -> Film {
 }
 
 // A hoof's frames, with # for down, such as "##...##".
-pub fn stances(is_down: [Bool]) -> Text { is_down.map(it => if it { "#" } else { "." }).join("") }
+pub fn stances(is_down: [Bool]) -> Text {
+  is_down.map(it => if it { "#" } else { "." }).join("")
+}
 
 // Whether it's ever down or up for one frame alone, other than at either end.
 pub fn stutters(drawn: Str) -> Bool { drawn.contains(".#.") or drawn.contains("#.#") }

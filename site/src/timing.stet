@@ -72,3 +72,40 @@ spec fn frame_in_the_air(stretch: Stretch, leg: Leg) -> Int {
   if stretch.motion == :starting and 2 * lands < gait.swinging(leg) { return gait.frames - 1 }
   lands - 1
 }
+
+// However the gait changes from stride to stride, a hoof isn't down or up for one frame alone
+// unless a clip nearby is. The outer two strides are there to decide the frames on either side of
+// `now`.
+pub proof fn no_hoof_stutters(
+  earlier: Stretch,
+  before: Stretch,
+  now: Stretch,
+  after: Stretch,
+  later: Stretch,
+  leg: Leg,
+  at: Int,
+) {
+  require is_unhurried(before, leg) and is_unhurried(now, leg) and is_unhurried(after, leg)
+  require 0 <= at < now.gait.frames
+
+  spec previous = if at > 0 {
+    is_down(before, now, after, leg, at - 1)
+  } else {
+    is_down(earlier, before, now, leg, before.gait.frames - 1)
+  }
+
+  spec next = if at + 1 < now.gait.frames {
+    is_down(before, now, after, leg, at + 1)
+  } else {
+    is_down(now, after, later, leg, 0)
+  }
+
+  claim is_down(before, now, after, leg, at) == previous
+    or is_down(before, now, after, leg, at) == next
+}
+
+// A stride of a part or a change, whose clip has the hoof down for two frames and up for two.
+pub spec fn is_unhurried(stretch: Stretch, leg: Leg) -> Bool {
+  stretch.motion is :steady | :changing
+    and 2 <= stretch.gait.planted(leg) <= stretch.gait.frames - 2
+}
