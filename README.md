@@ -170,9 +170,14 @@ gaits are, and a preset leaves them alone.
 - **Between a stand and a gait is a starting or stopping stride,** with that gait's frames and half
   its stride. Her speed changes steadily, and no hoof steps backward. Two stands have no join.
 - **Outside a part's first two and last two strides,** each hoof is down just when its clip says.
-- **A change follows its clips,** except where that would double or miss a step. Between two presets,
-  over 3 strides, a hoof differs on at most 7 frames of a stride. The lanes, the strip and the export
-  all show the steps that she takes.
+- **A change follows its clips,** except where that would double or miss a step, or break the next
+  rule. Between two presets, over 3 strides, a hoof differs on at most 7 frames of a stride. The
+  lanes, the strip and the export all show the steps that she takes.
+- **In a change between two presets' gaits, no hoof is down or up for one frame alone,** at any shift
+  and over any number of strides. Such a stance lasts a frame longer, and such a swing begins a frame
+  sooner. Other gaits get the same, except in or next to a stride whose own clip is down or up for
+  just one frame. A stand of one frame isn't a change, and an export below the page's rate can still
+  give a step one row.
 - **An opening stand shows the limp that she's about to walk with.** Any later stand keeps the back
   that she stopped with, and a shot that's only stands goes by her own gait.
 - **As she stands, all four legs can be seen from the side.** Her far legs are drawn 19 cm nearer her

@@ -2,7 +2,7 @@ import ./film { Cow, Film }
 import ./measures { longest_stride }
 import ./presets { Preset }
 import ./samples { AnyFilm, AnyGait, schedule_of, shot_of }
-import ./shot { Action }
+import ./shot { Action, ChangeStrides }
 import ./walk { Walk }
 
 fn skeleton_at(gait: Gait, frame: Int) -> Skeleton {
@@ -103,6 +103,22 @@ test "nor does a change between two presets, even in one stride" {
   footage = Footage(schedule_of(actions, [3, each(1, 3)]))
   for frame in 0..footage.poses.size {
     expect not Leg.all.any(leg => has_stretched(skeleton_in(footage, frame), leg))
+  }
+}
+
+test "nor does a short one whose steps are lengthened, however it's shifted" {
+  set_time_limit(120s)
+  (from, change) = (each(Preset.all), ChangeStrides(each(1, 2)))
+  for to in Preset.all {
+    shot = shot_of([:strides(:cow(:daisy), 1), :strides(:preset(to), 1)], [3, change])
+    for shift in 0..from.frames {
+      film = Film().with_gait(:daisy, from.gait().shifted(shift)).with_shot(:daisy, shot)
+      footage = Footage(Schedule(film, :daisy))
+      for frame in 0..footage.poses.size {
+        skeleton = skeleton_in(footage, frame)
+        expect not Leg.all.any(leg => has_stretched(skeleton, leg))
+      }
+    }
   }
 }
 

@@ -31,29 +31,58 @@ pub spec fn is_settled(before: Stretch, now: Stretch, after: Stretch) -> Bool {
   now.motion == :steady and before.gait == now.gait and after.gait == now.gait
 }
 
-// A stride follows its own clip, unless meeting a neighbor's would double a step or miss one.
+// A stride follows its own clip, unless meeting a neighbor's would double a step, miss one, or
+// leave the hoof down or up for one frame alone.
 fn is_down_between(before: Gait, gait: Gait, after: Gait, leg: Leg, at: Int) -> Bool {
   if at < gait.start(leg) { return at < frames_carried_in(before, gait, leg) }
+  at < lifting_frame(gait, after, leg)
+}
 
-  // A clip that goes off the end of the loop lands just into the next stride, and not in both.
-  crossing = seam_crossing(gait, after, leg)
-  if crossing == 1 { return false }
+// The frame on which a hoof lifts after a stride's own landing, which may be past the stride's end.
+fn lifting_frame(gait: Gait, after: Gait, leg: Leg) -> Int {
+  lands = gait.start(leg)
+  clip_ends = lands + gait.planted(leg)
+  swing = shortest_swing(gait, after, leg)
+  match seam_crossing(gait, after, leg) {
+    // A clip that goes off the end of the loop lands just into the next stride, and not in both.
+    1 => lands
 
-  // A hoof that lands on the next stride's first frame has to be in the air on this one's last.
-  if at == gait.frames - 1 and (crossing == -1 or after.start(leg) == 0) { return false }
-  at < gait.start(leg) + gait.planted(leg)
+    // One that comes back round the loop lands again on the next stride's first frame.
+    -1 => min(clip_ends, gait.frames - swing)
+    else => {
+      // A hoof that's down as its stride ends stays down for as long as the next one has it.
+      wanted = if clip_ends < gait.frames {
+        clip_ends
+      } else {
+        gait.frames + max(0, overhang(after, leg))
+      }
+
+      min(
+        max(wanted, lands + shortest_stance(gait, after, leg)),
+        gait.frames + after.start(leg) - swing,
+      )
+    }
+  }
 }
 
 // For how many frames a hoof is down as a stride begins, before that stride's own landing.
 fn frames_carried_in(before: Gait, gait: Gait, leg: Leg) -> Int {
-  match seam_crossing(before, gait, leg) {
-    // A hoof that has already lifted isn't put down again.
-    0 => if overhang(before, leg) >= 0 { overhang(gait, leg) } else { 0 }
-
-    // The clip has come back round the loop, so its landing fell between the two strides.
-    -1 => max(1, overhang(gait, leg))
-    else => 0
+  // The clip has come back round the loop, so its landing fell between the two strides.
+  if seam_crossing(before, gait, leg) == -1 {
+    return max(shortest_stance(before, gait, leg), overhang(gait, leg))
   }
+
+  max(0, lifting_frame(before, gait, leg) - before.frames)
+}
+
+// Where two strides meet, a hoof gets two frames down and two up, unless one of their clips has
+// fewer.
+fn shortest_stance(first: Gait, second: Gait, leg: Leg) -> Int {
+  min(2, min(first.planted(leg), second.planted(leg)))
+}
+
+fn shortest_swing(first: Gait, second: Gait, leg: Leg) -> Int {
+  min(2, min(first.swinging(leg), second.swinging(leg)))
 }
 
 // How many frames a clip runs past the end of its cycle.

@@ -39,9 +39,21 @@ test "a hoof doesn't stutter as a clip's end, or its start, goes off the end of 
 
 test "no step is missed as a clip comes back round the loop" {
   expect seam(clip(1, 6), clip(9, 6)) == ".######...|#####....#"
-  expect seam(clip(1, 2), clip(7, 2)) == ".##.......|#......##."
+  expect seam(clip(1, 2), clip(7, 2)) == ".##.......|##.....##."
   expect seam(clip(2, 9), clip(0, 9)) == "#.#######.|#########."
   expect seam(clip(1, 9), clip(9, 9)) == ".########.|########.#"
+}
+
+test "a stance of one frame stays down for two, and a swing of one lifts a frame sooner" {
+  expect seam(clip(9, 4), clip(5, 4)) == "###......#|#....####."
+  expect seam(clip(4, 5), clip(0, 5)) == "....####..|#####....."
+  expect seam(clip(4, 6), clip(1, 6)) == "....#####.|.######..."
+  expect seam(clip(3, 7), clip(9, 4)) == "...#####..|###......#"
+}
+
+test "but a clip that's down or up for one frame is followed" {
+  expect seam(clip(9, 1), clip(5, 4)) == ".........#|.....####."
+  expect seam(clip(1, 9), clip(1, 6)) == ".#########|.######..."
 }
 
 test "a swing that a stand cuts short is taken only if half of it is left" {
