@@ -125,9 +125,15 @@ last of any transition's 16 strides it's none. Very unlike gaits can differ for 
 - **Proved:** a shot has each part's strides or stand, with the joins and the blends given below
   (`schedule.stet`). In a part's stride that lies between two of the same gait, each hoof is down just
   when its clip says (`footage.stet`). That covers all of a part but its first and last strides.
+- **Proved:** take any three strides in a row, of parts or changes, whose clips each have a hoof down
+  for two frames or more and up for two or more. In the middle one, that hoof is never down or up for
+  one frame alone (`timing.stet`, `footage.stet`).
+- **Only tested:** that a change between presets always has such clips, and the strides next to a
+  start, a stop or an end of the shot. Every two presets are tried at every shift, over 1 to 8
+  strides.
 - **Proved:** the clips on the strip and in the lanes cover just the frames on which each hoof is
   down (`chart.stet`).
-- **Only tested:** a join's frames and length, her speed in it and the steps that she takes there,
+- **Only tested:** a join's frames and length, her speed in it and the rest of her steps there,
   the list's figures, the JSON's strides, her arched back, the prints, playing, and the picture,
   including that her far legs are drawn apart in a stand and don't slide.
 

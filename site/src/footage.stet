@@ -2,7 +2,7 @@
 import ./legs { Leg, Legs, each_leg }
 import ./resample { goes_forward, is_sure_footed }
 import ./schedule { Schedule }
-import ./timing { is_settled }
+import ./timing { is_down, is_settled, is_unhurried, no_hoof_stutters }
 import ./track { Hoof }
 import ./trail { Beat, Trail }
 import ./walk { Pose, Print }
@@ -53,14 +53,26 @@ pub fn Footage.new(schedule: Schedule) -> Footage {
     }
   }
 
+  claim every i in 0..schedule.stretches.size {
+    every leg: Leg { is_timed(result.poses, schedule, i, leg) }
+  }
+
   trails = each_leg(leg => trail_through(schedule, leg))
   hooves = each_leg(leg => trails.at(leg).hooves())
   lead = schedule.stretches[0].frames()
   frames = schedule.frames()
   more = schedule.stretches[schedule.stretches.size - 1].frames()
+  poses = List.filled_by(frames, at => pose_on(lead + at, trails.left_hind, hooves))
+  prove every leg: Leg { shows(poses, trails.at(leg).beats, lead, leg) }
+  prove every i in 0..schedule.stretches.size {
+    every leg: Leg { is_timed(poses, schedule, i, leg) }
+  } by {
+    a_trail_times_the_poses(poses, trails.at(leg).beats, lead, schedule, leg, i)
+  }
+
   Footage {
     schedule,
-    poses: List.filled_by(frames, at => pose_on(lead + at, trails.left_hind, hooves)),
+    poses,
     beyond: List.filled_by(more, at => pose_on(lead + frames + at, trails.left_hind, hooves)),
   }
 }
@@ -75,6 +87,79 @@ spec fn stands_square(pose: Pose, distance: Int) -> Bool {
   }
 }
 
+// Through a stretch, the hoof is down just when timing.stet says.
+spec fn is_timed(poses: [Pose], schedule: Schedule, i: Int, leg: Leg) -> Bool {
+  require 0 <= i < schedule.stretches.size
+
+  first = schedule.first_frame(i)
+  0 <= first
+    and first + schedule.stretches[i].frames() <= poses.size
+    and every frame in first..first + schedule.stretches[i].frames() {
+      (poses[frame].hooves.at(leg).height == 0) == is_down_in(schedule, i, leg, frame - first)
+    }
+}
+
+spec fn shows(poses: [Pose], beats: [Beat], lead: Int, leg: Leg) -> Bool {
+  0 <= lead and lead + poses.size <= beats.size and every frame in 0..poses.size {
+    (poses[frame].hooves.at(leg).height == 0) == beats[lead + frame].is_down
+  }
+}
+
+proof fn a_trail_times_the_poses(
+  poses: [Pose],
+  beats: [Beat],
+  lead: Int,
+  schedule: Schedule,
+  leg: Leg,
+  i: Int,
+) {
+  require 0 <= i < schedule.stretches.size and poses.size == schedule.frames()
+  require holds(beats, lead, schedule, leg, i) and shows(poses, beats, lead, leg)
+  claim is_timed(poses, schedule, i, leg)
+}
+
+spec fn is_alone(poses: [Pose], leg: Leg, frame: Int) -> Bool {
+  0 < frame < poses.size - 1
+    and (poses[frame].hooves.at(leg).height == 0) != (poses[frame - 1].hooves.at(leg).height == 0)
+    and (poses[frame].hooves.at(leg).height == 0) != (poses[frame + 1].hooves.at(leg).height == 0)
+}
+
+// In a stride between two others, a hoof is never down or up for one frame alone, so long as none
+// of their three clips is.
+pub proof fn no_hoof_stutters_in_a_shot(schedule: Schedule, i: Int, leg: Leg, frame: Int) {
+  require 0 < i < schedule.stretches.size - 1
+  require every near in i - 1..=i + 1 { is_unhurried(schedule.stretches[near], leg) }
+  require schedule.first_frame(i) <= frame < schedule.first_frame(i + 1)
+  claim not is_alone(Footage(schedule).poses, leg, frame)
+
+  timed_poses_dont_stutter(Footage(schedule).poses, schedule, i, leg, frame)
+}
+
+proof fn timed_poses_dont_stutter(poses: [Pose], schedule: Schedule, i: Int, leg: Leg, frame: Int) {
+  require 0 < i < schedule.stretches.size - 1
+  require is_unhurried(schedule.stretches[i - 1], leg)
+    and is_unhurried(schedule.stretches[i], leg)
+    and is_unhurried(schedule.stretches[i + 1], leg)
+  require is_timed(poses, schedule, i - 1, leg)
+    and is_timed(poses, schedule, i, leg)
+    and is_timed(poses, schedule, i + 1, leg)
+  require schedule.first_frame(i) <= frame < schedule.first_frame(i + 1)
+  claim not is_alone(poses, leg, frame)
+
+  spec stretches = schedule.stretches
+  prove schedule.first_frame(i) == schedule.first_frame(i - 1) + stretches[i - 1].gait.frames
+  prove schedule.first_frame(i + 1) == schedule.first_frame(i) + stretches[i].gait.frames
+  no_hoof_stutters(
+    stretches[max(i - 2, 0)],
+    stretches[i - 1],
+    stretches[i],
+    stretches[i + 1],
+    stretches[min(i + 2, stretches.size - 1)],
+    leg,
+    frame - schedule.first_frame(i),
+  )
+}
+
 // The trail has a stretch's frames, `lead` frames late.
 spec fn holds(beats: [Beat], lead: Int, schedule: Schedule, leg: Leg, i: Int) -> Bool {
   require 0 <= i < schedule.stretches.size
@@ -86,11 +171,26 @@ spec fn holds(beats: [Beat], lead: Int, schedule: Schedule, leg: Leg, i: Int) ->
     and every at in first..first + stretches[i].frames() {
       beats[at].is_standing == stretches[i].is_stand()
         and (if stretches[i].is_stand() { beats[at].body == schedule.distance_at(i) })
+        and beats[at].is_down == is_down_in(schedule, i, leg, at - first)
         and (if 0 < i < stretches.size - 1
             and is_settled(stretches[i - 1], stretches[i], stretches[i + 1]) {
               beats[at].is_down == stretches[i].gait.is_planted(leg, at - first)
             })
     }
+}
+
+// At each end of a shot, a stretch is its own neighbor.
+spec fn is_down_in(schedule: Schedule, i: Int, leg: Leg, at: Int) -> Bool {
+  require 0 <= i < schedule.stretches.size
+
+  stretches = schedule.stretches
+  is_down(
+    stretches[max(i - 1, 0)],
+    stretches[i],
+    stretches[min(i + 1, stretches.size - 1)],
+    leg,
+    at,
+  )
 }
 
 // A shot may begin or end in mid stride. So the trail begins a stretch early, to find where a hoof
