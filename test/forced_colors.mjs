@@ -1,0 +1,89 @@
+#!/usr/bin/env node
+// In a high-contrast theme, the browser drops backgrounds and shadows and recolors borders. This
+// looks at the pixels, to check that the timeline, the strip and the list can still be read.
+import { withPage } from "./lib/chromium.mjs";
+
+// WCAG asks for this much contrast between a control's parts.
+const clear = 3;
+const contrast = (...values) => (Math.max(...values) + 0.05) / (Math.min(...values) + 0.05);
+const range = (from, to) => Array.from({ length: to - from }, (_, i) => from + i);
+const middle = box => box.top + box.height / 2;
+
+function expect(what, seen, wanted) {
+  if (JSON.stringify(seen) === JSON.stringify(wanted)) return;
+  console.error(`${what}: saw ${JSON.stringify(seen)}, and not ${JSON.stringify(wanted)}`);
+  process.exitCode = 1;
+}
+
+async function pauseOn(page, frame) {
+  const text = selector => page.run(it => document.querySelector(it).textContent.trim(), selector);
+  if (await text(".play") === "Pause") await page.click("Pause");
+  while (!(await text("#frame")).startsWith("Frame 1 of")) await page.click("Previous frame");
+  for (const _ of range(1, frame)) await page.click("Next frame");
+}
+
+// What a picture shows, where (0, 0) has the theme's background.
+function reading(at) {
+  const isInked = (x, y) => contrast(at(x, y), at(0, 0)) >= clear;
+  return {
+    isInked,
+    hasLine: (x, y) => contrast(...range(-2, 3).map(step => at(x + step, y))) >= clear,
+
+    // A lane's frames, with # where there's a clip. This looks above the handles, and to one side of
+    // the playhead.
+    clips: (lane, frames) => range(0, frames)
+      .map(frame => isInked(lane.left + (frame + 0.25) * lane.width / frames, lane.top + 5) ? "#" : ".")
+      .join(""),
+  };
+}
+
+async function checkLoop(page, scheme) {
+  await page.open(1300, 850);
+  await pauseOn(page, 6);
+  const { isInked, hasLine, clips } = reading(await page.picture("loop", scheme, true));
+  const lanes = await page.boxes("[class*=leg-] .lane");
+  expect(`${scheme}: the clips`, lanes.map(lane => clips(lane, 32)), [
+    "#####################...........",
+    "........#####################...",
+    "#####...........################",
+    "#############...........########",
+  ]);
+
+  // A handle is 7 pixels in from each end of a clip.
+  const ends = [[0, 21], [8, 29], [16, 5], [24, 13]];
+  for (const [i, lane] of lanes.entries()) {
+    const x = frame => lane.left + frame * lane.width / 32;
+    const handles = [x(ends[i][0]) + 7, x(ends[i][1]) - 7].map(it => hasLine(it, middle(lane)));
+    expect(`${scheme}: lane ${i + 1}'s handles`, handles, [true, true]);
+    expect(`${scheme}: lane ${i + 1}'s playhead`, hasLine(x(5.5), middle(lane)), true);
+  }
+
+  const names = await page.boxes("[class*=leg-] .name");
+  const dots = names.map(name => isInked(name.left + 6, middle(name)));
+  expect(`${scheme}: the filled dots`, dots, [true, false, false, true]);
+}
+
+async function checkShot(page, scheme) {
+  await page.open(1300, 850);
+  await page.click("Shot");
+  await pauseOn(page, 1);
+  const { isInked, hasLine, clips } = reading(await page.picture("shot", scheme, true));
+  const lanes = await page.boxes("[class*=leg-] .lane");
+  expect(`${scheme}: the stand's clips`, lanes.map(it => clips(it, 24)), Array(4).fill("#".repeat(24)));
+
+  const [strip] = await page.boxes(".strip");
+  const x = frame => strip.left + frame * strip.width / 240;
+  expect(`${scheme}: the strip's playhead`, isInked(x(0.5), strip.top - 2), true);
+  const beginnings = [24, 56, 184, 216].map(frame => hasLine(x(frame), strip.top + 3));
+  expect(`${scheme}: where each part and join begins`, beginnings, [true, true, true, true]);
+
+  const bars = (await page.boxes(".part")).map(part => isInked(part.left + 1, middle(part)));
+  expect(`${scheme}: the current part`, bars, [true, false, false]);
+}
+
+await withPage(async page => {
+  for (const scheme of ["light", "dark"]) {
+    await checkLoop(page, scheme);
+    await checkShot(page, scheme);
+  }
+});
