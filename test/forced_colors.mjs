@@ -81,9 +81,72 @@ async function checkShot(page, scheme) {
   expect(`${scheme}: the current part`, bars, [true, false, false]);
 }
 
+// The strip, the lanes and the list, each as its box and the luminance at any point from its corner.
+// They're measured each time, since the buttons above them are wider in forced colors.
+async function drawings(page, name, scheme, isForced) {
+  const at = await page.picture(name, scheme, isForced);
+  const boxes = await page.boxes(".strip, .tracks, .parts");
+  return boxes.map(box => ({ box, at: (x, y) => at(box.left + x, box.top + y) }));
+}
+
+// The points where one drawing has an edge, and the other has nothing near that's as clear.
+function edgesMissing(from, other, faintest, wanted) {
+  const near = range(-2, 4), points = [];
+  for (const y of range(-1, Math.ceil(from.box.height))) {
+    for (const x of range(-1, Math.ceil(from.box.width))) {
+      const edge = contrast(from.at(x, y), from.at(x + 1, y), from.at(x, y + 1));
+      if (edge < faintest) continue;
+      const found = contrast(...near.flatMap(down => near.map(across => other.at(x + across, y + down))));
+      if (found < Math.min(edge, wanted)) points.push([x, y]);
+    }
+  }
+
+  return points;
+}
+
+// Runs in the page. It names what's at those points, other than controls that the browser draws.
+function namesAt(box, points) {
+  const controls = [...document.querySelectorAll("button, select, input")].map(it => it.getBoundingClientRect());
+  const isIn = (it, x, y) => it.left - 3 < x && x < it.right + 3 && it.top - 3 < y && y < it.bottom + 3;
+  const names = points
+    .map(([x, y]) => [box.left + x, box.top + y])
+    .filter(([x, y]) => !controls.some(control => isIn(control, x, y)))
+    .map(([x, y]) => document.elementFromPoint(x, y))
+    .map(it => it.classList[0] ?? it.localName);
+  return [...new Set(names)].sort();
+}
+
+// Whatever is drawn there, each edge that shows in ordinary colors is at least as clear in forced
+// ones, and those draw nothing where there was nothing.
+async function checkEdges(page, scheme, name) {
+  const ordinaries = await drawings(page, name, scheme, false);
+  for (const [i, forced] of (await drawings(page, name, scheme, true)).entries()) {
+    const lost = edgesMissing(ordinaries[i], forced, 1.05, clear);
+    const added = edgesMissing(forced, ordinaries[i], clear, 1.01);
+    expect(`${scheme}, ${name}: edges are lost in`, await page.run(namesAt, forced.box, lost), []);
+    expect(`${scheme}, ${name}: edges are added in`, await page.run(namesAt, forced.box, added), []);
+  }
+}
+
+async function checkEveryEdge(page, scheme, width, height) {
+  await page.open(width, height);
+  await pauseOn(page, 6);
+  for (const preset of ["Hind limp", "Gallop"]) {
+    await page.click(preset);
+    await checkEdges(page, scheme, `${preset}-${width}`);
+  }
+
+  // This has a stand, a start, a part, a change, another part and a stop, and is in mid stride.
+  for (const label of ["Shot", "Remove part 3", "Add strides", "Add a stand"]) await page.click(label);
+  await pauseOn(page, 45);
+  await checkEdges(page, scheme, `changing-${width}`);
+}
+
 await withPage(async page => {
   for (const scheme of ["light", "dark"]) {
     await checkLoop(page, scheme);
     await checkShot(page, scheme);
+    await checkEveryEdge(page, scheme, 1300, 1100);
+    await checkEveryEdge(page, scheme, 390, 1900);
   }
 });
