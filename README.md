@@ -8,7 +8,7 @@ gait and stop. It runs in the browser, with no server.
 It's written in Stet, whose pages are experimental. It has been tried only in Chromium.
 
     stet run --watch    # serves the page, and prints its address
-    stet test           # runs the tests, some of them in Chromium
+    stet test           # runs the tests, some in Chromium; --scripts adds the high-contrast one
     stet prove          # proves the claims
     stet release        # writes the site to site/dist
 
@@ -158,7 +158,8 @@ last of any transition's 16 strides it's none. Very unlike gaits can differ for 
 Everything else is only tested: the blend's arithmetic, the speed, the prints, the legs' reach,
 dragging, Undo and saving. That a saved gait's clips fit its cycle, and that a saved shot is in
 range, is checked as it's read. Her look was checked by eye in still pictures.
-Nobody has listened to the hoofbeats, and a test shows only that she walks on with them turned on.
+High contrast is tested on the pixels of Chromium's forced colors, light and dark, and not on Windows
+(test/forced_colors.mjs). Nobody has listened to the hoofbeats, and a test shows only that she walks on with them turned on.
 
 ## A shot's rules
 
@@ -244,6 +245,8 @@ The ticket left these open:
   showing becomes her own gait, with the edit. Only Undo brings the old one back.
 - **A name follows the rounded clips.** A blend is named after rounding to whole frames, so near a
   border its name can go back and forth. Walk to Trot is an amble from 76% to 80%.
+- **In a high-contrast theme,** the timeline, the strip and the list show all that they do in ordinary
+  colors. They use the theme's colors, except that each leg keeps its hue.
 - **The browser keeps the work.** It has the only copy of the gaits and shots, since an export can't
   be read back in. A browser that's killed can lose its last minute of saves.
 - **Shifting a blend or a transition shifts her own gait under it,** so that nobody is renamed. If

@@ -16,3 +16,9 @@
 
 label.inline { display: flex; gap: 12px; align-items: center; justify-content: space-between }
 label.inline select { width: auto }
+
+/* A high-contrast theme drops backgrounds and shadows, so whatever is drawn with them opts out, and
+   uses the theme's own colors. A leg keeps its hue, mixed with the text's color to stand out. */
+@media (forced-colors: active) {
+  [class*="leg-"] { --leg-ink: color-mix(in srgb, var(--leg) 70%, CanvasText) }
+}

@@ -61,6 +61,10 @@ async function checkLoop(page, scheme) {
   const names = await page.boxes("[class*=leg-] .name");
   const dots = names.map(name => isInked(name.left + 6, middle(name)));
   expect(`${scheme}: the filled dots`, dots, [true, false, false, true]);
+
+  const [gait] = await page.boxes("[aria-selected=true] small");
+  const isLegible = range(0, 20).some(step => hasLine(gait.left + step, middle(gait)));
+  expect(`${scheme}: the gait on the chosen cow's tab`, isLegible, true);
 }
 
 async function checkShot(page, scheme) {

@@ -22,3 +22,8 @@ h1 { margin: 0 22px 0 0; font-size: 19px }
   .cows { order: 1; width: 100%; gap: 10px }
   .who { min-width: 5.2em }
 }
+
+/* The chosen tab is then filled, and gray can't be read on it. */
+@media (forced-colors: active) {
+  .who small { color: inherit }
+}

@@ -47,3 +47,19 @@
   .name { gap: 4px; font-size: 12px }
   .sum { display: none }
 }
+
+@media (forced-colors: active) {
+  .name::before, .lane { forced-color-adjust: none }
+  .name::before { border-color: var(--leg-ink, transparent) }
+  .name.down::before, .clip { background: var(--leg-ink) }
+  .clip::before, .clip::after { background-image: linear-gradient(Canvas, Canvas) }
+
+  .lane {
+    color: CanvasText;
+    outline-color: CanvasText;
+    background-image: linear-gradient(to left, color-mix(in srgb, CanvasText 30%, Canvas) 1px, Canvas 1px);
+    box-shadow: 0 0 0 1px CanvasText;
+  }
+
+  .span { background: color-mix(in srgb, CanvasText calc(var(--down) * 6%), Canvas); box-shadow: inset -1px 0 CanvasText }
+}

@@ -17,3 +17,8 @@ section, .part { outline: none }
 .join, .cue, .fields span { font-size: 12px; color: var(--muted-foreground) }
 input { width: 3.4em; padding-inline: 6px; text-align: end }
 .join input { width: 2.6em; min-height: 0; padding-block: 1px }
+
+@media (forced-colors: active) {
+  .part { border-color: Canvas }
+  .current { border-color: Highlight }
+}

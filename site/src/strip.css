@@ -21,3 +21,11 @@
 svg { display: block; width: 100%; height: 28px }
 path { stroke: var(--leg); stroke-width: 0.75 }
 .cursor { position: absolute; inset-block: -3px; width: 2px; translate: -50%; background: var(--foreground) }
+
+@media (forced-colors: active) {
+  .strip { forced-color-adjust: none; color: CanvasText; outline-color: CanvasText; background: Canvas; box-shadow: 0 0 0 1px CanvasText }
+  .sections span { background: color-mix(in srgb, CanvasText 28%, Canvas); box-shadow: inset -1px 0 CanvasText }
+  .sections .joining { background: repeating-linear-gradient(135deg, Canvas 0 4px, color-mix(in srgb, CanvasText 25%, Canvas) 4px 8px) }
+  path { stroke: var(--leg-ink) }
+  .cursor { background: CanvasText; box-shadow: -1px 0 Canvas, 1px 0 Canvas }
+}

@@ -48,3 +48,8 @@
   #frame { display: none }
   .transport .end { margin: 0 }
 }
+
+@media (forced-colors: active) {
+  .playhead { forced-color-adjust: none; background: CanvasText; color: Canvas }
+  .playhead::after { background: CanvasText; box-shadow: -1px 0 Canvas, 1px 0 Canvas }
+}
