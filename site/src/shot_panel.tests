@@ -160,3 +160,30 @@ test "a new part is brought into sight" {
   (list, field) = (tab.bounding_box(css(".parts")), tab.bounding_box("Part 10"))
   expect list.y <= field.y and field.y + field.height <= list.y + list.height
 }
+
+// Unlike `click`, this doesn't follow a button that moves as it's pressed.
+fn click_where_it_is(tab: BrowserTab, button: Str) {
+  box = tab.bounding_box(button)
+  tab.point_at(button, box.width / 2.0, box.height / 2.0)
+  tab.pointer_down()
+  tab.pointer_up()
+}
+
+test "the first click works after a refused number is corrected" {
+  tab = open_shot()
+  tab.resize(1300, 850)
+  enter(tab, "Part 2's strides", "30")
+  expect tab.is_visible("A part is 1 to 20 strides.")
+  tab.type("Part 2's strides", "20")
+  click_where_it_is(tab, "Add a stand")
+  expect tab.count(css(".part")) == 4 and tab.value("Part 2's strides") == "20"
+}
+
+test "so does a click that has the number refused, which still says why" {
+  tab = open_shot()
+  tab.resize(1300, 850)
+  tab.type("Part 2's strides", "30")
+  click_where_it_is(tab, "Remove part 3")
+  expect tab.count(css(".part")) == 2 and tab.value("Part 2's strides") == "4"
+  expect tab.is_visible("A part is 1 to 20 strides.")
+}
