@@ -1,7 +1,7 @@
-import test_tabs { BrowserTab, css }
+import test_tabs { BoundingBox, BrowserTab, css }
 import ./film { Film }
 import ./pages { choose_cow, clips_of, open_shot, text_of }
-import ./samples { going_lame, shot_of }
+import ./samples { gait_of, going_lame, shot_of }
 
 with test_tabs
 
@@ -186,4 +186,42 @@ test "so does a click that has the number refused, which still says why" {
   click_where_it_is(tab, "Remove part 3")
   expect tab.count(css(".part")) == 2 and tab.value("Part 2's strides") == "4"
   expect tab.is_visible("A part is 1 to 20 strides.")
+}
+
+// Where all that can be pressed is, in windows of many widths, since a line may wrap in just a few.
+fn places_of_controls(tab: BrowserTab) -> List<List<BoundingBox>> {
+  List.filled_by(34, step => {
+    tab.resize(320 + 30 * step, 2000)
+    tab.bounding_boxes(css("button, input, select, [role=slider]"))
+  })
+}
+
+// A number is read as the next thing is pressed, so whatever then moves would lose that click.
+test "no control moves as any number in the list is taken or refused" {
+  set_time_limit(180s)
+  lame_gallop = gait_of(14, [0, 5, 2, 8], [1, 6, 6, 3], stride: 3600)
+  shot = shot_of([:stand(9), :strides(:cow(:daisy), 1), :strides(:preset(:walk), 1)])
+  tab = open_shot(Film().with_gait(:daisy, lame_gallop).with_shot(:daisy, shot))
+
+  // The card and the frame's number change too, as her first stride comes and goes.
+  for _ in 0..3 { tab.press_in("Whole shot", "pageup") }
+  tab.press_in("Whole shot", "left")
+  places = places_of_controls(tab)
+  for (field, typed) in [
+    ("Part 1's frames", "601"),
+    ("Part 2's strides", "two"),
+    ("Strides in the change to part 3", "9"),
+    ("Part 1's frames", "600"),
+    ("Part 2's strides", "20"),
+    ("Part 3's strides", "20"),
+    ("Strides in the change to part 3", "8"),
+  ] {
+    enter(tab, field, typed)
+    moved = places_of_controls(tab)
+    widths = List
+      .filled_by(places.size, step => step)
+      .filter(step => moved[step] != places[step])
+      .map(step => 320 + 30 * step)
+    expect (field, typed, widths) == (field, typed, [])
+  }
 }
