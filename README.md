@@ -192,6 +192,8 @@ gaits are, and a preset leaves them alone.
   and the export have her square.
 - **A shot plays once,** and Play on its last frame cuts back to frame 1. An edit keeps the frame's
   number, or goes to the last frame if that one is gone.
+- **The first click works after any number in the list,** taken or refused, since no control moves. A
+  refusal says why on a line that its part keeps for it.
 - **Her gait can't be edited while her shot is showing,** and Export then gives the whole shot.
 
 The ticket left these open:

@@ -11,3 +11,8 @@ dd { margin: 0 }
 ol, li { display: flex; gap: 2px; align-items: center; margin: 0; padding: 0 }
 li + li::before { content: "›"; margin-inline: 3px; color: var(--muted-foreground) }
 abbr { padding: 0 6px; border-radius: 5px; font-size: 11px; font-weight: 700; text-decoration: none; color: white; background: var(--leg) }
+
+/* The longest name has to fit on one line. */
+@media (width < 350px) {
+  h2 { font-size: 18px }
+}

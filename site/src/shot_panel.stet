@@ -139,7 +139,9 @@ view PartRow(part: Part) {
     <small class="cue">
       "From frame {schedule.first_frame(index) + 1}, at {exact_meters(schedule.distance_at(index))}"
     </small>
-    if @refusal is some(why) { <small class="danger" role="alert">{why}</small> }
+    <small class="refusal danger">
+      if @refusal is some(why) { <span role="alert">{why}</span> }
+    </small>
   </div>
 }
 

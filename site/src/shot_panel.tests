@@ -200,21 +200,20 @@ fn places_of_controls(tab: BrowserTab) -> List<List<BoundingBox>> {
 test "no control moves as any number in the list is taken or refused" {
   set_time_limit(180s)
   lame_gallop = gait_of(14, [0, 5, 2, 8], [1, 6, 6, 3], stride: 3600)
-  shot = shot_of([:stand(9), :strides(:cow(:daisy), 1), :strides(:preset(:walk), 1)])
+  shot = shot_of([:stand(9), :strides(:preset(:walk), 20), :strides(:cow(:daisy), 20)])
   tab = open_shot(Film().with_gait(:daisy, lame_gallop).with_shot(:daisy, shot))
 
-  // The card and the frame's number change too, as her first stride comes and goes.
-  for _ in 0..3 { tab.press_in("Whole shot", "pageup") }
-  tab.press_in("Whole shot", "left")
+  // The card and the frame's number change too, as the shot grows and shrinks under the playhead.
+  tab.press_in("Whole shot", "end")
   places = places_of_controls(tab)
   for (field, typed) in [
     ("Part 1's frames", "601"),
     ("Part 2's strides", "two"),
     ("Strides in the change to part 3", "9"),
     ("Part 1's frames", "600"),
-    ("Part 2's strides", "20"),
-    ("Part 3's strides", "20"),
-    ("Strides in the change to part 3", "8"),
+    ("Part 2's strides", "1"),
+    ("Strides in the change to part 3", "1"),
+    ("Part 1's frames", "1"),
   ] {
     enter(tab, field, typed)
     moved = places_of_controls(tab)

@@ -4,6 +4,9 @@
 .play { width: 6.2em }
 #frame { margin-left: 6px; min-width: 7.5em; font-variant-numeric: tabular-nums }
 
+/* This has room for the longest shot, so that an edit can't make the row wrap under the pointer. */
+#frame.long { min-width: 11em }
+
 .tracks {
   --lane-height: 30px;
   --lane-gap: 5px;
