@@ -71,6 +71,21 @@ test "there's nothing to download until the number of strides makes sense" {
   }
 }
 
+fn close(tab: BrowserTab, is_by_escape: Bool) {
+  if is_by_escape { tab.press("escape") } else { tab.click("Close") }
+}
+
+test "a refused number of strides goes with the dialog, and leaves the page as it was" {
+  set_time_limit(120s)
+  tab = open_paused()
+  before = tab.screen()
+  tab.click("Export")
+  tab.type("Strides", each("200", "0"))
+  expect tab.is_visible("Enter a whole number from 1 to 100.")
+  close(tab, each(true, false))
+  expect tab.screen() == before
+}
+
 test "the longest export is whole" {
   set_time_limit(120s)
   tab = open_paused()
