@@ -86,6 +86,39 @@ test "a refused number of strides goes with the dialog, and leaves the page as i
   expect tab.screen() == before
 }
 
+test "so does anything that's typed there, whatever is done before it's closed" {
+  set_time_limit(180s)
+  tab = open_paused()
+  before = tab.screen()
+  for i, typed in ["101", "-1", "2.5", "two", "", "99999999999999999999"] {
+    for step in 0..4 {
+      tab.click("Export")
+      tab.type("Strides", typed)
+      match step {
+        0 => tab.press("tab")
+        1 => tab.press("enter")
+        2 => tab.type("Export rate", "60 fps")
+        else => tab.click(css("#export-title"))
+      }
+
+      expect tab.texts(css("#export-summary, [role=alert]"))
+        == ["Enter a whole number from 1 to 100."]
+      close(tab, (i + step) % 2 == 0)
+      expect tab.screen() == before
+    }
+  }
+}
+
+test "the number of strides can have spaces round it, or another script's digits" {
+  set_time_limit(120s)
+  tab = open_paused()
+  tab.click("Export")
+  for (typed, rows) in [(" 2 ", 64), ("１２", 384), ("٣", 96)] {
+    tab.type("Strides", typed)
+    expect text_of(tab, "#export-summary").starts_with("{rows} frames")
+  }
+}
+
 test "the longest export is whole" {
   set_time_limit(120s)
   tab = open_paused()
