@@ -221,6 +221,8 @@ applies to the table, the summary and both files. It isn't an edit, and changes 
   within a millimeter. Past the last frame she carries on as she would have, so a loop joins up.
 - **A hoof lands on the same prints,** and lands and lifts as near as the rows allow to when it does
   on the page.
+- **A number of strides that's refused goes with the dialog,** which says what's wrong while it's
+  open. The page is then as it was.
 - **The JSON's strides keep their lengths and names.** Each begins on the first row at or after its
   beginning, and `frames` counts its rows, even if there are none.
 

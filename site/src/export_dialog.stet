@@ -1,6 +1,7 @@
 // Shows the hoof positions frame by frame, and offers them as a file.
 import browser
 import icons { Icon }
+import unicode
 import extra/data_table
 import widgets/dialog
 import ./editor
@@ -10,7 +11,9 @@ import ./rates { ExportRate, Rates, export_rates }
 import ./walk { one_way_cycles }
 
 pub view ExportDialog(on.close) {
-  var strides: StrideCount? = if editor.is_in_transition { one_way_cycles } else { 1 }
+  // A field that's tied to a number would put up a notice of its own, which outlasts the dialog.
+  var typed_strides = "{if editor.is_in_transition { one_way_cycles } else { 1 }}"
+  live strides = read_strides(@typed_strides)
   var export_rate = ExportRate(editor.frame_rate)
   live rates = Rates { page: editor.frame_rate, export: @export_rate }
   live exported: Export? = if editor.is_showing_shot {
@@ -38,7 +41,9 @@ pub view ExportDialog(on.close) {
         if editor.is_showing_shot {
           <strong>"Her whole shot"</strong>
         } else {
-          <label class="inline">"Strides" <input inputmode="numeric" value={edit @strides}/></label>
+          <label class="inline">
+            "Strides" <input inputmode="numeric" value={edit @typed_strides}/>
+          </label>
         }
         <label class="inline">
           "Export rate"
@@ -74,6 +79,16 @@ pub view ExportDialog(on.close) {
       </div>
     </div>
   </dialog.Dialog>
+}
+
+// The digits can be of any script.
+fn read_strides(typed: Str) -> StrideCount? {
+  var plain = ""
+  for char in unicode.trim(typed).chars {
+    plain.add(if unicode.digit_value(char) is some(digit) { "{digit}" } else { "{char}" })
+  }
+
+  StrideCount.of(try plain.to_int())
 }
 
 fn summary(exported: Export, seconds: F64) -> Text {
