@@ -12,14 +12,6 @@ It's written in Stet, whose pages are experimental. It has been tried only in Ch
     stet prove          # proves the claims
     stet release        # writes the site to site/dist
 
-## Questions for the owner
-
-- **What should a step do that's too quick for the export's rows?** Below the page's rate, a swing or
-  a stance of a frame or two can fall between two rows. Leaving it out would slide a planted hoof or
-  lose a print, so it takes the row before, or the row after if that one is in a stand. The hoof
-  then isn't where the page has it at that moment, and several such steps together can move its
-  other rows nearby. No preset's own stride is that quick.
-
 ## How to use it
 
 - **Choose a cow.** Daisy walks, Clover has a slight limp, and Bess trots. Each keeps her own gait
@@ -220,7 +212,13 @@ applies to the table, the summary and both files. It isn't an edit, and changes 
 - **Her body, and a hoof in mid swing, lie in proportion between the page's frames either side,** to
   within a millimeter. Past the last frame she carries on as she would have, so a loop joins up.
 - **A hoof lands on the same prints,** and lands and lifts as near as the rows allow to when it does
-  on the page.
+  on the page, within the next rule's limit.
+- **A step that's too quick for the rows takes a row next to it, with no warning.** Below the page's
+  rate, a swing or a stance of a frame or two can fall between two rows. It takes the row before, or
+  the row after if that one is in a stand, and several together can move other rows nearby. That hoof
+  can be far from where the page has it, such as 75 cm in a walk with one frame up, and can miss its
+  opening print on row 1. No preset's own stride is that quick.
+- **The dialog doesn't suggest a number of strides that loops.**
 - **A number of strides that's refused goes with the dialog,** which says what's wrong while it's
   open. The page is then as it was.
 - **The JSON's strides keep their lengths and names.** Each begins on the first row at or after its
@@ -246,7 +244,10 @@ The ticket left these open:
   waiting is off its print, and off its place in the export. In a shot, an edit is always shown
   exactly.
 - **An edit in a transition replaces her gait.** It ends the transition, and the stride that was
-  showing becomes her own gait, with the edit. Only Undo brings the old one back.
+  showing becomes her own gait, with the edit. Only Undo brings the old one back, and there's no
+  further warning.
+- **A blend takes each clip the shorter way round the loop.** Where both ways are as short, the clip
+  moves earlier. So Pace to Trot passes through a diagonal amble, and Trot to Pace through an amble.
 - **A name follows the rounded clips.** A blend is named after rounding to whole frames, so near a
   border its name can go back and forth. Walk to Trot is an amble from 76% to 80%.
 - **In a high-contrast theme,** the timeline, the strip and the list show all that they do in ordinary

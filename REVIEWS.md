@@ -1,5 +1,7 @@
 # Reviews
 
+The bugs below have since been fixed, and the owner has settled the questions. README.md has the rules.
+
 ## 2027-01-08, at a4cbddd
 
 One small bug. No slide, panic or lost work was found.

@@ -22,6 +22,12 @@ test "a clip goes the shorter way round the loop" {
   expect blend(from, to, 50) == gait_of(30, [0, 3, 15, 18], [15; 4], stride: 1500)
 }
 
+test "where both ways are as short, a clip moves earlier" {
+  (pace, trot) = (Preset.pace.gait(), Preset.trot.gait())
+  expect name_of(blend(pace, trot, 50)).title() == "Diagonal amble"
+  expect name_of(blend(trot, pace, 50)).title() == "Amble"
+}
+
 test "the fore legs keep alternating when each has half the loop to go" {
   uneven_trot = gait_of(18, [0, 8, 9, 1], [8; 4])
   halfway = blend(uneven_trot, Preset.pace.gait(), 50)

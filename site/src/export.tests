@@ -149,6 +149,12 @@ test "and 16 at 12 fps" {
   expect rows[1].hooves.left_fore.x == 0.653 and rows[1].hooves.left_fore.z == 0.096
 }
 
+test "a swing that's too quick for the rows can take row 1, far from the opening print" {
+  walk = Walk.steady(gait_of(32, [2, 8, 16, 24], [31, 21, 21, 21], stride: 1500))
+  first = [24, 12].map(rate => Export(walk, 1, from_24(rate)).frames[0].hooves.left_hind)
+  expect first.map(hoof => (hoof.x.units, hoof.planted)) == [(-1264, true), (-514, false)]
+}
+
 fn strides_of(file: Export) -> List<Text> {
   file.strides.map(it => "{it.first_frame} {it.frames} {it.length} {it.gait}")
 }
