@@ -148,10 +148,11 @@ last of any transition's 16 strides it's none. Very unlike gaits can differ for 
   rate.
 
 Everything else is only tested: the blend's arithmetic, the speed, the prints, the legs' reach,
-dragging, Undo and saving. That a saved gait's clips fit its cycle, and that a saved shot is in
-range, is checked as it's read. Her look was checked by eye in still pictures.
-High contrast is tested on the pixels of Chromium's forced colors, light and dark, and not on Windows
-(test/forced_colors.mjs). Nobody has listened to the hoofbeats, and a test shows only that she walks on with them turned on.
+dragging, the list's clicks, Undo and saving. That a saved gait's clips fit its cycle, and that a
+saved shot is in range, is checked as it's read. Her look was checked by eye in still pictures. High
+contrast is tested on the pixels of Chromium's forced colors, light and dark, and not on Windows
+itself (test/forced_colors.mjs). Nobody has listened to the hoofbeats, and a test shows only that
+she walks on with them turned on.
 
 ## A shot's rules
 

@@ -29,10 +29,11 @@ function reading(at) {
     isInked,
     hasLine: (x, y) => contrast(...range(-2, 3).map(step => at(x + step, y))) >= clear,
 
-    // A lane's frames, with # where there's a clip. This looks above the handles, and to one side of
-    // the playhead.
+    // A lane's frames, with # where there's a clip. This looks above the handles, and to one side
+    // of the playhead.
     clips: (lane, frames) => range(0, frames)
-      .map(frame => isInked(lane.left + (frame + 0.25) * lane.width / frames, lane.top + 5) ? "#" : ".")
+      .map(frame => lane.left + (frame + 0.25) * lane.width / frames)
+      .map(x => isInked(x, lane.top + 5) ? "#" : ".")
       .join(""),
   };
 }
@@ -73,7 +74,8 @@ async function checkShot(page, scheme) {
   await pauseOn(page, 1);
   const { isInked, hasLine, clips } = reading(await page.picture("shot", scheme, true));
   const lanes = await page.boxes("[class*=leg-] .lane");
-  expect(`${scheme}: the stand's clips`, lanes.map(it => clips(it, 24)), Array(4).fill("#".repeat(24)));
+  const standing = Array(4).fill("#".repeat(24));
+  expect(`${scheme}: the stand's clips`, lanes.map(lane => clips(lane, 24)), standing);
 
   const [strip] = await page.boxes(".strip");
   const x = frame => strip.left + frame * strip.width / 240;
@@ -85,7 +87,7 @@ async function checkShot(page, scheme) {
   expect(`${scheme}: the current part`, bars, [true, false, false]);
 }
 
-// The strip, the lanes and the list, each as its box and the luminance at any point from its corner.
+// The strip, the lanes and the list, each as its box and the luminance at a point from its corner.
 // They're measured each time, since the buttons above them are wider in forced colors.
 async function drawings(page, name, scheme, isForced) {
   const at = await page.picture(name, scheme, isForced);
@@ -100,8 +102,8 @@ function edgesMissing(from, other, faintest, wanted) {
     for (const x of range(-1, Math.ceil(from.box.width))) {
       const edge = contrast(from.at(x, y), from.at(x + 1, y), from.at(x, y + 1));
       if (edge < faintest) continue;
-      const found = contrast(...near.flatMap(down => near.map(across => other.at(x + across, y + down))));
-      if (found < Math.min(edge, wanted)) points.push([x, y]);
+      const around = near.flatMap(down => near.map(across => other.at(x + across, y + down)));
+      if (contrast(...around) < Math.min(edge, wanted)) points.push([x, y]);
     }
   }
 
@@ -110,8 +112,10 @@ function edgesMissing(from, other, faintest, wanted) {
 
 // Runs in the page. It names what's at those points, other than controls that the browser draws.
 function namesAt(box, points) {
-  const controls = [...document.querySelectorAll("button, select, input")].map(it => it.getBoundingClientRect());
-  const isIn = (it, x, y) => it.left - 3 < x && x < it.right + 3 && it.top - 3 < y && y < it.bottom + 3;
+  const controls = [...document.querySelectorAll("button, select, input")]
+    .map(it => it.getBoundingClientRect());
+  const isIn = (it, x, y) =>
+    it.left - 3 < x && x < it.right + 3 && it.top - 3 < y && y < it.bottom + 3;
   const names = points
     .map(([x, y]) => [box.left + x, box.top + y])
     .filter(([x, y]) => !controls.some(control => isIn(control, x, y)))
@@ -127,8 +131,10 @@ async function checkEdges(page, scheme, name) {
   for (const [i, forced] of (await drawings(page, name, scheme, true)).entries()) {
     const lost = edgesMissing(ordinaries[i], forced, 1.05, clear);
     const added = edgesMissing(forced, ordinaries[i], clear, 1.01);
-    expect(`${scheme}, ${name}: edges are lost in`, await page.run(namesAt, forced.box, lost), []);
-    expect(`${scheme}, ${name}: edges are added in`, await page.run(namesAt, forced.box, added), []);
+    for (const [how, points] of Object.entries({ lost, added })) {
+      const names = await page.run(namesAt, forced.box, points);
+      expect(`${scheme}, ${name}: edges are ${how} in`, names, []);
+    }
   }
 }
 
@@ -141,7 +147,10 @@ async function checkEveryEdge(page, scheme, width, height) {
   }
 
   // This has a stand, a start, a part, a change, another part and a stop, and is in mid stride.
-  for (const label of ["Shot", "Remove part 3", "Add strides", "Add a stand"]) await page.click(label);
+  for (const label of ["Shot", "Remove part 3", "Add strides", "Add a stand"]) {
+    await page.click(label);
+  }
+
   await pauseOn(page, 45);
   await checkEdges(page, scheme, `changing-${width}`);
 }

@@ -43,15 +43,17 @@ async function luminances(png) {
   const { data } = context.getImageData(0, 0, image.width, image.height);
   const linear = Array.from({ length: 256 }, (_, n) =>
     n <= 10 ? n / 255 / 12.92 : ((n / 255 + 0.055) / 1.055) ** 2.4);
-  const values = new Uint16Array(data.length / 4).map((_, i) => 65535 * (
-    0.2126 * linear[data[4 * i]] + 0.7152 * linear[data[4 * i + 1]] + 0.0722 * linear[data[4 * i + 2]]));
+  const luminance = at =>
+    0.2126 * linear[data[at]] + 0.7152 * linear[data[at + 1]] + 0.0722 * linear[data[at + 2]];
+  const values = new Uint16Array(data.length / 4).map((_, i) => 65535 * luminance(4 * i));
   return { width: image.width, bytes: new Uint8Array(values.buffer).toBase64() };
 }
 
 function pageOf(send, address) {
   async function run(code, ...args) {
     const expression = `(${code})(...${JSON.stringify(args)})`;
-    const reply = await send("Runtime.evaluate", { expression, awaitPromise: true, returnByValue: true });
+    const options = { expression, awaitPromise: true, returnByValue: true };
+    const reply = await send("Runtime.evaluate", options);
     if (reply.exceptionDetails) throw new Error(reply.exceptionDetails.exception.description);
     return reply.result.value;
   }
@@ -61,7 +63,8 @@ function pageOf(send, address) {
 
     // Opens the page afresh, with nothing saved.
     async open(width, height) {
-      await send("Emulation.setDeviceMetricsOverride", { width, height, deviceScaleFactor: 1, mobile: false });
+      const metrics = { width, height, deviceScaleFactor: 1, mobile: false };
+      await send("Emulation.setDeviceMetricsOverride", metrics);
       await send("Page.navigate", { url: "about:blank" });
       await send("Storage.clearDataForOrigin", { origin: address, storageTypes: "all" });
       await send("Page.navigate", { url: address });
@@ -78,7 +81,7 @@ function pageOf(send, address) {
     }, label),
 
     boxes: selector => run(
-      selector => [...document.querySelectorAll(selector)].map(it => it.getBoundingClientRect().toJSON()),
+      all => [...document.querySelectorAll(all)].map(it => it.getBoundingClientRect().toJSON()),
       selector,
     ),
 
@@ -94,7 +97,8 @@ function pageOf(send, address) {
       });
       const { data } = await send("Page.captureScreenshot");
       mkdirSync("tmp/screenshots", { recursive: true });
-      writeFileSync(`tmp/screenshots/${name}-${scheme}${isForced ? "-forced" : ""}.png`, data, "base64");
+      const file = `tmp/screenshots/${name}-${scheme}${isForced ? "-forced" : ""}.png`;
+      writeFileSync(file, data, "base64");
       const { width, bytes } = await run(luminances, data);
       const values = Buffer.from(bytes, "base64");
       return (x, y) => values.readUInt16LE(2 * (Math.floor(y) * width + Math.floor(x))) / 65535;
@@ -123,7 +127,8 @@ export async function withPage(use) {
   }
 
   try {
-    await Promise.race([work(), ended.then(() => Promise.reject(new Error("Chromium stopped early")))]);
+    const crash = ended.then(() => Promise.reject(new Error("Chromium stopped early")));
+    await Promise.race([work(), crash]);
   } finally {
     server.close();
     if (browser.exitCode === null) send("Browser.close");
