@@ -53,6 +53,7 @@ pub fn Footage.new(schedule: Schedule) -> Footage {
     }
   }
 
+  // What timing.stet proves of a stride's frames is true of her poses too.
   claim every i in 0..schedule.stretches.size {
     every leg: Leg { is_timed(result.poses, schedule, i, leg) }
   }

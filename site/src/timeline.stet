@@ -58,7 +58,9 @@ view Transport() {
     >
       for speed in Speed.all { <option value={speed.name}>{speed.label}</option> }
     </select>
-    <span id="frame" class="muted" class.long={editor.is_showing_shot}>"Frame {playback.frame + 1} of {playback.frames}"</span>
+    <span id="frame" class="muted" class.long={editor.is_showing_shot}>
+      "Frame {playback.frame + 1} of {playback.frames}"
+    </span>
     <small class="muted end">
       if editor.is_showing_shot {
         "To edit her clips, stride or blend, choose Loop."
