@@ -1,5 +1,5 @@
 import test_tabs { css }
-import ./pages { clips_of, open_paused, text_of }
+import ./pages { clips_of, go_to_frame, open_paused, text_of }
 
 with test_tabs
 
@@ -75,4 +75,15 @@ test "a preset starts again, even if her retimed gait already looks like it" {
   tab.click(css(".presets button", text: "Walk"))
   tab.type("Cycle length", "64")
   expect clips_of(tab) == "1+42 17+42 33+42 49+42"
+}
+
+test "in a shot, the warning about her reach shows only in her full strides" {
+  set_time_limit(120s)
+  tab = open_paused()
+  tab.type("Stride length", "3000")
+  tab.click("Shot")
+  for frame in [1, 25, 56, 57, 184, 185, 217] {
+    go_to_frame(tab, frame)
+    expect tab.is_visible("Her legs can't reach this far.") == (frame is 57 | 184)
+  }
 }

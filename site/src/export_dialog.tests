@@ -267,3 +267,17 @@ test "the longest shot is exported whole at five rows to a frame" {
   lines = tab.downloads()[0].text().lines()
   expect lines.size == 87041 and lines[87040].starts_with("87040,1450.6500,407.995,")
 }
+
+test "a transition waits while her shot is exported, and is exported once her loop is back" {
+  set_time_limit(120s)
+  tab = open_paused()
+  for button in ["Play as a transition", "Pause", "Shot", "Export"] { tab.click(button) }
+  expect text_of(tab, "#export-summary") == "240 frames at 24 fps: 7.500 m in 10.00 s"
+  tab.click("Close")
+  tab.click("Loop")
+  expect tab.is_visible("End the transition")
+  tab.click("Export")
+  expect tab.value("Strides") == "8"
+  tab.type("Export rate", "25 fps")
+  expect text_of(tab, "#export-summary") == "209 frames at 25 fps: 14.400 m in 8.33 s"
+}

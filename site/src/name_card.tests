@@ -1,5 +1,5 @@
 import test_tabs
-import ./pages { choose_cow, drag_lane, open_paused, text_of }
+import ./pages { choose_cow, drag_lane, go_to_frame, open_paused, open_shot, text_of }
 
 with test_tabs
 
@@ -44,4 +44,15 @@ test "the shorter her stride, the farther she falls short of the fore print" {
     expect text_of(tab, ".tracking")
       == "{left} cm short of the fore print | {right} cm short of the fore print"
   }
+}
+
+test "in a shot's change, the card gives the figures of the stride that's showing" {
+  tab = open_shot()
+  tab.type("Part 1", "Daisy")
+  tab.type("Part 2", "Clover")
+  expect text_of(tab, "#shot-total") == "434 frames, 18.08 s, 16.05 m"
+  go_to_frame(tab, 162)
+  expect text_of(tab, "#soundness, #speed")
+    == "with a slight limp on the left hind | 0.99 m/s, 1.42 s a stride"
+  expect text_of(tab, ".tracking") == "13 cm short of the fore print | 9 cm short of the fore print"
 }

@@ -52,3 +52,14 @@ pub fn open_shot(film: Film = Film()) -> BrowserTab {
   tab.click("Shot")
   tab
 }
+
+// Goes to a frame of the shot by the strip's keys. Frames count from 1, as the page shows them.
+pub fn go_to_frame(tab: BrowserTab, frame: Int) {
+  tab.press_in("Whole shot", "home")
+  while shown_frame(tab) < frame { tab.press("pageup") }
+  while shown_frame(tab) > frame { tab.press("left") }
+}
+
+fn shown_frame(tab: BrowserTab) -> Int {
+  attribute_of(tab, ".strip", "aria-valuenow").to_int() else panic("a frame is a number")
+}

@@ -1,7 +1,7 @@
 import test_tabs { BrowserTab, css, wait }
 import ./film { Film }
 import ./gait { Gait }
-import ./pages { choose_cow, clips_of, open_paused, open_shot, text_of }
+import ./pages { choose_cow, clips_of, go_to_frame, open_paused, open_shot, text_of }
 import ./presets { Preset }
 import ./samples { shot_of }
 
@@ -79,4 +79,29 @@ test "the loop and the shot each wait where they were left" {
   tab.click("Loop")
   wait(1s)
   expect status_of(tab) == "Play | Frame 6 of 32 | Walk"
+}
+
+test "the ruler's arrow steps out of a stand, and the card describes a start and a stop" {
+  tab = open_shot()
+  go_to_frame(tab, 24)
+  tab.press_in("Playhead", "right")
+  expect text_of(tab, "#frame, .description")
+    == "Frame 25 of 240 | She gathers speed, over half the length of a stride."
+  go_to_frame(tab, 185)
+  expect text_of(tab, ".description") == "She loses speed, over half the length of a stride."
+  expect text_of(tab, "#speed, .tracking, .beat") == ""
+}
+
+test "a shot at half speed goes on 12 frames in each second" {
+  set_time_limit(120s)
+  tab = open_shot()
+  tab.type("Playback speed", "Half speed")
+  tab.click("Play")
+
+  // This is half a frame, so that each reading falls between two.
+  wait(42ms)
+  for frame in [13, 25, 37, 49] {
+    wait(1s)
+    expect text_of(tab, "#frame") == "Frame {frame} of 240"
+  }
 }

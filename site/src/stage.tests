@@ -1,6 +1,6 @@
 import test_tabs { BrowserTab, css, open_tab, wait }
 import ./legs { Leg }
-import ./pages { attribute_of, choose_cow, hold_lane, open_paused, open_shot }
+import ./pages { attribute_of, choose_cow, go_to_frame, hold_lane, open_paused, open_shot }
 
 with test_tabs
 
@@ -180,4 +180,13 @@ test "a far hoof's path leads to where it's drawn as she stands" {
   tab.click("Hoof paths")
   expect Leg.all.map(leg => attribute_of(tab, ".hoof-path.leg-{leg.name} circle", "cx"))
     == ["-370", "370", "-560", "560"]
+}
+
+test "in a shot, a hoof's path has a dot for each frame so far, up to a cycle's" {
+  tab = open_shot()
+  tab.click("Hoof paths")
+  for (frame, dots) in [(1, 1), (10, 10), (33, 33), (100, 33)] {
+    go_to_frame(tab, frame)
+    expect Leg.all.map(leg => tab.count(css(".hoof-path.leg-{leg.name} circle"))) == [dots; 4]
+  }
 }

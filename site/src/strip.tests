@@ -76,3 +76,14 @@ test "on a phone, the shot fits, and a finger scrubs it and moves a part" {
   tab.tap("Move 4 strides of Daisy")
   expect text_of(tab, ".sections span") == "Stand | Start | Daisy × 4 | Change | Clover × 5"
 }
+
+test "the strip ignores the right mouse button, and an arrow that's pressed with Ctrl" {
+  tab = open_shot()
+  tab.resize(1280, 800)
+  tab.right_click("Whole shot")
+  expect text_of(tab, "#frame") == "Frame 1 of 240"
+  for key in ["up", "up", "down"] { tab.press_in("Whole shot", key) }
+  expect text_of(tab, "#frame") == "Frame 2 of 240"
+  tab.press_in("Whole shot", "ctrl+right")
+  expect text_of(tab, "#frame") == "Frame 2 of 240"
+}

@@ -128,3 +128,12 @@ test "in a transition, a clip's end is taken hold of where it's drawn" {
   drag_lane(tab, "Right hind clip", 3.8, 5.8)
   expect clips_of(tab) == "1+16 9+16 13+18 21+16"
 }
+
+test "the ruler ignores the right mouse button and the up arrow" {
+  tab = open_paused()
+  tab.resize(1280, 800)
+  tab.right_click("Playhead")
+  expect text_of(tab, "#frame") == "Frame 1 of 32"
+  tab.press_in("Playhead", "up")
+  expect text_of(tab, "#frame") == "Frame 1 of 32"
+}
