@@ -1,21 +1,20 @@
 // The hoof positions that are exported. They're in meters, with x forward, y to the cow's left and
 // z up. Frames count from 1, as they do on the timeline, but go by the export's rate.
 import csv
-import fields
 import json { Json }
+import ./export_row { ExportedFrame, Meters, row_of }
 import ./footage { Footage }
-import ./legs { Leg, Legs, each_leg }
+import ./hoof_rules {
+  pose_does_not_slide, poses_never_go_back, poses_never_slide, rows_never_go_back, rows_never_slide,
+}
+import ./legs { Leg }
 import ./naming { name_of }
-import ./rates { ExportRate, Rates }
-import ./resample { goes_forward, is_sure_footed, resampled }
-import ./track { Hoof, slides }
+import ./rates { Rates }
+import ./resample { resampled }
 import ./walk { Pose, Walk, no_place_changes_underfoot }
 
-pub type Meters = Decimal(3)
 pub type StrideCount = Int where 1 <= it <= 100
 
-pub data HoofPosition { x: Meters, y: Meters, z: Meters, planted: Bool }
-pub data ExportedFrame { frame: Int, seconds: F64, body_x: Meters, hooves: Legs<HoofPosition> }
 pub data ExportedStride { first_frame: Int, frames: Int, length: Meters, gait: Text }
 
 pub data Export {
@@ -25,7 +24,6 @@ pub data Export {
 }
 
 pub Export is Json
-pub ExportedFrame is fields.Fields
 
 pub fn Export.new(walk: Walk, strides: StrideCount, rates: Rates) -> Export {
   // There's a row for each moment of those strides. At the page's rate, those are its frames, with
@@ -36,7 +34,7 @@ pub fn Export.new(walk: Walk, strides: StrideCount, rates: Rates) -> Export {
       and every i, row in result.frames { is_row_for(row, walk, i) }
   }
 
-  claim never_slide(result.frames)
+  claim rows_never_slide(result.frames)
 
   // The last rows depend on the stride that would come next.
   poses = poses_of(walk, u16(walk.route.first_frame(strides + 1)))
@@ -48,7 +46,7 @@ pub fn Export.new(walk: Walk, strides: StrideCount, rates: Rates) -> Export {
 }
 
 fn poses_of(walk: Walk, count: u16) -> List<Pose> {
-  claim result.size == count and is_sure_footed(result)
+  claim result.size == count and poses_never_slide(result)
   claim every frame, pose in result {
     every leg: Leg {
       pose.hooves.at(leg).x == walk.place(leg, frame)
@@ -57,11 +55,7 @@ fn poses_of(walk: Walk, count: u16) -> List<Pose> {
   }
 
   poses = List.filled_by(count, frame => walk.pose(frame))
-  prove every frame in 1..poses.size {
-    every leg: Leg {
-      not slides(poses[frame - 1].hooves.at(leg), poses[frame].hooves.at(leg))
-    }
-  } by {
+  prove every frame in 1..poses.size { pose_does_not_slide(poses[frame - 1], poses[frame]) } by {
     no_place_changes_underfoot(walk, frame - 1)
   }
 
@@ -78,23 +72,6 @@ pub spec fn is_row_for(row: ExportedFrame, walk: Walk, frame: Int) -> Bool {
     row.hooves.at(leg).x.units == walk.place(leg, frame)
       and row.hooves.at(leg).planted == walk.is_down(leg, frame)
       and row.hooves.at(leg).planted == (row.hooves.at(leg).z.units == 0)
-  }
-}
-
-// A hoof that's exported as planted on two rows running has the same position on both.
-spec fn never_slide(rows: [ExportedFrame]) -> Bool {
-  every i in 1..rows.size {
-    every leg: Leg {
-      if rows[i - 1].hooves.at(leg).planted and rows[i].hooves.at(leg).planted {
-        rows[i - 1].hooves.at(leg) == rows[i].hooves.at(leg)
-      }
-    }
-  }
-}
-
-spec fn never_go_back(rows: [ExportedFrame]) -> Bool {
-  every i in 1..rows.size {
-    every leg: Leg { rows[i - 1].hooves.at(leg).x <= rows[i].hooves.at(leg).x }
   }
 }
 
@@ -138,7 +115,7 @@ pub fn Export.of_shot(footage: Footage, rates: Rates) -> Export {
       and every i, row in result.frames { shows_pose(row, footage.poses[i]) }
   }
 
-  claim never_slide(result.frames) and never_go_back(result.frames)
+  claim rows_never_slide(result.frames) and rows_never_go_back(result.frames)
   claim keep_pace(result.frames, footage.poses + footage.beyond, rates)
 
   schedule = footage.schedule
@@ -160,8 +137,8 @@ fn rows_of(poses: [Pose], standing: [Bool], end: Int, rates: Rates) -> List<Expo
     result.size == end and every i, row in result { shows_pose(row, poses[i]) }
   }
 
-  claim if is_sure_footed(poses) { never_slide(result) }
-  claim if goes_forward(poses) { never_go_back(result) }
+  claim if poses_never_slide(poses) { rows_never_slide(result) }
+  claim if poses_never_go_back(poses) { rows_never_go_back(result) }
 
   rows = resampled(poses, standing, rates)
   List.filled_by(rates.first_row(end), row => row_of(row, rows[row], rates.export))
@@ -172,24 +149,6 @@ spec fn shows_pose(row: ExportedFrame, pose: Pose) -> Bool {
     row.hooves.at(leg).x.units == pose.hooves.at(leg).x
       and row.hooves.at(leg).z.units == pose.hooves.at(leg).height
       and row.hooves.at(leg).planted == (pose.hooves.at(leg).height == 0)
-  }
-}
-
-fn row_of(frame: Int, pose: Pose, rate: ExportRate) -> ExportedFrame {
-  ExportedFrame {
-    frame: frame + 1,
-    seconds: (F64(frame) / F64(rate)).round_to(4),
-    body_x: Meters.units(pose.body),
-    hooves: each_leg(leg => position_of(leg, pose.hooves.at(leg))),
-  }
-}
-
-fn position_of(leg: Leg, hoof: Hoof) -> HoofPosition {
-  HoofPosition {
-    x: Meters.units(hoof.x),
-    y: Meters.units(-leg.right),
-    z: Meters.units(hoof.height),
-    planted: hoof.is_planted(),
   }
 }
 

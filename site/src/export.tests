@@ -4,7 +4,7 @@ import ./film { Cow, Film }
 import ./gait { Gait }
 import ./measures { FrameRate, frame_rates }
 import ./presets { Preset }
-import ./rates { export_rates }
+import ./rates { ExportRate, export_rates }
 import ./samples { AnyFilm, AnyGait, gait_of, going_lame, schedule_of, shot_of, stances, stutters }
 import ./schedule { Schedule }
 import ./shot { Action, ChangeStrides }

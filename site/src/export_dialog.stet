@@ -6,9 +6,10 @@ import extra/data_table
 import widgets/dialog
 import ./editor
 import ./legs { Leg }
-import ./export { Export, ExportedFrame, StrideCount }
+import ./export { Export, StrideCount }
 import ./rates { ExportRate, Rates, export_rates }
 import ./walk { one_way_cycles }
+import ./export_row { ExportedFrame }
 
 pub view ExportDialog(on.close) {
   // A field that's tied to a number would put up a notice of its own, which outlasts the dialog.

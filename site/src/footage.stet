@@ -1,6 +1,6 @@
 // Her pose on every frame of a shot. The picture and the export both read it from here.
+import ./hoof_rules { poses_never_go_back, poses_never_slide }
 import ./legs { Leg, Legs, each_leg }
-import ./resample { goes_forward, is_sure_footed }
 import ./schedule { Schedule }
 import ./timing { is_down, is_settled, is_unhurried, no_hoof_stutters }
 import ./track { Hoof }
@@ -13,22 +13,9 @@ pub type Footage {
   pub readonly poses: List<Pose>,
   pub readonly beyond: List<Pose>,
 }
-  // A planted hoof never slides.
-  claim every frame in 1..@poses.size {
-    every leg: Leg {
-      @poses[frame - 1].hooves.at(leg).x == @poses[frame].hooves.at(leg).x
-        or @poses[frame - 1].hooves.at(leg).height > 0
-        or @poses[frame].hooves.at(leg).height > 0
-    }
-  }
-  // No hoof ever goes backward.
-  claim every frame in 1..@poses.size {
-    every leg: Leg {
-      @poses[frame - 1].hooves.at(leg).x <= @poses[frame].hooves.at(leg).x
-    }
-  }
+  claim poses_never_slide(@poses) and poses_never_go_back(@poses)
   // Both are still so as she carries on.
-  claim is_sure_footed(@poses + @beyond) and goes_forward(@poses + @beyond)
+  claim poses_never_slide(@poses + @beyond) and poses_never_go_back(@poses + @beyond)
 
 pub fn Footage.new(schedule: Schedule) -> Footage {
   claim result.schedule == schedule and result.poses.size == schedule.frames()

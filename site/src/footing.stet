@@ -1,5 +1,6 @@
 // An edit makes a new walk, whose footfalls are in other places. If the cow is moving at the time,
 // this gets her from the old walk to the new one without dragging a hoof.
+import ./hoof_rules { hoof_does_not_slide, pose_does_not_slide }
 import ./legs { Leg, each_leg }
 import ./track { Hoof, slides }
 import ./walk { Pose }
@@ -9,21 +10,18 @@ const slack = 200
 
 // The pose to show after `shown`, when the walk asks for `wanted`.
 pub fn keep_footing(shown: Pose, wanted: Pose) -> Pose {
-  claim every leg: Leg {
-    shown.hooves.at(leg).x == result.hooves.at(leg).x
-      or shown.hooves.at(leg).height > 0
-      or result.hooves.at(leg).height > 0
-  }
+  claim pose_does_not_slide(shown, result)
 
   // Nothing is changed unless it would slide, so an unedited walk plays just as it's exported.
   claim every leg: Leg {
-    slides(shown.hooves.at(leg), wanted.hooves.at(leg))
-      or result.hooves.at(leg) == wanted.hooves.at(leg)
+    if hoof_does_not_slide(shown.hooves.at(leg), wanted.hooves.at(leg)) {
+      result.hooves.at(leg) == wanted.hooves.at(leg)
+    }
   }
 
   // A hoof that would slide stays down if it's within 20 cm, and otherwise takes an extra step.
   claim every leg: Leg {
-    if slides(shown.hooves.at(leg), wanted.hooves.at(leg)) {
+    if not hoof_does_not_slide(shown.hooves.at(leg), wanted.hooves.at(leg)) {
       result.hooves.at(leg).is_planted()
         == ((wanted.hooves.at(leg).x - shown.hooves.at(leg).x).abs() <= 200)
     }

@@ -1,5 +1,6 @@
 // The pose that's on show, as she's played, paused, stepped and scrubbed.
 import ./footing { keep_footing }
+import ./hoof_rules { pose_does_not_slide }
 import ./legs { Leg }
 import ./playhead { Playhead, is_posed }
 import ./walk { Pose, Walk, no_place_changes_underfoot }
@@ -54,7 +55,7 @@ pub fn Player.move_by(edit self, walk: Walk, frames: Int) {
   claim @playhead.film_frame(walk.route) == from + frames and @is_playing() == old @is_playing()
 
   // No hoof slides from one frame to the next, or to the one before, whatever has been edited.
-  claim if frames.abs() <= 1 { drags_no_hoof(before, @pose(walk)) }
+  claim if frames.abs() <= 1 { pose_does_not_slide(before, @pose(walk)) }
 
   // Nor does a longer move shift a hoof that's down all the way.
   claim every leg: Leg {
@@ -75,7 +76,7 @@ pub fn Player.move_by(edit self, walk: Walk, frames: Int) {
     invariant @playhead.film_frame(walk.route) == frame and @playhead.origin(walk.route) == origin
     invariant exact == @playhead.pose(walk) and is_posed(exact, walk, origin, frame)
     invariant if done == 0 { shown == before }
-    invariant if done <= 1 { drags_no_hoof(before, shown) }
+    invariant if done <= 1 { pose_does_not_slide(before, shown) }
     invariant if before == exact_before { shown == exact }
     invariant every leg: Leg {
       if can_wait(before, exact_before, leg) and stays_down(walk, leg, from, frame) {
@@ -88,21 +89,13 @@ pub fn Player.move_by(edit self, walk: Walk, frames: Int) {
     exact = @playhead.pose(walk)
     prove is_posed(exact, walk, origin, frame + direction)
     proof no_place_changes_underfoot(walk, min(frame, frame + direction))
-    prove drags_no_hoof(last, exact)
+    prove pose_does_not_slide(last, exact)
     spec frame += direction
     shown = keep_footing(shown, exact)
   }
 
   @shown = shown
   if not @is_playing() { @paused_on = exact }
-}
-
-spec fn drags_no_hoof(before: Pose, after: Pose) -> Bool {
-  every leg: Leg {
-    before.hooves.at(leg).x == after.hooves.at(leg).x
-      or before.hooves.at(leg).height > 0
-      or after.hooves.at(leg).height > 0
-  }
 }
 
 spec fn stands_still(before: Pose, after: Pose, leg: Leg) -> Bool {

@@ -1,7 +1,11 @@
 // Turns her poses on the page's frames into her poses on an export's rows.
+import ./hoof_rules {
+  hoof_does_not_slide, hooves_never_go_back, hooves_never_slide, poses_never_go_back,
+  poses_never_slide,
+}
 import ./legs { Leg, each_leg }
 import ./rates { Rates, a_later_row_is_farther, rows_come_in_order }
-import ./track { Hoof, slides }
+import ./track { Hoof }
 import ./walk { Pose }
 
 // There's a row for each moment before the last pose. `standing` says which frames are in a stand.
@@ -15,8 +19,8 @@ pub fn resampled(poses: [Pose], standing: [Bool], rates: Rates) -> List<Pose> {
   }
 
   claim if rates.export == rates.page { result == poses[..poses.size - 1] }
-  claim if is_sure_footed(poses) { is_sure_footed(result) }
-  claim if goes_forward(poses) { goes_forward(result) }
+  claim if poses_never_slide(poses) { poses_never_slide(result) }
+  claim if poses_never_go_back(poses) { poses_never_go_back(result) }
   claim if rates.export >= rates.page {
     every row, pose in result {
       every leg: Leg {
@@ -45,8 +49,8 @@ fn hooves_on_rows(hooves: [Hoof], standing: [Bool], rates: Rates) -> List<Hoof> 
   proved require hooves.size == standing.size > 0
   claim has_a_row_for_each_moment(result.size, hooves.size, rates)
   claim if rates.export == rates.page { result == hooves[..hooves.size - 1] }
-  claim if never_slides(hooves) { never_slides(result) }
-  claim if never_goes_back(hooves) { never_goes_back(result) }
+  claim if hooves_never_slide(hooves) { hooves_never_slide(result) }
+  claim if hooves_never_go_back(hooves) { hooves_never_go_back(result) }
   claim if rates.export >= rates.page {
     every row, hoof in result {
       lies_between(hoof, hooves[rates.frame_of(row)], hooves[rates.frame_of(row) + 1], row, rates)
@@ -56,10 +60,10 @@ fn hooves_on_rows(hooves: [Hoof], standing: [Bool], rates: Rates) -> List<Hoof> 
   frames = frames_followed(changes_of(hooves), standing, rates)
   rows = List.filled_by(frames.size, row => hoof_on(row, frames[row], hooves, rates))
   prove every row in 1..rows.size {
-    if never_goes_back(hooves) { rows[row - 1].x <= rows[row].x }
+    if hooves_never_go_back(hooves) { rows[row - 1].x <= rows[row].x }
   } by {
     rows_come_in_order(rates, row - 1)
-    if never_goes_back(hooves) {
+    if hooves_never_go_back(hooves) {
       spec own = rates.frame_of(row)
       if rates.frame_of(row - 1) == own {
         a_later_row_is_farther(rates, row - 1, hooves[own].x, hooves[own + 1].x)
@@ -91,7 +95,7 @@ fn hoof_on(row: Int, followed: Int, hooves: [Hoof], rates: Rates) -> Hoof {
 fn changes_of(hooves: [Hoof]) -> List<Int> {
   proved require hooves.size > 0
   claim result.size == hooves.size and counts_up(result)
-  claim if never_slides(hooves) {
+  claim if hooves_never_slide(hooves) {
     every later in 0..result.size {
       every earlier in 0..=later {
         are_changes_apart(hooves[earlier], hooves[later], result[later] - result[earlier])
@@ -190,20 +194,6 @@ fn hurried_frames(changes: [Int], standing: [Bool], rates: Rates) -> List<Int> {
 
 // The rest of this file is for the claims.
 
-pub spec fn is_sure_footed(poses: [Pose]) -> Bool {
-  every i in 1..poses.size {
-    every leg: Leg {
-      not slides(poses[i - 1].hooves.at(leg), poses[i].hooves.at(leg))
-    }
-  }
-}
-
-pub spec fn goes_forward(poses: [Pose]) -> Bool {
-  every i in 1..poses.size {
-    every leg: Leg { poses[i - 1].hooves.at(leg).x <= poses[i].hooves.at(leg).x }
-  }
-}
-
 // A hoof is on the print that it has on the frame before or after. Or else it's in the air on one
 // of them, and in proportion between the two, though never less than a millimeter up.
 spec fn lies_between(hoof: Hoof, from: Hoof, to: Hoof, row: Int, rates: Rates) -> Bool {
@@ -213,21 +203,13 @@ spec fn lies_between(hoof: Hoof, from: Hoof, to: Hoof, row: Int, rates: Rates) -
     and hoof.height == max(1, rates.place_of(row, from.height, to.height))
 }
 
-spec fn never_slides(hooves: [Hoof]) -> Bool {
-  every i in 1..hooves.size { not slides(hooves[i - 1], hooves[i]) }
-}
-
-spec fn never_goes_back(hooves: [Hoof]) -> Bool {
-  every i in 1..hooves.size { hooves[i - 1].x <= hooves[i].x }
-}
-
 spec fn has_a_row_for_each_moment(rows: Int, frames: Int, rates: Rates) -> Bool {
   (rows - 1) * rates.page < (frames - 1) * rates.export <= rows * rates.page
     and every row in 0..rows { 0 <= rates.frame_of(row) < frames - 1 }
 }
 
 proof fn later_is_no_farther_back(hooves: [Hoof], earlier: Int, later: Int) {
-  require never_goes_back(hooves) and 0 <= earlier <= later < hooves.size
+  require hooves_never_go_back(hooves) and 0 <= earlier <= later < hooves.size
   decreases later - earlier
   claim every i in earlier..=later {
     hooves[i].x <= hooves[later].x and hooves[earlier].x <= hooves[i].x
@@ -244,7 +226,7 @@ proof fn later_is_no_farther_back(hooves: [Hoof], earlier: Int, later: Int) {
 // It takes a lift and a landing to get from one print to another.
 spec fn are_changes_apart(before: Hoof, after: Hoof, changes: Int) -> Bool {
   (changes > 0 or before.is_planted() == after.is_planted())
-    and (changes > 1 or not slides(before, after))
+    and (changes > 1 or hoof_does_not_slide(before, after))
 }
 
 spec fn counts_up(changes: [Int]) -> Bool {

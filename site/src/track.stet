@@ -1,4 +1,5 @@
 // Where one hoof is on every frame, however far before or after frame 0.
+import ./hoof_rules { hoof_does_not_slide, hooves_never_slide }
 
 // `x` is along the ground and `height` is above it. `progress` is how far the hoof is through its
 // time on the ground or in the air, in thousandths.
@@ -7,6 +8,8 @@ pub data Hoof { x: Int, height: Int, progress: Int } where height >= 0
 pub fn Hoof.is_planted(self) -> Bool { @height == 0 }
 
 pub fn slides(before: Hoof, after: Hoof) -> Bool {
+  claim result == not hoof_does_not_slide(before, after)
+
   before.is_planted() and after.is_planted() and before.x != after.x
 }
 
@@ -70,7 +73,7 @@ proof fn smoothstep_rises(before: Int, now: Int) {
 // One lap of steps, which begins on the frame `first_landing` and repeats for ever, each time
 // `distance` farther on.
 pub type Track { pub readonly first_landing: Int, distance: Int, lap: List<Hoof> }
-  claim every frame in 1..@lap.size { not slides(@lap[frame - 1], @lap[frame]) }
+  claim hooves_never_slide(@lap)
   // A lap ends in the air, so the hoof can't slide from one lap into the next.
   claim @lap.size > 0 and not @lap[@lap.size - 1].is_planted()
 
@@ -119,5 +122,5 @@ pub fn Track.hoof(self, frame: Int) -> Hoof {
 pub type AnyFrame = Int where -1_000_000_000_000 <= it <= 1_000_000_000_000
 
 pub proof fn no_track_slides(track: Track, frame: AnyFrame) {
-  claim not slides(track.hoof(frame), track.hoof(frame + 1))
+  claim hoof_does_not_slide(track.hoof(frame), track.hoof(frame + 1))
 }

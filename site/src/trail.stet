@@ -1,10 +1,11 @@
 // One leg's way through a shot: when its hoof is down, and from that, where it is.
 import ./gait { max_stride }
+import ./hoof_rules { hoof_does_not_slide, hooves_never_go_back }
 import ./legs { Leg }
 import ./steps { lift_for }
 import ./stretch { Stretch, her_body_goes_forward }
 import ./timing { every_stride_lifts_each_hoof, is_down }
-import ./track { Hoof, a_flying_hoof_goes_forward, flying_hoof, slides }
+import ./track { Hoof, a_flying_hoof_goes_forward, flying_hoof }
 
 // One frame, as a leg sees it. `body` is how far along the ground her body is.
 pub data Beat { body: Int, is_down: Bool, is_standing: Bool }
@@ -63,7 +64,7 @@ pub fn Trail.add(edit self, before: Stretch, now: Stretch, after: Stretch) {
 // from under her body there, or go to it.
 pub fn Trail.hooves(self) -> List<Hoof> {
   require @beats.size > 0
-  claim result.size == @beats.size and @is_followed_by(result) and goes_forward(result)
+  claim result.size == @beats.size and @is_followed_by(result) and hooves_never_go_back(result)
 
   var hooves = List<Hoof>()
   while hooves.size < @beats.size {
@@ -99,17 +100,13 @@ spec fn Trail.is_followed_by(self, hooves: [Hoof]) -> Bool {
   every i in 0..hooves.size {
     hooves[i].is_planted() == @beats[i].is_down
       and (if @beats[i].is_standing { hooves[i].x == @beats[i].body + @leg.ahead })
-      and (if i > 0 { not slides(hooves[i - 1], hooves[i]) })
+      and (if i > 0 { hoof_does_not_slide(hooves[i - 1], hooves[i]) })
   }
-}
-
-spec fn goes_forward(hooves: [Hoof]) -> Bool {
-  every i in 1..hooves.size { hooves[i - 1].x <= hooves[i].x }
 }
 
 fn swing(from: Int, to: Int, frames: Int) -> List<Hoof> {
   proved require from <= to and frames > 0
-  claim result.size == frames and goes_forward(result)
+  claim result.size == frames and hooves_never_go_back(result)
   claim every hoof in result { hoof.height > 0 and from <= hoof.x <= to }
 
   lift = lift_for(min(to - from, max_stride))

@@ -1,6 +1,7 @@
 // Turns a gait into movement: where the body and the hooves are on each frame.
 import ./blend { Percent, blend, shifting_keeps_a_blends_name }
 import ./gait { Gait }
+import ./hoof_rules { hoof_does_not_slide }
 import ./legs { Leg, Legs, each_leg }
 import ./naming { name_of }
 import ./route { Route }
@@ -129,9 +130,7 @@ pub fn Walk.prints(self, frame: Int, from: Int) -> List<Print> {
 }
 
 pub proof fn a_planted_hoof_never_slides(walk: Walk, leg: Leg, frame: AnyFrame) {
-  spec before = walk.hoof(leg, frame)
-  spec after = walk.hoof(leg, frame + 1)
-  claim before.x == after.x or before.height > 0 or after.height > 0
+  claim hoof_does_not_slide(walk.hoof(leg, frame), walk.hoof(leg, frame + 1))
 
   // It holds however the walk was made, since the Track type allows nothing else.
   no_track_slides(walk.tracks.at(leg), frame)
