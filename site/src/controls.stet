@@ -2,10 +2,12 @@
 import ./editor
 import ./film { Role }
 import ./gait { Frames, Gait, Stride, max_frames, max_stride, min_frames, min_stride }
-import ./measures { frame_rates, longest_stride, meters }
 import ./playback
 import ./presets { Preset }
+import ./rates { frame_rates }
+import ./reach { longest_stride }
 import ./slider { Slider }
+import ./units { meters }
 
 pub view Controls() {
   <section class="stack" aria-label="Stride and timing">

@@ -5,7 +5,7 @@ import ./film { Cow, Film, Role }
 import ./footage { Footage }
 import ./gait { Frames, Gait }
 import ./grip { Grip }
-import ./measures { FrameRate }
+import ./rates { FrameRate }
 import ./schedule { Schedule }
 import ./shot { Shot }
 import ./walk { Walk }

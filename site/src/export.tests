@@ -2,9 +2,8 @@ import codec
 import sha256
 import ./film { Cow, Film }
 import ./gait { Gait }
-import ./measures { FrameRate, frame_rates }
 import ./presets { Preset }
-import ./rates { ExportRate, export_rates }
+import ./rates { ExportRate, FrameRate, export_rates, frame_rates }
 import ./samples { AnyFilm, AnyGait, gait_of, going_lame, schedule_of, shot_of, stances, stutters }
 import ./schedule { Schedule }
 import ./shot { Action, ChangeStrides }

@@ -3,9 +3,9 @@ import json { Json }
 import ./blend { Percent, blend, only_rhythms_are_blended, shifted_under }
 import ./gait { Frames, Gait }
 import ./grip { Grip }
-import ./measures { FrameRate }
 import ./naming { name_of }
 import ./presets { Preset }
+import ./rates { FrameRate }
 import ./shot { Shot, Source }
 
 pub table Cow | label: Str {

@@ -3,7 +3,7 @@ import sha256
 import ./film { Cow, Film }
 import ./presets { Preset }
 import ./samples { AnyFilm, AnyGait, going_lame, schedule_of, shot_of, stances, stutters }
-import ./shot { Action, ChangeStrides, PartStrides, max_change }
+import ./shot { Action, ChangeStrides, PartStrides, max_change_strides }
 import ./walk { Walk }
 
 fn is_square(pose: Pose) -> Bool {
@@ -161,7 +161,8 @@ fn changes_from(from: Preset, change: ChangeStrides) -> List<Text> {
 }
 
 test "no hoof stutters between any two presets, at any shift, over any number of strides" {
-  expect changes_from(each(Preset.all), each(1..=max_change)).filter(it => stutters(it)) == []
+  expect changes_from(each(Preset.all), each(1..=max_change_strides)).filter(it => stutters(it))
+    == []
 }
 
 test "nor in a shot of several presets, however short its parts are" (

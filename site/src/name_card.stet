@@ -1,8 +1,10 @@
 // Says what the gait is, and gives its figures.
 import ./gait { Gait }
-import ./measures { FrameRate, cycle_seconds, meters_a_second, tracking }
 import ./naming { beats_of, name_of }
+import ./rates { FrameRate }
 import ./stretch { Motion }
+import ./tracking { tracking }
+import ./units { meters_a_second, seconds }
 
 pub view NameCard(gait: Gait, rate: FrameRate, motion: Motion) {
   live name = name_of(gait)
@@ -43,7 +45,7 @@ view Figures(gait: Gait, rate: FrameRate) {
     <dt>"Speed"</dt>
     <dd id="speed">
       "{meters_a_second(gait, rate).to_fixed(2)} m/s, "
-      "{cycle_seconds(gait, rate).to_fixed(2)} s a stride"
+      "{seconds(gait.frames, rate).to_fixed(2)} s a stride"
     </dd>
     <dt>"Left hind"</dt>
     <dd class="tracking">{tracking(gait, :left_hind, :left_fore)}</dd>

@@ -1,6 +1,9 @@
-// Where an export's rows fall among the page's frames. Both count from 0 here.
+// The page's frame rate, an export's rate, and where an export's rows fall among the page's frames.
+// Rows and frames both count from 0 here.
 import ./gait { rounded_div }
-import ./measures { FrameRate }
+
+pub const frame_rates = [12, 24, 25, 30]
+pub type FrameRate = Int where frame_rates.has(it)
 
 pub const export_rates = [12, 24, 25, 30, 50, 60]
 pub type ExportRate = Int where export_rates.has(it)

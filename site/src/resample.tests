@@ -1,5 +1,4 @@
-import ./measures { FrameRate }
-import ./rates { ExportRate }
+import ./rates { ExportRate, FrameRate }
 
 // A hoof is drawn with a character for each frame: "_" if it's down, "^" if it's up, and "S" in a
 // stand. It goes 100 mm in each frame of a swing, 60 mm up. The last frame only ends the rows.

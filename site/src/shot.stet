@@ -3,13 +3,13 @@ import ./film { Cow }
 import ./presets { Preset }
 
 pub const max_parts = 10
-pub const max_strides = 20
-pub const max_stand = 600
-pub const max_change = 8
+pub const max_part_strides = 20
+pub const max_stand_frames = 600
+pub const max_change_strides = 8
 
-pub type PartStrides = Int where 1 <= it <= max_strides
-pub type StandFrames = Int where 1 <= it <= max_stand
-pub type ChangeStrides = Int where 1 <= it <= max_change
+pub type PartStrides = Int where 1 <= it <= max_part_strides
+pub type StandFrames = Int where 1 <= it <= max_stand_frames
+pub type ChangeStrides = Int where 1 <= it <= max_change_strides
 
 // Unlike a blend's target, a cow here stands for her gait with her blend.
 pub type Source = preset(Preset) | cow(Cow)

@@ -4,13 +4,13 @@ import extra/sortable { Sortable }
 import ./controls { FrameRateField }
 import ./editor
 import ./film { Cow }
-import ./measures { exact_meters }
 import ./presets { Preset }
 import ./shot {
-  Action, ChangeStrides, Part, Shot, Source, max_change, max_parts, max_stand, max_strides,
-  usual_stand, usual_strides,
+  Action, ChangeStrides, Part, Shot, Source, max_change_strides, max_parts, max_stand_frames,
+  max_part_strides, usual_stand, usual_strides,
 }
 import ./shot_playback
+import ./units { exact_meters, seconds }
 
 // What a part can be. None stands for a stand.
 const choices: List<Source?> = [none]
@@ -18,7 +18,7 @@ const choices: List<Source?> = [none]
   + Preset.all.map(preset => some(Source.preset(preset)))
 
 pub view ShotPanel() {
-  live seconds = F64(editor.schedule.frames()) / F64(editor.frame_rate)
+  live duration = seconds(editor.schedule.frames(), editor.frame_rate)
   live is_full = editor.shot.parts.size == max_parts
 
   fn add(action: Action) {
@@ -37,7 +37,7 @@ pub view ShotPanel() {
 
   <section class="stack" aria-label="Parts of the shot" tabindex="-1">
     <p id="shot-total" role="status">
-      "{editor.schedule.frames().with_noun("frame", "frames")}, {@seconds.to_fixed(2)} s, "
+      "{editor.schedule.frames().with_noun("frame", "frames")}, {@duration.to_fixed(2)} s, "
       "{exact_meters(editor.schedule.distance())}"
     </p>
     <Sortable
@@ -79,8 +79,8 @@ view PartRow(part: Part) {
 
   fn set_amount(typed: Str) {
     set(with_amount(part, typed), match part.action {
-      :stand(_) => "A stand is 1 to {max_stand} frames."
-      :strides(_, _) => "A part is 1 to {max_strides} strides."
+      :stand(_) => "A stand is 1 to {max_stand_frames} frames."
+      :strides(_, _) => "A part is 1 to {max_part_strides} strides."
     })
   }
 
@@ -104,7 +104,10 @@ view PartRow(part: Part) {
           inputmode="numeric"
           aria-label="Strides in the change to part {at + 1}"
           value="{part.change}"
-          on.change={set(with_change(part, value), "A change is 1 to {max_change} strides.")}
+          on.change={set(
+            with_change(part, value),
+            "A change is 1 to {max_change_strides} strides.",
+          )}
         />
         "strides"
       </label>

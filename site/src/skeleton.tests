@@ -1,6 +1,6 @@
 import ./film { Cow, Film }
-import ./measures { longest_stride }
 import ./presets { Preset }
+import ./reach { longest_stride }
 import ./samples { AnyFilm, AnyGait, schedule_of, shot_of }
 import ./shot { Action, ChangeStrides }
 import ./walk { Walk }

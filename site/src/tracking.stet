@@ -1,41 +1,24 @@
-// The figures that an animator or a herdsman would check a gait by.
-import ./gait { Gait, Stride, max_stride, min_stride, rounded_div }
+// Where a hind hoof lands, measured from the fore hoof's print. A sound cow "tracks up", which is
+// to step in that print, and a lame one falls short of it.
+import ./gait { Gait, Stride, max_stride, rounded_div }
 import ./legs { Leg }
 import ./steps { steady_spot, steady_step }
 
-pub const frame_rates = [12, 24, 25, 30]
-pub type FrameRate = Int where frame_rates.has(it)
+// A hind hoof that lands this many millimeters from the fore print, or more, isn't in it.
+const print_border = 25
 
-// How far the body can pass over a planted hoof before the leg runs out of length.
-const max_sweep = 1250
-
-pub fn meters(millimeters: Int) -> Text { "{(F64(millimeters) / 1000.0).to_fixed(2)} m" }
-
-// Such as "7.50 m", or "25.034 m" if that's needed to be exact.
-pub fn exact_meters(millimeters: Int) -> Text {
-  "{(F64(millimeters) / 1000.0).to_fixed(if millimeters % 10 == 0 { 2 } else { 3 })} m"
-}
-
-// The longest stride that all four legs can reach with these clips, in whole centimeters.
-pub fn longest_stride(gait: Gait) -> Stride {
-  longest_clip = Leg.all.map(leg => gait.planted(leg)).max() else panic("there are four legs")
-  if longest_clip == 1 { return max_stride }
-  min(max_stride, max_sweep * gait.frames / (longest_clip - 1) / 10 * 10)
-}
-
-pub fn cycle_seconds(gait: Gait, rate: FrameRate) -> F64 { F64(gait.frames) / F64(rate) }
-
-pub fn meters_a_second(gait: Gait, rate: FrameRate) -> F64 {
-  F64(gait.stride * rate) / F64(1000 * gait.frames)
-}
-
-// Where a hind hoof lands, measured from the fore hoof's print. A sound cow "tracks up", which is
-// to step in that print, and a lame one falls short of it.
 pub fn tracking(gait: Gait, hind: Leg, fore: Leg) -> Text {
-  centimeters = rounded_div(overstep(gait, hind, fore).abs(), 10)
-  if falls_short(gait, hind, fore) { return "{max(centimeters, 3)} cm short of the fore print" }
-  if centimeters <= 2 { "in the fore print" } else { "{centimeters} cm past the fore print" }
+  distance = overstep(gait, hind, fore).abs()
+  if falls_short(gait, hind, fore) {
+    // A hoof that's just inside the border can count as short, and is then said to be on it.
+    return "{centimeters(max(distance, print_border))} cm short of the fore print"
+  }
+
+  if distance < print_border { return "in the fore print" }
+  "{centimeters(distance)} cm past the fore print"
 }
+
+fn centimeters(millimeters: Int) -> Int { rounded_div(millimeters, 10) }
 
 // Prints lie on whole millimeters, so a slightly shorter stride can land a millimeter nearer. That
 // mustn't take her back over the border, so this tries the next centimeter of strides too.
@@ -45,7 +28,7 @@ fn falls_short(gait: Gait, hind: Leg, fore: Leg) -> Bool {
   }
 
   for stride in gait.stride..=min(gait.stride + 9, max_stride) {
-    if overstep(Gait { ..gait, stride }, hind, fore) <= -25 { return true }
+    if overstep(Gait { ..gait, stride }, hind, fore) <= -print_border { return true }
   }
 
   false
@@ -59,6 +42,9 @@ fn overstep(gait: Gait, hind: Leg, fore: Leg) -> Int {
   back = if gait.start(fore) < gait.start(hind) { 0 } else { gait.stride }
   steady_step(gait, hind).from - (steady_step(gait, fore).from - back)
 }
+
+// The rest of this file is for the claims. They write the border out as 25, so that the code's
+// can't move alone.
 
 // With the same clips, a hoof that falls short does so at every shorter stride.
 pub proof fn a_shorter_stride_still_falls_short(gait: Gait, stride: Stride, hind: Leg, fore: Leg) {

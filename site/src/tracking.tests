@@ -1,3 +1,4 @@
+import ./gait { min_stride }
 import ./presets { Preset }
 import ./samples { AnyGait, gait_of }
 import ./walk { Walk }
