@@ -1,18 +1,27 @@
 import codec
 import sha256
 import ./film { Cow, Film }
+import ./footage { Footage }
 import ./gait { Gait }
 import ./presets { Preset }
 import ./rates { ExportRate, FrameRate, export_rates, frame_rates }
+import ./reel { StrideCount }
 import ./samples { AnyFilm, AnyGait, gait_of, going_lame, schedule_of, shot_of, stances, stutters }
 import ./schedule { Schedule }
 import ./shot { Action, ChangeStrides }
+import ./walk { Walk }
 
 fn from_24(export: ExportRate) -> Rates { Rates { page: 24, export } }
 
+fn export_walk(walk: Walk, strides: StrideCount, rates: Rates) -> Export {
+  Export(Reel.of_walk(walk, strides), rates)
+}
+
+fn export_shot(footage: Footage, rates: Rates) -> Export { Export(Reel.of_shot(footage), rates) }
+
 test "both files read back as the walk, to the millimeter" (from: AnyGait, to: AnyGait) {
   walk = Walk.transition(from.gait(), to.gait())
-  exported = Export(walk, 4, Rates { page: 25, export: 25 })
+  exported = export_walk(walk, 4, Rates { page: 25, export: 25 })
   expect json.decode<Export>(exported.as_json()) == exported
 
   rows = exported.as_csv().lines().map(line => line.split(',').list().map(cell => "{cell}"))
@@ -32,14 +41,14 @@ test "both files read back as the walk, to the millimeter" (from: AnyGait, to: A
 
 test "each exported stride has its own length and name" {
   walk = Walk.transition(Preset.hind_limp.gait(), Preset.trot.gait())
-  strides = Export(walk, 7, from_24(24)).strides
+  strides = export_walk(walk, 7, from_24(24)).strides
   expect strides.map(stride => stride.frames) == [36, 36, 32, 29, 25, 22, 18]
   expect strides.map(stride => stride.length.units) == [1300, 1300, 1460, 1620, 1780, 1940, 2100]
   expect strides[1].gait == "Walk with a slight limp on the left hind"
   expect strides[6].gait == "Trot with no limp"
 }
 
-fn exported(schedule: Schedule) -> Export { Export.of_shot(Footage(schedule), from_24(24)) }
+fn exported(schedule: Schedule) -> Export { export_shot(Footage(schedule), from_24(24)) }
 
 test "Daisy's first shot is exported standing at each end, with two hooves down or more" {
   rows = exported(Schedule(Film(), :daisy)).frames
@@ -69,7 +78,7 @@ test "a shot's strides include its joins and its stands" {
 
 test "a shot of four strides has the same CSV as four strides of her loop" {
   expect exported(schedule_of([:strides(:cow(:daisy), 4)])).as_csv()
-    == Export(Walk.steady(Film().gait(:daisy)), 4, from_24(24)).as_csv()
+    == export_walk(Walk.steady(Film().gait(:daisy)), 4, from_24(24)).as_csv()
 }
 
 test "the rows of the longest stand differ only in frame and seconds" {
@@ -122,27 +131,27 @@ test "at the page's rate, the files are those that were written before there was
   )
   rates = Rates { page: rate, export: rate }
   files = [
-    Export(Walk.steady(Preset.hind_limp.gait()), 3, rates),
-    Export(Walk.transition(Preset.walk.gait(), Preset.trot.gait()), 16, rates),
-    Export.of_shot(lame_footage(), rates),
+    export_walk(Walk.steady(Preset.hind_limp.gait()), 3, rates),
+    export_walk(Walk.transition(Preset.walk.gait(), Preset.trot.gait()), 16, rates),
+    export_shot(lame_footage(), rates),
   ]
   text = files.map(it => it.as_csv() + it.as_json()).join("")
   expect codec.hex(sha256.sha256(text))[..16] == hash
 }
 
 test "one stride of Daisy has 80 rows at 60 fps" {
-  file = Export(loop_of(:daisy), 1, from_24(60))
+  file = export_walk(loop_of(:daisy), 1, from_24(60))
   rows = file.frames
   expect file.frames_per_second == 60 and rows.size == 80 and rows[79].body_x == 1.481
   expect file.as_csv()
     .lines()[2]
     .starts_with("2,0.0167,0.018,-0.092,0.200,0.000,1,0.361,0.120,0.088,0,")
-  third = Export(loop_of(:daisy), 1, from_24(24)).frames[2]
-  expect rows[5] == ExportedFrame { ..third, frame: 6, seconds: 0.0833 }
+  third = export_walk(loop_of(:daisy), 1, from_24(24)).frames[2]
+  expect rows[5] == ExportedRow { ..third, frame: 6, seconds: 0.0833 }
 }
 
 test "and 16 at 12 fps" {
-  rows = Export(loop_of(:daisy), 1, from_24(12)).frames
+  rows = export_walk(loop_of(:daisy), 1, from_24(12)).frames
   expect rows.size == 16 and rows[15].body_x == 1.406
   expect rows[1].seconds == 0.0833 and rows[1].body_x == 0.093
   expect rows[1].hooves.left_fore.x == 0.653 and rows[1].hooves.left_fore.z == 0.096
@@ -150,7 +159,7 @@ test "and 16 at 12 fps" {
 
 test "a swing that's too quick for the rows can take row 1, far from the opening print" {
   walk = Walk.steady(gait_of(32, [2, 8, 16, 24], [31, 21, 21, 21], stride: 1500))
-  first = [24, 12].map(rate => Export(walk, 1, from_24(rate)).frames[0].hooves.left_hind)
+  first = [24, 12].map(rate => export_walk(walk, 1, from_24(rate)).frames[0].hooves.left_hind)
   expect first.map(hoof => (hoof.x.units, hoof.planted)) == [(-1264, true), (-514, false)]
 }
 
@@ -159,14 +168,14 @@ fn strides_of(file: Export) -> List<Text> {
 }
 
 test "each stride begins on the first row at or after its beginning" {
-  file = Export(loop_of(:bess), 4, from_24(25))
+  file = export_walk(loop_of(:bess), 4, from_24(25))
   expect file.frames.size == 75
   expect strides_of(file)
     == ["1 19", "20 19", "39 19", "58 18"].map(it => "{it} 2.100 Trot with no limp")
 }
 
 test "a shot at 50 fps has its strides and its stand on the right rows" {
-  file = Export.of_shot(lame_footage(), from_24(50))
+  file = export_shot(lame_footage(), from_24(50))
   expect file.frames.size == 1030 and file.frames[1029].body_x == 17.350
   expect strides_of(file)[7] == "481 75 1.300 Walk with a slight limp on the left hind"
   expect strides_of(file)[13] == "931 100 0.000 Standing"
@@ -174,19 +183,19 @@ test "a shot at 50 fps has its strides and its stand on the right rows" {
 
 test "a stand between two rows is listed with no frames" {
   footage = Footage(schedule_of([:stand(1), :stand(1), :stand(1), :stand(1)]))
-  expect strides_of(Export.of_shot(footage, from_24(12)))
+  expect strides_of(export_shot(footage, from_24(12)))
     == ["1 1", "2 0", "2 1", "3 0"].map(it => "{it} 0.000 Standing")
 }
 
 test "a shot that ends in mid stride carries on as her loop does" (sample: AnyGait, rates: Rates) {
   film =
     Film().with_gait(:daisy, sample.gait()).with_shot(:daisy, shot_of([:strides(:cow(:daisy), 2)]))
-  expect Export.of_shot(Footage(Schedule(film, :daisy)), rates)
-    == Export(Walk.steady(sample.gait()), 2, rates)
+  expect export_shot(Footage(Schedule(film, :daisy)), rates)
+    == export_walk(Walk.steady(sample.gait()), 2, rates)
 }
 
 // A row's positions, as they'd be this much farther back.
-fn positions(row: ExportedFrame, back: Int) -> List<Int> {
+fn positions(row: ExportedRow, back: Int) -> List<Int> {
   [row.body_x.units - back]
     + Leg.all.flat_map(leg => [row.hooves.at(leg).x.units - back, row.hooves.at(leg).z.units])
 }
@@ -195,8 +204,8 @@ fn expect_to_join_up(gait: Gait, rates: Rates) {
   var strides = 1
   while strides * gait.frames * rates.export % rates.page != 0 { strides += 1 }
 
-  once = Export(Walk.steady(gait), strides, rates).frames.map(row => positions(row, 0))
-  twice = Export(Walk.steady(gait), 2 * strides, rates).frames
+  once = export_walk(Walk.steady(gait), strides, rates).frames.map(row => positions(row, 0))
+  twice = export_walk(Walk.steady(gait), 2 * strides, rates).frames
   expect twice[..once.size].map(row => positions(row, 0)) == once
   expect twice[once.size..].map(row => positions(row, strides * gait.stride)) == once
 }
@@ -209,11 +218,11 @@ test "a loop that's a whole number of rows joins up" (sample: AnyGait, rates: Ra
 // A hoof lands or lifts. `print` is none for a lift.
 data Event { row: Int, print: Meters? }
 
-fn print_of(row: ExportedFrame, leg: Leg) -> Meters? {
+fn print_of(row: ExportedRow, leg: Leg) -> Meters? {
   if row.hooves.at(leg).planted { row.hooves.at(leg).x } else { none }
 }
 
-fn events_of(rows: [ExportedFrame], leg: Leg) -> List<Event> {
+fn events_of(rows: [ExportedRow], leg: Leg) -> List<Event> {
   List
     .filled_by(rows.size, row => Event { row, print: print_of(rows[row], leg) })
     .filter(it => it.row > 0 and it.print != print_of(rows[it.row - 1], leg))
@@ -230,7 +239,7 @@ fn is_crowded_by(quick: [Int], frame: Int) -> Bool {
 }
 
 // The ticket's rules, row by row. `page` has the page's frames, and goes on past the file's `end`.
-fn expect_the_rules(file: Export, page: [ExportedFrame], end: Int, rates: Rates) {
+fn expect_the_rules(file: Export, page: [ExportedRow], end: Int, rates: Rates) {
   frames_a_row = F64(rates.page) / F64(rates.export)
   rows = file.frames
   expect file.strides.sum(it => it.frames) == rows.size
@@ -288,12 +297,12 @@ fn expect_the_rules(file: Export, page: [ExportedFrame], end: Int, rates: Rates)
 fn expect_the_rules_of_a_walk(walk: Walk, strides: StrideCount, rates: Rates) {
   page =
     List.filled_by(walk.route.first_frame(strides + 1), at => row_of(at, walk.pose(at), rates.page))
-  expect_the_rules(Export(walk, strides, rates), page, walk.route.first_frame(strides), rates)
+  expect_the_rules(export_walk(walk, strides, rates), page, walk.route.first_frame(strides), rates)
 }
 
 fn expect_the_rules_of_a_shot(film: Film, rates: Rates) {
   footage = Footage(Schedule(film, :daisy))
-  (file, poses) = (Export.of_shot(footage, rates), footage.poses + footage.beyond)
+  (file, poses) = (export_shot(footage, rates), footage.poses + footage.beyond)
   page = List.filled_by(poses.size, at => row_of(at, poses[at], rates.page))
   expect_the_rules(file, page, footage.poses.size, rates)
 

@@ -1,15 +1,17 @@
-// Shows the hoof positions frame by frame, and offers them as a file.
+// Shows the hoof positions row by row, and offers them as a file.
 import browser
 import icons { Icon }
 import unicode
 import extra/data_table
 import widgets/dialog
 import ./editor
+import ./export { Export }
+import ./export_row { ExportedRow }
 import ./legs { Leg }
-import ./export { Export, StrideCount }
 import ./rates { ExportRate, Rates, export_rates }
+import ./reel { Reel, StrideCount }
+import ./units { seconds }
 import ./walk { one_way_cycles }
-import ./export_row { ExportedFrame }
 
 pub view ExportDialog(on.close) {
   // A field that's tied to a number would put up a notice of its own, which outlasts the dialog.
@@ -17,18 +19,13 @@ pub view ExportDialog(on.close) {
   live strides = read_strides(@typed_strides)
   var export_rate = ExportRate(editor.frame_rate)
   live rates = Rates { page: editor.frame_rate, export: @export_rate }
-  live exported: Export? = if editor.is_showing_shot {
-    Export.of_shot(editor.footage, @rates)
+  live reel: Reel? = if editor.is_showing_shot {
+    Reel.of_shot(editor.footage)
   } else {
-    @strides.map(count => Export(editor.movement, count, @rates))
+    @strides.map(count => Reel.of_walk(editor.movement, count))
   }
 
-  // The last row can run past the end, so the time goes by the page's frames and not by the rows.
-  live page_frames: Int? = if editor.is_showing_shot {
-    editor.schedule.frames()
-  } else {
-    @strides.map(count => editor.movement.route.first_frame(count))
-  }
+  live exported = @reel.map(it => Export(it, @rates))
 
   fn download(text: Text?, extension: Str) {
     contents = text else return
@@ -53,14 +50,14 @@ pub view ExportDialog(on.close) {
           </select>
         </label>
         <span id="export-summary" role="status" class.danger={@exported is none}>
-          if @exported is some(exported) and @page_frames is some(frames) {
-            {summary(exported, F64(frames) / F64(editor.frame_rate))}
+          if @exported is some(exported) and @reel is some(reel) {
+            {summary(exported, reel, @rates)}
           } else {
             "Enter a whole number from 1 to 100."
           }
         </span>
       </div>
-      <FrameTable frames={@exported?.frames else []}/>
+      <RowTable rows={@exported?.frames else []}/>
       <small class="muted">
         "Each hoof has its distance forward (x) and its height (z), in meters. The files also have "
         "its distance to her left (y)."
@@ -92,13 +89,15 @@ fn read_strides(typed: Str) -> StrideCount? {
   StrideCount.of(try plain.to_int())
 }
 
-fn summary(exported: Export, seconds: F64) -> Text {
+// The last row can run past the end, so the time goes by the reel's frames and not by the rows.
+fn summary(exported: Export, reel: Reel, rates: Rates) -> Text {
+  duration = seconds(reel.frames, rates.page).to_fixed(2)
   distance = exported.strides.sum(stride => stride.length)
-  "{exported.frames.size} frames at {exported.frames_per_second} fps: {distance} m in {seconds.to_fixed(2)} s"
+  "{exported.frames.size} frames at {exported.frames_per_second} fps: {distance} m in {duration} s"
 }
 
 fn table_columns() -> List<data_table.Column> {
-  frame = data_table.column("frame", "Frame", sortable: false, width: 70, numeric: true)
+  number = data_table.column("frame", "Frame", sortable: false, width: 70, numeric: true)
   body = data_table.column("body_x", "Body", sortable: false, width: 80, numeric: true)
   hooves = Leg.all.map(
     leg => data_table.column(
@@ -110,11 +109,11 @@ fn table_columns() -> List<data_table.Column> {
       has_data: false,
     )
   )
-  [frame, body] + hooves
+  [number, body] + hooves
 }
 
-view FrameTable(frames: List<ExportedFrame>) {
-  live table = data_table.table(frames, row => "{row.frame}", table_columns(), is_paged: false)
+view RowTable(rows: List<ExportedRow>) {
+  live table = data_table.table(rows, row => "{row.frame}", table_columns(), is_paged: false)
 
   <data_table.Table table={@table} label="Hoof positions" class="positions" cards={false}>
     view cell(row, field) {

@@ -8,14 +8,17 @@ import ./walk { Pose }
 pub type Meters = Decimal(3)
 
 pub data HoofPosition { x: Meters, y: Meters, z: Meters, planted: Bool }
-pub data ExportedFrame { frame: Int, seconds: F64, body_x: Meters, hooves: Legs<HoofPosition> }
 
-pub ExportedFrame is fields.Fields
+// The files call a row's number its `frame`.
+pub data ExportedRow { frame: Int, seconds: F64, body_x: Meters, hooves: Legs<HoofPosition> }
 
-pub fn row_of(frame: Int, pose: Pose, rate: ExportRate) -> ExportedFrame {
-  ExportedFrame {
-    frame: frame + 1,
-    seconds: (F64(frame) / F64(rate)).round_to(4),
+pub ExportedRow is fields.Fields
+
+// `index` counts from 0.
+pub fn row_of(index: Int, pose: Pose, rate: ExportRate) -> ExportedRow {
+  ExportedRow {
+    frame: index + 1,
+    seconds: (F64(index) / F64(rate)).round_to(4),
     body_x: Meters.units(pose.body),
     hooves: each_leg(leg => position_of(leg, pose.hooves.at(leg))),
   }

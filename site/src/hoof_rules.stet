@@ -3,7 +3,7 @@
 //
 // These mustn't call `slides` or `is_planted`. The page runs those, so a slip in one would change
 // the code and its claim together.
-import ./export_row { ExportedFrame }
+import ./export_row { ExportedRow }
 import ./legs { Leg }
 import ./track { Hoof }
 import ./walk { Pose }
@@ -29,7 +29,7 @@ pub spec fn poses_never_slide(poses: [Pose]) -> Bool {
 }
 
 // A file's reader goes by its `planted` mark, and relies on y and z as well as x.
-pub spec fn rows_never_slide(rows: [ExportedFrame]) -> Bool {
+pub spec fn rows_never_slide(rows: [ExportedRow]) -> Bool {
   every i in 1..rows.size {
     every leg: Leg {
       if rows[i - 1].hooves.at(leg).planted and rows[i].hooves.at(leg).planted {
@@ -51,7 +51,7 @@ pub spec fn poses_never_go_back(poses: [Pose]) -> Bool {
   }
 }
 
-pub spec fn rows_never_go_back(rows: [ExportedFrame]) -> Bool {
+pub spec fn rows_never_go_back(rows: [ExportedRow]) -> Bool {
   every i in 1..rows.size {
     every leg: Leg { rows[i - 1].hooves.at(leg).x <= rows[i].hooves.at(leg).x }
   }
