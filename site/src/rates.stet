@@ -25,7 +25,7 @@ pub fn Rates.frame_at(self, row: Int) -> Int {
 }
 
 // How far a row is past that frame, where `export` would be a whole frame.
-pub fn Rates.past(self, row: Int) -> Int {
+pub fn Rates.part_at(self, row: Int) -> Int {
   claim result == @part_of(row)
 
   (row * @page).floor_mod(@export)
@@ -33,17 +33,18 @@ pub fn Rates.past(self, row: Int) -> Int {
 
 // Whether a row lies between two frames, and no other row is as near to the second.
 pub fn Rates.is_nearest_to_next_frame(self, row: Int) -> Bool {
-  @past(row) > 0 and 2 * (@export - @past(row)) < @page
+  @part_at(row) > 0 and 2 * (@export - @part_at(row)) < @page
 }
 
 // Where something is on a row, given its places on the frames either side.
-pub fn Rates.between(self, row: Int, from: Int, to: Int) -> Int {
+pub fn Rates.place_at(self, row: Int, from: Int, to: Int) -> Int {
   claim result == @place_of(row, from, to)
 
-  from + rounded_div((to - from) * @past(row), @export)
+  from + rounded_div((to - from) * @part_at(row), @export)
 }
 
-// The rest of this file is for the claims, in numbers that can't overflow.
+// The rest of this file is for the claims. Each `_of` says what its `_at` above works out, in numbers
+// that can't overflow.
 
 pub spec fn Rates.frame_of(self, row: Int) -> Int {
   claim result * @export <= row * @page < (result + 1) * @export

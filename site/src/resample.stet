@@ -1,4 +1,16 @@
 // Turns her poses on the page's frames into her poses on an export's rows.
+//
+// Her body lies in proportion between the frames either side of a row. A hoof can't always, since
+// it would slide if a whole swing fell between two rows, and lose a print if a stance did. So each
+// row follows one frame, which says whether the hoof is down, and there's at most one event from a
+// row to the next. An event is a landing or a lift. For each leg:
+//
+// 1. `count_events` counts the events up to each frame, so a subtraction gives those between two.
+// 2. `hurried_frames` starts each row on its own frame, the last at or before it. Going backward,
+//    it moves a row on to a later frame wherever the next row is over one event ahead.
+// 3. `frames_followed` goes forward through those. It puts each event on its nearest row, and holds
+//    back a row that's still over one event ahead of the last, as one after a stand can be.
+// 4. `hoof_on` places the hoof on each row, from the frame that the row follows.
 import ./hoof_rules {
   hoof_does_not_slide, hooves_never_go_back, hooves_never_slide, poses_never_go_back,
   poses_never_slide,
@@ -39,7 +51,7 @@ pub fn resampled(poses: [Pose], standing: [Bool], rates: Rates) -> List<Pose> {
   List.filled_by(rates.first_row(poses.size - 1), row => {
     frame = rates.frame_at(row)
     Pose {
-      body: rates.between(row, poses[frame].body, poses[frame + 1].body),
+      body: rates.place_at(row, poses[frame].body, poses[frame + 1].body),
       hooves: each_leg(leg => hooves.at(leg)[row]),
     }
   })
@@ -57,10 +69,10 @@ fn hooves_on_rows(hooves: [Hoof], standing: [Bool], rates: Rates) -> List<Hoof> 
     }
   }
 
-  frames = frames_followed(changes_of(hooves), standing, rates)
-  rows = List.filled_by(frames.size, row => hoof_on(row, frames[row], hooves, rates))
-  prove every row in 1..rows.size {
-    if hooves_never_go_back(hooves) { rows[row - 1].x <= rows[row].x }
+  followed = frames_followed(count_events(hooves), standing, rates)
+  placed = List.filled_by(followed.size, row => hoof_on(row, followed[row], hooves, rates))
+  prove every row in 1..placed.size {
+    if hooves_never_go_back(hooves) { placed[row - 1].x <= placed[row].x }
   } by {
     rows_come_in_order(rates, row - 1)
     if hooves_never_go_back(hooves) {
@@ -69,68 +81,83 @@ fn hooves_on_rows(hooves: [Hoof], standing: [Bool], rates: Rates) -> List<Hoof> 
         a_later_row_is_farther(rates, row - 1, hooves[own].x, hooves[own + 1].x)
       }
 
-      later_is_no_farther_back(hooves, frames[row - 1], frames[row])
+      later_is_no_farther_back(hooves, followed[row - 1], followed[row])
     }
   }
 
-  rows
-}
-
-// A hoof is down or up as it is on the frame that its row follows. It's just where that frame has
-// it, unless it's in the air and the row is next to that frame.
-fn hoof_on(row: Int, followed: Int, hooves: [Hoof], rates: Rates) -> Hoof {
-  (hoof, frame) = (hooves[followed], rates.frame_at(row))
-  is_next_to_it = followed == frame or (followed == frame + 1 and rates.past(row) > 0)
-  if hoof.is_planted() or not is_next_to_it { return hoof }
-
-  (from, to) = (hooves[frame], hooves[frame + 1])
-  Hoof {
-    ..hoof,
-    x: rates.between(row, from.x, to.x),
-    height: max(1, rates.between(row, from.height, to.height)),
-  }
+  placed
 }
 
 // How many times a hoof has landed or lifted by each frame.
-fn changes_of(hooves: [Hoof]) -> List<Int> {
+fn count_events(hooves: [Hoof]) -> List<Int> {
   proved require hooves.size > 0
   claim result.size == hooves.size and counts_up(result)
   claim if hooves_never_slide(hooves) {
     every later in 0..result.size {
       every earlier in 0..=later {
-        are_changes_apart(hooves[earlier], hooves[later], result[later] - result[earlier])
+        are_events_apart(hooves[earlier], hooves[later], result[later] - result[earlier])
       }
     }
   }
 
-  var changes: List<Int> = [0]
+  var events: List<Int> = [0]
   for frame in 1..hooves.size {
-    has_changed = hooves[frame].is_planted() != hooves[frame - 1].is_planted()
-    changes.push(changes[frame - 1] + if has_changed { 1 } else { 0 })
+    is_event = hooves[frame].is_planted() != hooves[frame - 1].is_planted()
+    events.push(events[frame - 1] + if is_event { 1 } else { 0 })
   }
 
-  changes
+  events
 }
 
-// The frame that each row follows. A hoof lands or lifts at most once from one row to the next,
-// since it would slide if a swing fell between them, and lose a print if a stance did.
-fn frames_followed(changes: [Int], standing: [Bool], rates: Rates) -> List<Int> {
-  proved require changes.size == standing.size > 0 and counts_up(changes)
-  claim has_a_row_for_each_moment(result.size, changes.size, rates)
-  claim every frame in result { 0 <= frame < changes.size }
-  claim every row in 1..result.size {
-    may_follow(result[row - 1], result[row], row, changes, rates)
+// Each row's own frame, except that a swing or a stance with no row takes the one before it, unless
+// that's in a stand. Taking the row after would put its end over a row late.
+fn hurried_frames(events: [Int], standing: [Bool], rates: Rates) -> List<Int> {
+  proved require events.size == standing.size > 0 and counts_up(events)
+  claim has_a_row_for_each_moment(result.size, events.size, rates)
+  claim every row, frame in result { rates.frame_of(row) <= frame < events.size - 1 }
+  claim every row in 0..result.size - 1 {
+    result[row] == rates.frame_of(row) or result[row] < result[row + 1]
   }
+
+  claim if rates.export >= rates.page {
+    every row, frame in result { frame == rates.frame_of(row) }
+  }
+
+  var frames = List.filled_by(rates.first_row(events.size - 1), row => rates.frame_at(row))
+  for row in reverse 0..frames.size - 1 {
+    invariant every at, frame in frames { rates.frame_of(at) <= frame < events.size - 1 }
+
+    proof rows_come_in_order(rates, row)
+    var frame = frames[row]
+    if standing[frame] { continue }
+    while events[frames[row + 1]] - events[frame] > 1 {
+      invariant frame == frames[row] or frames[row] < frame < frames[row + 1]
+
+      frame += 1
+    }
+
+    frames[row] = frame
+  }
+
+  frames
+}
+
+// The frame that each row follows, with at most one event from a row to the next.
+fn frames_followed(events: [Int], standing: [Bool], rates: Rates) -> List<Int> {
+  proved require events.size == standing.size > 0 and counts_up(events)
+  claim has_a_row_for_each_moment(result.size, events.size, rates)
+  claim every frame in result { 0 <= frame < events.size }
+  claim every row in 1..result.size { may_follow(result[row - 1], result[row], row, events, rates) }
 
   claim if rates.export >= rates.page {
     every row, frame in result { is_next_to(row, frame, rates) }
   }
 
-  var frames = hurried_frames(changes, standing, rates)
+  var frames = hurried_frames(events, standing, rates)
   spec hurried = frames
   for row in 1..frames.size {
     invariant every done in 1..row {
-      may_follow(frames[done - 1], frames[done], done, changes, rates)
+      may_follow(frames[done - 1], frames[done], done, events, rates)
     }
 
     invariant if row <= frames.size {
@@ -147,7 +174,7 @@ fn frames_followed(changes: [Int], standing: [Bool], rates: Rates) -> List<Int> 
 
     // It waits if the swing or the stance before it still has no row.
     spec wanted = frame
-    while changes[frame] - changes[frames[row - 1]] > 1 {
+    while events[frame] - events[frames[row - 1]] > 1 {
       invariant frames[row - 1] <= frame <= wanted and (frame == wanted or frame > frames[row - 1])
 
       frame -= 1
@@ -159,37 +186,19 @@ fn frames_followed(changes: [Int], standing: [Bool], rates: Rates) -> List<Int> 
   frames
 }
 
-// Each row's own frame, except that a swing or a stance with no row takes the one before it, unless
-// that's in a stand. Taking the row after would put its end over a row late.
-fn hurried_frames(changes: [Int], standing: [Bool], rates: Rates) -> List<Int> {
-  proved require changes.size == standing.size > 0 and counts_up(changes)
-  claim has_a_row_for_each_moment(result.size, changes.size, rates)
-  claim every row, frame in result { rates.frame_of(row) <= frame < changes.size - 1 }
-  claim every row in 0..result.size - 1 {
-    result[row] == rates.frame_of(row) or result[row] < result[row + 1]
+// A hoof is down or up as it is on the frame that its row follows. It's just where that frame has
+// it, unless it's in the air and the row is next to that frame.
+fn hoof_on(row: Int, followed: Int, hooves: [Hoof], rates: Rates) -> Hoof {
+  (hoof, frame) = (hooves[followed], rates.frame_at(row))
+  is_next_to_it = followed == frame or (followed == frame + 1 and rates.part_at(row) > 0)
+  if hoof.is_planted() or not is_next_to_it { return hoof }
+
+  (from, to) = (hooves[frame], hooves[frame + 1])
+  Hoof {
+    ..hoof,
+    x: rates.place_at(row, from.x, to.x),
+    height: max(1, rates.place_at(row, from.height, to.height)),
   }
-
-  claim if rates.export >= rates.page {
-    every row, frame in result { frame == rates.frame_of(row) }
-  }
-
-  var frames = List.filled_by(rates.first_row(changes.size - 1), row => rates.frame_at(row))
-  for row in reverse 0..frames.size - 1 {
-    invariant every at, frame in frames { rates.frame_of(at) <= frame < changes.size - 1 }
-
-    proof rows_come_in_order(rates, row)
-    var frame = frames[row]
-    if standing[frame] { continue }
-    while changes[frames[row + 1]] - changes[frame] > 1 {
-      invariant frame == frames[row] or frames[row] < frame < frames[row + 1]
-
-      frame += 1
-    }
-
-    frames[row] = frame
-  }
-
-  frames
 }
 
 // The rest of this file is for the claims.
@@ -224,16 +233,15 @@ proof fn later_is_no_farther_back(hooves: [Hoof], earlier: Int, later: Int) {
 }
 
 // It takes a lift and a landing to get from one print to another.
-spec fn are_changes_apart(before: Hoof, after: Hoof, changes: Int) -> Bool {
-  (changes > 0 or before.is_planted() == after.is_planted())
-    and (changes > 1 or hoof_does_not_slide(before, after))
+spec fn are_events_apart(before: Hoof, after: Hoof, events: Int) -> Bool {
+  (events > 0 or before.is_planted() == after.is_planted())
+    and (events > 1 or hoof_does_not_slide(before, after))
 }
 
-spec fn counts_up(changes: [Int]) -> Bool {
-  (every i in 1..changes.size { changes[i] - changes[i - 1] <= 1 })
-    and every later in 0..changes.size {
-      every earlier in 0..later { changes[earlier] <= changes[later] }
-    }
+spec fn counts_up(events: [Int]) -> Bool {
+  (every i in 1..events.size { events[i] - events[i - 1] <= 1 }) and every later in 0..events.size {
+    every earlier in 0..later { events[earlier] <= events[later] }
+  }
 }
 
 spec fn is_early(row: Int, rates: Rates) -> Bool {
@@ -241,9 +249,9 @@ spec fn is_early(row: Int, rates: Rates) -> Bool {
 }
 
 // Two rows share a frame only if both are next to it.
-spec fn may_follow(before: Int, frame: Int, row: Int, changes: [Int], rates: Rates) -> Bool {
-  0 <= before <= frame < changes.size
-    and changes[frame] - changes[before] <= 1
+spec fn may_follow(before: Int, frame: Int, row: Int, events: [Int], rates: Rates) -> Bool {
+  0 <= before <= frame < events.size
+    and events[frame] - events[before] <= 1
     and (before < frame or (is_next_to(row - 1, frame, rates) and is_next_to(row, frame, rates)))
 }
 
