@@ -2,7 +2,7 @@
 import icons { Icon }
 import ./editor
 import ./film { Role, targets_for }
-import ./playback
+import ./loop_playback
 import ./slider { Slider }
 
 pub view BlendPanel() {
@@ -21,8 +21,8 @@ pub view BlendPanel() {
     </label>
     <Slider
       label="Amount of blend"
-      reading="{playback.shown_percent}%"
-      amount={playback.shown_percent}
+      reading="{loop_playback.shown_percent}%"
+      amount={loop_playback.shown_percent}
       min="0"
       max="100"
       on.slide={editor.preview_role(Role { ..editor.role, percent: value })}
@@ -32,7 +32,7 @@ pub view BlendPanel() {
         if editor.is_in_transition {
           editor.set_transition(false)
         } else {
-          playback.play_transition()
+          loop_playback.play_transition()
         }
       }
     >

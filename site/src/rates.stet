@@ -43,8 +43,8 @@ pub fn Rates.place_at(self, row: Int, from: Int, to: Int) -> Int {
   from + rounded_div((to - from) * @part_at(row), @export)
 }
 
-// The rest of this file is for the claims. Each `_of` says what its `_at` above works out, in numbers
-// that can't overflow.
+// The rest of this file is for the claims. Each `_of` says what its `_at` above works out, in
+// numbers that can't overflow.
 
 pub spec fn Rates.frame_of(self, row: Int) -> Int {
   claim result * @export <= row * @page < (result + 1) * @export

@@ -7,7 +7,7 @@ import ./samples { shot_of }
 
 with test_tabs
 
-fn step(tab: BrowserTab, frames: Int) {
+fn step_by_keys(tab: BrowserTab, frames: Int) {
   for _ in 0..frames.abs() {
     tab.press(if frames < 0 { "," } else { "." })
   }
@@ -25,25 +25,25 @@ test "a shot plays once, pauses on its last frame, and then plays from its first
   expect tab.is_visible("Pause")
   wait(2s)
   expect status_of(tab) == "Play | Frame 240 of 240 | Standing"
-  step(tab, 1)
-  step(tab, -24)
+  step_by_keys(tab, 1)
+  step_by_keys(tab, -24)
   expect status_of(tab) == "Play | Frame 216 of 240 | Stopping"
-  step(tab, 24)
+  step_by_keys(tab, 24)
   tab.click("Play")
   expect status_of(tab) == "Pause | Frame 1 of 240 | Standing"
 }
 
 test "the card and the lanes follow her from a stand into her stride" {
   tab = open_shot()
-  step(tab, -1)
-  step(tab, 23)
+  step_by_keys(tab, -1)
+  step_by_keys(tab, 23)
   expect status_of(tab) == "Play | Frame 24 of 240 | Standing" and text_of(tab, ".span") == "4"
   expect text_of(tab, ".leg-right_hind .sum") == "24 down + 0 up = 24"
   expect tab.count(css(".print")) == 4
-  step(tab, 1)
+  step_by_keys(tab, 1)
   expect status_of(tab) == "Play | Frame 25 of 240 | Starting"
   expect text_of(tab, ".ruler span").starts_with("25 | 29") and text_of(tab, ".playhead") == "25"
-  step(tab, 32)
+  step_by_keys(tab, 32)
   expect text_of(tab, "#gait-name, #soundness") == "Walk | with no limp"
   expect text_of(tab, ".span") == "3 | 2 | 3 | 2 | 3 | 2 | 3 | 2"
 }
@@ -68,9 +68,9 @@ test "her gait can't be edited while her shot is showing, and the page leads bac
 
 test "the loop and the shot each wait where they were left" {
   tab = open_paused()
-  step(tab, 5)
+  step_by_keys(tab, 5)
   tab.click("Shot")
-  step(tab, 2)
+  step_by_keys(tab, 2)
   choose_cow(tab, "Clover")
   expect status_of(tab) == "Play | Frame 3 of 264 | Standing"
   choose_cow(tab, "Daisy")

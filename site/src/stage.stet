@@ -15,7 +15,7 @@ pub view Stage() {
   <section class="stage cow-{editor.cow.name}" aria-label="Preview">
     <SideView shows_paths={@shows_paths}/>
     <figure>
-      <TopView pose={playback.pose} prints={playback.prints}/>
+      <TopView pose={playback.pose} prints={playback.picture.prints}/>
       <figcaption>"From above. The lines are 1 m apart."</figcaption>
     </figure>
     <div class="aids row light">
@@ -40,7 +40,7 @@ view SideView(shows_paths: Bool) {
     <g transform="scale(1 -1)">
       <Scenery camera={playback.pose.body}/>
       <ellipse class="shadow" cx="100" rx="1050" ry="55"/>
-      <CowDrawing skeleton={playback.skeleton}/>
+      <CowDrawing skeleton={playback.picture.skeleton}/>
       if shows_paths {
         for leg in Leg.all { <HoofPath leg={leg}/> }
       }
