@@ -4,17 +4,11 @@ import ./editor
 import ./gait { Clip }
 import ./lanes { percent_of }
 import ./legs { Leg }
+import ./scrubber { Scrubber }
 import ./shot_playback
 
 pub view Strip() {
-  var is_scrubbing = false
   live frames = editor.schedule.frames()
-
-  fn scrub(event: PointerEvent) {
-    if @is_scrubbing {
-      shot_playback.pause_on((event.x / event.width * F64(@frames)).floor().to_int_clamped())
-    }
-  }
 
   fn press(event: KeyEvent) {
     if event.alt or event.ctrl or event.meta { return }
@@ -33,28 +27,21 @@ pub view Strip() {
     shot_playback.pause_on(wanted)
   }
 
-  <div
+  <Scrubber
     class="strip"
-    role="slider"
-    tabindex="0"
+    frames={@frames}
     aria-label="Whole shot"
     aria-valuemin="1"
     aria-valuemax={@frames}
     aria-valuenow={shot_playback.frame + 1}
     aria-valuetext="Frame {shot_playback.frame + 1}, {shot_playback.stretch.name()}"
-    on.pointerdown={
-      @is_scrubbing = event.button == 0
-      scrub(event)
-    }
-    on.pointermove={scrub(event)}
-    on.pointerup={@is_scrubbing = false}
-    on.pointercancel={@is_scrubbing = false}
+    on.scrub={shot_playback.pause_on(value)}
     on.keydown={press(event)}
   >
     <Sections frames={@frames}/>
     <Footfalls chart={shot_playback.whole_chart}/>
     <div class="cursor" style.left="{percent_of(2 * shot_playback.frame + 1, 2 * @frames)}%"></div>
-  </div>
+  </Scrubber>
 }
 
 view Sections(frames: Int) {

@@ -4,6 +4,7 @@ import ./editor
 import ./lanes { LegLane, SupportLane, percent_of }
 import ./legs { Leg }
 import ./playback { Speed }
+import ./scrubber { Scrubber }
 import ./strip { Strip }
 
 pub view Timeline() {
@@ -72,29 +73,14 @@ view Transport() {
 }
 
 view Ruler(first: Int, frames: Int) {
-  var is_scrubbing = false
-
-  fn scrub(event: PointerEvent) {
-    if @is_scrubbing {
-      playback.scrub_to((event.x / event.width * F64(frames)).floor().to_int_clamped())
-    }
-  }
-
-  <div
+  <Scrubber
     class="ruler"
-    role="slider"
-    tabindex="0"
+    frames={frames}
     aria-label="Playhead"
     aria-valuemin={first + 1}
     aria-valuemax={first + frames}
     aria-valuenow={playback.frame + 1}
-    on.pointerdown={
-      @is_scrubbing = event.button == 0
-      scrub(event)
-    }
-    on.pointermove={scrub(event)}
-    on.pointerup={@is_scrubbing = false}
-    on.pointercancel={@is_scrubbing = false}
+    on.scrub={playback.scrub_to(value)}
     on.keydown.left.prevent={playback.step(-1)}
     on.keydown.right.prevent={playback.step(1)}
   >
@@ -105,5 +91,5 @@ view Ruler(first: Int, frames: Int) {
     <div class="playhead" style.left="{percent_of(2 * (playback.frame - first) + 1, 2 * frames)}%">
       "{playback.frame + 1}"
     </div>
-  </div>
+  </Scrubber>
 }
