@@ -3,6 +3,7 @@ import browser
 import ./gait { Gait }
 import ./legs { Leg }
 import ./naming { name_of }
+import ./walk { Pose }
 
 // A browser allows sound only after a click, so this is made when the sound is first turned on.
 var audio: AudioContext? = none
@@ -14,8 +15,14 @@ pub fn toggle() {
   if @audio is none and window.supports("AudioContext") { @audio = AudioContext() }
 }
 
+pub fn strike_landings(gait: Gait, before: Pose, after: Pose) {
+  for leg in after.support() {
+    if not before.hooves.at(leg).is_planted() { strike(gait, leg) }
+  }
+}
+
 // A fore hoof rings higher than a hind one, and a sore hoof is put down softly.
-pub fn strike(gait: Gait, leg: Leg) {
+fn strike(gait: Gait, leg: Leg) {
   if not @is_on { return }
   context = @audio else return
   now = context.current_time

@@ -1,6 +1,7 @@
 // Where her loop has got to, and what it shows there. A transition plays as a loop too.
 import ./chart { Chart }
 import ./editor
+import ./hoofbeats
 import ./legs { Leg }
 import ./player { Player }
 import ./showing { Picture, Showing, print_reach }
@@ -10,6 +11,7 @@ import ./walk { transition_percent }
 
 var player = Player(editor.movement, not Window.matches_media("(prefers-reduced-motion: reduce)"))
 
+live is_playing = @player.is_playing()
 live playhead = @player.playhead
 live route = editor.movement.route
 live cycle = @playhead.cycle
@@ -18,17 +20,17 @@ live chart = Chart(editor.movement, @cycle)
 live pose = @player.pose(editor.movement)
 
 pub live showing = Showing {
-  is_playing: @player.is_playing(),
-  frame: @playhead.frame_of_cycle(@route),
+  is_playing: @is_playing,
   frames: @gait.frames,
   first_frame: 0,
   gait: @gait,
   motion: :steady,
   chart: @chart,
-  pose: @pose,
 }
 
 pub live picture = Picture {
+  frame: @playhead.frame_of_cycle(@route),
+  pose: @pose,
   skeleton: skeleton_for(@gait, @pose),
   prints: @playhead.prints(editor.movement, print_reach),
 }
@@ -49,10 +51,14 @@ pub fn path_of(leg: Leg) -> List<Hoof> {
 }
 
 pub fn toggle() {
-  if @player.is_playing() { @player.pause(editor.movement) } else { @player.play(editor.movement) }
+  if @is_playing { @player.pause(editor.movement) } else { @player.play(editor.movement) }
 }
 
-pub fn advance() { @player.move_by(editor.movement, 1) }
+pub fn advance() {
+  before = copy @pose
+  @player.move_by(editor.movement, 1)
+  hoofbeats.strike_landings(@gait, before, @pose)
+}
 
 pub fn step(count: Int) {
   @player.pause(editor.movement)

@@ -1,6 +1,5 @@
 // Passes on whichever of the loop and the shot is showing, and runs the clock that moves it on.
 import ./editor
-import ./hoofbeats
 import ./legs { Leg }
 import ./loop_playback
 import ./shot_playback
@@ -20,13 +19,13 @@ pub live picture = if @in_shot { shot_playback.picture } else { loop_playback.pi
 
 // Each is a live value of its own, so that a view is redrawn only when what it reads has changed.
 pub live is_playing = @showing.is_playing
-pub live frame = @showing.frame
 pub live frames = @showing.frames
 pub live first_frame = @showing.first_frame
 pub live shown_gait = @showing.gait
 pub live motion = @showing.motion
 pub live chart = @showing.chart
-pub live pose = @showing.pose
+pub live frame = @picture.frame
+pub live pose = @picture.pose
 
 // Where a hoof was drawn on each frame of the past cycle, measured from the body now.
 pub fn path_of(leg: Leg) -> List<Hoof> {
@@ -49,14 +48,6 @@ pub fn scrub_to(wanted: Int) {
 
 pub fn set_speed(chosen: Speed) { @speed = chosen }
 
-fn play_one_frame() {
-  shown = copy @pose
-  if @in_shot { shot_playback.advance() } else { loop_playback.advance() }
-  for leg in @pose.support() {
-    if not shown.hooves.at(leg).is_planted() { hoofbeats.strike(@shown_gait, leg) }
-  }
-}
-
 task play {
   run while @is_playing
 
@@ -70,7 +61,7 @@ task play {
     frames_due += seconds * F64(editor.frame_rate) * @speed.factor
     while frames_due >= 1.0 {
       frames_due -= 1.0
-      play_one_frame()
+      if @in_shot { shot_playback.advance() } else { loop_playback.advance() }
     }
   }
 }

@@ -2,6 +2,7 @@
 // waits as it was left.
 import ./chart { Chart }
 import ./editor
+import ./hoofbeats
 import ./legs { Leg }
 import ./shot_player { ShotPlayer }
 import ./showing { Picture, Showing, print_reach }
@@ -13,6 +14,7 @@ var stored = ShotPlayer {}
 live frames = editor.schedule.frames()
 live last = @frames - 1
 live player = @stored.within(@last)
+live is_playing = @player.is_playing
 
 pub live frame = @player.frame
 pub live index = editor.schedule.index_at(@frame)
@@ -23,17 +25,17 @@ live chart = @whole_chart.excerpt(@first_frame, @stretch.frames())
 live pose = editor.footage.poses[@frame]
 
 pub live showing = Showing {
-  is_playing: @player.is_playing,
-  frame: @frame,
+  is_playing: @is_playing,
   frames: @frames,
   first_frame: @first_frame,
   gait: @stretch.gait,
   motion: @stretch.motion,
   chart: @chart,
-  pose: @pose,
 }
 
 pub live picture = Picture {
+  frame: @frame,
+  pose: @pose,
   skeleton: skeleton_in(editor.footage, @frame),
   prints: editor.footage.prints(@frame, print_reach),
 }
@@ -49,7 +51,11 @@ pub fn path_of(leg: Leg) -> List<Hoof> {
 
 pub fn toggle() { @stored = @player.toggled(@last) }
 
-pub fn advance() { @stored = @player.advanced(@last) }
+pub fn advance() {
+  before = copy @pose
+  @stored = @player.advanced(@last)
+  hoofbeats.strike_landings(@stretch.gait, before, @pose)
+}
 
 pub fn step(count: Int) { pause_on(@frame + count) }
 
