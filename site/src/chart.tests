@@ -1,6 +1,5 @@
 import ./film { Film }
-import ./samples { AnyGait }
-import ./schedule { Schedule }
+import ./samples { AnyGait, footage_of }
 
 test "a steady gait's chart has its own clips, and again where one has wrapped round" (
   sample: AnyGait,
@@ -32,7 +31,7 @@ test "a transition's chart counts the hooves that are down" (
 }
 
 test "a shot's chart counts the hooves that are down" {
-  footage = Footage(Schedule(Film(), :clover))
+  footage = footage_of(Film(), :clover)
   (first, frames) = each((0, 24), (24, 36), (204, 36), (240, 24), (0, 264))
   chart = Chart.of_shot(footage).excerpt(first, frames)
   supports = footage.poses[first..first + frames].map(pose => pose.support())

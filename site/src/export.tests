@@ -1,13 +1,12 @@
-import codec
-import sha256
 import ./film { Cow, Film }
-import ./footage { Footage }
 import ./gait { Gait }
 import ./presets { Preset }
 import ./rates { ExportRate, FrameRate, export_rates, frame_rates }
 import ./reel { StrideCount }
-import ./samples { AnyFilm, AnyGait, gait_of, going_lame, schedule_of, shot_of, stances, stutters }
-import ./schedule { Schedule }
+import ./samples {
+  AnyFilm, AnyGait, changing, film_of, fingerprint, footage_of, gait_of, going_lame, stances,
+  stutters,
+}
 import ./shot { Action, ChangeStrides }
 import ./walk { Walk }
 
@@ -17,7 +16,13 @@ fn export_walk(walk: Walk, strides: StrideCount, rates: Rates) -> Export {
   Export(Reel.of_walk(walk, strides), rates)
 }
 
-fn export_shot(footage: Footage, rates: Rates) -> Export { Export(Reel.of_shot(footage), rates) }
+fn export_shot(film: Film, rates: Rates) -> Export { Export(Reel.of_shot(footage_of(film)), rates) }
+
+fn loop_of(cow: Cow) -> Walk { Walk.steady(Film().gait(cow)) }
+
+fn strides_of(file: Export) -> List<Text> {
+  file.strides.map(it => "{it.first_frame} {it.frames} {it.length} {it.gait}")
+}
 
 test "both files read back as the walk, to the millimeter" (from: AnyGait, to: AnyGait) {
   walk = Walk.transition(from.gait(), to.gait())
@@ -48,10 +53,8 @@ test "each exported stride has its own length and name" {
   expect strides[6].gait == "Trot with no limp"
 }
 
-fn exported(schedule: Schedule) -> Export { export_shot(Footage(schedule), from_24(24)) }
-
 test "Daisy's first shot is exported standing at each end, with two hooves down or more" {
-  rows = exported(Schedule(Film(), :daisy)).frames
+  rows = export_shot(Film(), from_24(24)).frames
   expect rows.size == 240 and rows[..24].all(row => row.body_x == 0.000)
   for row in rows[216..] {
     expect row.body_x == 7.500
@@ -62,9 +65,9 @@ test "Daisy's first shot is exported standing at each end, with two hooves down 
 }
 
 test "a shot's strides include its joins and its stands" {
-  file = exported(Schedule(Film().with_shot(:daisy, going_lame), :daisy))
+  file = export_shot(going_lame, from_24(24))
   (sound, lame) = ("Walk with no limp", "Walk with a slight limp on the left hind")
-  strides = file.strides.map(it => "{it.first_frame} {it.frames} {it.length} {it.gait}")
+  strides = strides_of(file)
   expect strides[3..8] == [
     "97 32 1.500 {sound}",
     "129 33 1.450 {sound}",
@@ -77,12 +80,12 @@ test "a shot's strides include its joins and its stands" {
 }
 
 test "a shot of four strides has the same CSV as four strides of her loop" {
-  expect exported(schedule_of([:strides(:cow(:daisy), 4)])).as_csv()
+  expect export_shot(film_of([:strides(:cow(:daisy), 4)]), from_24(24)).as_csv()
     == export_walk(Walk.steady(Film().gait(:daisy)), 4, from_24(24)).as_csv()
 }
 
 test "the rows of the longest stand differ only in frame and seconds" {
-  rows = exported(schedule_of([:stand(600)])).as_csv().lines()[1..]
+  rows = export_shot(film_of([:stand(600)]), from_24(24)).as_csv().lines()[1..]
   still =
     "0.000,-0.560,0.200,0.000,1,0.560,0.120,0.000,1,-0.560,-0.200,0.000,1,0.560,-0.120,0.000,1"
   expect rows.size == 600
@@ -97,29 +100,21 @@ fn stuttering_legs(file: Export) -> List<Leg> {
 
 test "no hoof stutters in one stride between Pace and Bound, and the strides are as they were" {
   (pace, bound) = (Action.strides(:preset(:pace), 4), Action.strides(:preset(:bound), 4))
-  file = exported(schedule_of([pace, bound], [3, 1]))
+  file = export_shot(film_of([pace, bound], [3, 1]), from_24(24))
   expect file.frames.size == 153 and file.strides.sum(it => it.length) == 21.150
   expect file.strides[5].first_frame == 90 and file.frames[89].body_x == 10.750
   expect stuttering_legs(file) == []
-  expect stuttering_legs(exported(schedule_of([bound, pace], [3, 1]))) == []
+  expect stuttering_legs(export_shot(film_of([bound, pace], [3, 1]), from_24(24))) == []
 }
 
 fn late_trot_to_gallop(change: ChangeStrides) -> Export {
-  shot = shot_of([:strides(:cow(:daisy), 4), :strides(:preset(:gallop), 4)], [3, change])
-  film = Film().with_gait(:daisy, Preset.trot.gait().shifted(2)).with_shot(:daisy, shot)
-  exported(Schedule(film, :daisy))
+  export_shot(changing(Preset.trot.gait().shifted(2), :gallop, 4, change), from_24(24))
 }
 
 test "nor from a shifted Trot to Gallop, whose change of three strides is as it was" {
   file = late_trot_to_gallop(3)
-  expect codec.hex(sha256.sha256(file.as_csv() + file.as_json()))[..16] == "418a3941e767289a"
+  expect fingerprint(file.as_csv() + file.as_json()) == "418a3941e767289a"
   expect stuttering_legs(late_trot_to_gallop(1)) == []
-}
-
-fn loop_of(cow: Cow) -> Walk { Walk.steady(Film().gait(cow)) }
-
-fn lame_footage() -> Footage {
-  Footage(Schedule(Film().with_shot(:daisy, going_lame), :daisy))
 }
 
 test "at the page's rate, the files are those that were written before there was an export rate" {
@@ -133,10 +128,10 @@ test "at the page's rate, the files are those that were written before there was
   files = [
     export_walk(Walk.steady(Preset.hind_limp.gait()), 3, rates),
     export_walk(Walk.transition(Preset.walk.gait(), Preset.trot.gait()), 16, rates),
-    export_shot(lame_footage(), rates),
+    export_shot(going_lame, rates),
   ]
   text = files.map(it => it.as_csv() + it.as_json()).join("")
-  expect codec.hex(sha256.sha256(text))[..16] == hash
+  expect fingerprint(text) == hash
 }
 
 test "one stride of Daisy has 80 rows at 60 fps" {
@@ -163,10 +158,6 @@ test "a swing that's too quick for the rows can take row 1, far from the opening
   expect first.map(hoof => (hoof.x.units, hoof.planted)) == [(-1264, true), (-514, false)]
 }
 
-fn strides_of(file: Export) -> List<Text> {
-  file.strides.map(it => "{it.first_frame} {it.frames} {it.length} {it.gait}")
-}
-
 test "each stride begins on the first row at or after its beginning" {
   file = export_walk(loop_of(:bess), 4, from_24(25))
   expect file.frames.size == 75
@@ -175,22 +166,20 @@ test "each stride begins on the first row at or after its beginning" {
 }
 
 test "a shot at 50 fps has its strides and its stand on the right rows" {
-  file = export_shot(lame_footage(), from_24(50))
+  file = export_shot(going_lame, from_24(50))
   expect file.frames.size == 1030 and file.frames[1029].body_x == 17.350
   expect strides_of(file)[7] == "481 75 1.300 Walk with a slight limp on the left hind"
   expect strides_of(file)[13] == "931 100 0.000 Standing"
 }
 
 test "a stand between two rows is listed with no frames" {
-  footage = Footage(schedule_of([:stand(1), :stand(1), :stand(1), :stand(1)]))
-  expect strides_of(export_shot(footage, from_24(12)))
+  film = film_of([:stand(1), :stand(1), :stand(1), :stand(1)])
+  expect strides_of(export_shot(film, from_24(12)))
     == ["1 1", "2 0", "2 1", "3 0"].map(it => "{it} 0.000 Standing")
 }
 
 test "a shot that ends in mid stride carries on as her loop does" (sample: AnyGait, rates: Rates) {
-  film =
-    Film().with_gait(:daisy, sample.gait()).with_shot(:daisy, shot_of([:strides(:cow(:daisy), 2)]))
-  expect export_shot(Footage(Schedule(film, :daisy)), rates)
+  expect export_shot(film_of([:strides(:cow(:daisy), 2)], gait: sample.gait()), rates)
     == export_walk(Walk.steady(sample.gait()), 2, rates)
 }
 
@@ -301,8 +290,8 @@ fn expect_the_rules_of_a_walk(walk: Walk, strides: StrideCount, rates: Rates) {
 }
 
 fn expect_the_rules_of_a_shot(film: Film, rates: Rates) {
-  footage = Footage(Schedule(film, :daisy))
-  (file, poses) = (export_shot(footage, rates), footage.poses + footage.beyond)
+  footage = footage_of(film)
+  (file, poses) = (Export(Reel.of_shot(footage), rates), footage.poses + footage.beyond)
   page = List.filled_by(poses.size, at => row_of(at, poses[at], rates.page))
   expect_the_rules(file, page, footage.poses.size, rates)
 
@@ -344,8 +333,8 @@ test "so do the quickest steps, in a loop and between the shortest stands" {
   expect_to_join_up(gait, rates)
 
   (stand, stride) = (Action.stand(1), Action.strides(:cow(:daisy), 1))
-  shot = shot_of([stand, stride, stand, stride, stand, stride, stand, stride, stand, stride])
-  expect_the_rules_of_a_shot(Film().with_gait(:daisy, gait).with_shot(:daisy, shot), rates)
+  actions = [stand, stride, stand, stride, stand, stride, stand, stride, stand, stride]
+  expect_the_rules_of_a_shot(film_of(actions, gait: gait), rates)
 }
 
 test "and any shot of the shortest cycles, with the fewest rows" (sample: AnyFilm) {

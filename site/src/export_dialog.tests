@@ -2,8 +2,7 @@ import json
 import test_tabs { BrowserTab, css }
 import ./film { Film }
 import ./pages { attribute_of, choose_cow, open_paused, open_shot, text_of }
-import ./presets { Preset }
-import ./samples { going_lame, shot_of }
+import ./samples { going_lame, longest_shot }
 
 with test_tabs
 
@@ -158,10 +157,7 @@ test "the whole shot is exported while it's showing, with each hoof where the pi
 
 test "the longest shot is shown and exported whole" {
   set_time_limit(180s)
-  longest = shot_of(List.filled(10, :strides(:cow(:daisy), 20)), List.filled(10, 8))
-  tab = open_shot(
-    Film().with_gait(:daisy, Preset.walk.gait().retimed(64)).with_shot(:daisy, longest)
-  )
+  tab = open_shot(longest_shot)
   tab.press_in("Whole shot", "end")
   expect text_of(tab, "#frame, #shot-total")
     == "Frame 17408 of 17408 | 17,408 frames, 725.33 s, 408.00 m"
@@ -217,7 +213,7 @@ test "so she does in a transition, there and back" {
 
 test "a shot is exported at 50 fps, and its list keeps the page's frames" {
   set_time_limit(120s)
-  tab = open_shot(Film().with_shot(:daisy, going_lame))
+  tab = open_shot(going_lame)
   tab.click("Export")
   tab.type("Export rate", "50 fps")
   expect text_of(tab, "#export-summary") == "1030 frames at 50 fps: 17.350 m in 20.58 s"
@@ -257,9 +253,7 @@ test "keys that are pressed on the export rate don't reach the page" {
 
 test "the longest shot is exported whole at five rows to a frame" {
   set_time_limit(300s)
-  longest = shot_of(List.filled(10, :strides(:cow(:daisy), 20)), List.filled(10, 8))
-  film = Film().with_gait(:daisy, Preset.walk.gait().retimed(64)).with_shot(:daisy, longest)
-  tab = open_shot(Film { ..film, frame_rate: 12 })
+  tab = open_shot(Film { ..longest_shot, frame_rate: 12 })
   tab.click("Export")
   tab.type("Export rate", "60 fps")
   expect text_of(tab, "#export-summary") == "87040 frames at 60 fps: 408.000 m in 1450.67 s"

@@ -1,8 +1,9 @@
-import codec
-import sha256
 import ./film { Cow, Film }
 import ./presets { Preset }
-import ./samples { AnyFilm, AnyGait, going_lame, schedule_of, shot_of, stances, stutters }
+import ./samples {
+  AnyFilm, AnyGait, changing, film_of, fingerprint, footage_of, going_lame, shifted, stances,
+  stutters,
+}
 import ./shot { Action, ChangeStrides, PartStrides, max_change_strides }
 import ./walk { Walk }
 
@@ -49,18 +50,18 @@ fn expect_the_rules(footage: Footage) {
 
 test "any shot keeps the rules" (sample: AnyFilm) {
   set_time_limit(120s)
-  expect_the_rules(Footage(Schedule(sample.film(), :daisy)))
+  expect_the_rules(footage_of(sample.film()))
 }
 
 test "so does a shot whose changes take a leg round and round the loop" {
   round: List<Preset> = [:walk, :trot, :bound, :pace, :gallop]
   presets = each(round + round, round.reversed() + round.reversed())
   actions = presets.map(preset => Action.strides(:preset(preset), 5))
-  expect_the_rules(Footage(schedule_of(actions, List.filled(10, ChangeStrides(each(1, 3, 8))))))
+  expect_the_rules(footage_of(film_of(actions, List.filled(10, ChangeStrides(each(1, 3, 8))))))
 }
 
 test "Daisy's first shot stands at each end, and always has two hooves down" {
-  poses = Footage(Schedule(Film(), :daisy)).poses
+  poses = footage_of(Film()).poses
   expect poses[..24].all(pose => pose.body == 0 and is_square(pose))
   expect poses[216..].all(pose => pose.body == 7500 and is_square(pose)) and poses.size == 240
   expect Leg.all.map(leg => poses[239].hooves.at(leg).x) == [6940, 8060, 6940, 8060]
@@ -69,12 +70,12 @@ test "Daisy's first shot stands at each end, and always has two hooves down" {
 
 test "a walk starts and stops on two hooves or more, however it's shifted" {
   cow = each(Cow.daisy, Cow.clover)
-  film = Film().with_grip_moved(cow, Film().gait(cow), :all_four, each(0..36))
-  expect Footage(Schedule(film, cow)).poses.all(pose => pose.support().size >= 2)
+  film = shifted(Film(), cow, each(0..36))
+  expect footage_of(film, cow).poses.all(pose => pose.support().size >= 2)
 }
 
 test "she stands square for a stand of a single frame" {
-  footage = Footage(schedule_of([
+  footage = footage_of(film_of([
     :stand(10), :stand(5), :strides(:preset(:trot), 1), :stand(1), :strides(:preset(:walk), 1),
   ]))
   expect is_square(footage.poses[69]) and footage.poses[69].body == 4200
@@ -82,12 +83,9 @@ test "she stands square for a stand of a single frame" {
 }
 
 test "a shot of one gait is her loop" (sample: AnyGait, count: PartStrides) {
-  film = Film()
-    .with_gait(:daisy, sample.gait())
-    .with_shot(:daisy, shot_of([:strides(:cow(:daisy), count)]))
+  film = film_of([:strides(:cow(:daisy), count)], gait: sample.gait())
   walk = Walk.steady(sample.gait())
-  expect Footage(Schedule(film, :daisy)).poses
-    == List.filled_by(count * sample.frames, frame => walk.pose(frame))
+  expect footage_of(film).poses == List.filled_by(count * sample.frames, frame => walk.pose(frame))
 }
 
 fn left_hind_prints(footage: Footage, frame: Int, reach: Int) -> List<Int> {
@@ -95,7 +93,7 @@ fn left_hind_prints(footage: Footage, frame: Int, reach: Int) -> List<Int> {
 }
 
 test "her prints begin where she first stands, and each appears as its hoof lands" {
-  footage = Footage(Schedule(Film(), :daisy))
+  footage = footage_of(Film())
   expect footage.prints(0, 3800).map(print => print.x) == [-560, 560, -560, 560]
 
   // The left hind lands at 750 mm, when it's 10 frames of 46.875 mm from being under her hip.
@@ -105,20 +103,19 @@ test "her prints begin where she first stands, and each appears as its hoof land
 }
 
 test "a shot that begins in mid stride has no print of a step before it" {
-  footage = Footage(schedule_of([:strides(:preset(:walk), 1)]))
+  footage = footage_of(film_of([:strides(:preset(:walk), 1)]))
   expect footage.prints(0, 3800).map(print => (print.leg, print.x))
     == [(:left_hind, -92), (:right_hind, -842), (:right_fore, 653)]
 }
 
 test "she goes lame on two hooves or more, however she's shifted" {
-  film = Film().with_grip_moved(:daisy, Film().gait(:daisy), :all_four, each(0..32))
-  footage = Footage(Schedule(film.with_shot(:daisy, going_lame), :daisy))
+  footage = footage_of(shifted(going_lame, :daisy, each(0..32)))
   expect footage.poses.all(pose => pose.support().size >= 2)
 }
 
 test "no hoof is left behind, or runs ahead, in any shot" (sample: AnyFilm) {
   set_time_limit(120s)
-  footage = Footage(Schedule(sample.film(), :daisy))
+  footage = footage_of(sample.film())
   longest = footage.schedule.stretches.map(it => it.gait.stride).max() else panic("it has a part")
   for pose in footage.poses {
     expect Leg.all.all(leg => (pose.hooves.at(leg).x - leg.ahead - pose.body).abs() <= longest)
@@ -127,7 +124,7 @@ test "no hoof is left behind, or runs ahead, in any shot" (sample: AnyFilm) {
 
 test "a change between presets follows its strides' clips as nearly as README.md says" {
   actions = [each(Preset.all), each(Preset.all)].map(preset => Action.strides(:preset(preset), 1))
-  footage = Footage(schedule_of(actions))
+  footage = footage_of(film_of(actions))
   for i, stretch in footage.schedule.stretches {
     first = footage.schedule.first_frame(i)
     frames = List.filled_by(stretch.frames(), at => at)
@@ -140,7 +137,7 @@ test "a change between presets follows its strides' clips as nearly as README.md
 }
 
 fn stances_in(film: Film) -> List<Text> {
-  poses = Footage(Schedule(film, :daisy)).poses
+  poses = footage_of(film).poses
   Leg.all.map(leg => stances(poses.map(pose => pose.hooves.at(leg).is_planted())))
 }
 
@@ -149,11 +146,8 @@ fn stances_in(film: Film) -> List<Text> {
 fn changes_from(from: Preset, change: ChangeStrides) -> List<Text> {
   var legs = List<Text>()
   for to in Preset.all {
-    shot = shot_of([:strides(:cow(:daisy), 2), :strides(:preset(to), 2)], [3, change])
     for shift in 0..from.frames {
-      legs.append(
-        stances_in(Film().with_gait(:daisy, from.gait().shifted(shift)).with_shot(:daisy, shot))
-      )
+      legs.append(stances_in(changing(from.gait().shifted(shift), to, 2, change)))
     }
   }
 
@@ -176,8 +170,9 @@ test "nor in a shot of several presets, however short its parts are" (
       ((preset, is_short, _)) => Action.strides(:preset(preset), if is_short { 1 } else { 2 })
     )
     + [Action.stand(2)]
-  shot = shot_of(actions, [3, 3] + parts.map(((_, _, is_quick)) => if is_quick { 1 } else { 2 }))
-  film = Film().with_gait(:daisy, first.gait().shifted(shift)).with_shot(:daisy, shot)
+  changes: List<ChangeStrides> =
+    [3, 3] + parts.map(((_, _, is_quick)) => if is_quick { 1 } else { 2 })
+  film = film_of(actions, changes, gait: first.gait().shifted(shift))
   expect stances_in(film).filter(it => stutters(it)) == []
 }
 
@@ -192,5 +187,5 @@ test "a change of three strides or more between presets has the steps that it al
     (ChangeStrides(8), "bb249e03d8415fe6"),
   )
   text = Preset.all.flat_map(from => changes_from(from, change)).join("")
-  expect codec.hex(sha256.sha256(text))[..16] == hash
+  expect fingerprint(text) == hash
 }

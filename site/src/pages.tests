@@ -15,6 +15,9 @@ pub fn open_paused() -> BrowserTab {
 
 pub fn text_of(tab: BrowserTab, selector: Str) -> Text { tab.texts(css(selector)).join(" | ") }
 
+// The Play button's label, the frame and the card's title, as in "Play | Frame 1 of 32 | Walk".
+pub fn status_of(tab: BrowserTab) -> Text { text_of(tab, ".play, #frame, #gait-name") }
+
 pub fn attribute_of(tab: BrowserTab, selector: Str, name: Str) -> Text {
   tab.attribute(css(selector), name) else panic("it has no such attribute")
 }

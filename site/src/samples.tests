@@ -1,10 +1,14 @@
-// Ways for tests to make gaits and shots.
+// Ways for tests to make gaits and shots, and to describe what comes of them.
+import codec
+import sha256
 import ./blend { Percent }
-import ./film { Film, Role }
+import ./film { Cow, Film, Role }
+import ./footage { Footage }
 import ./gait { Clip, Frames, Gait, Stride }
 import ./legs { Legs, each_leg }
+import ./presets { Preset }
 import ./schedule { Schedule }
-import ./shot { Action, ChangeStrides, Part, Shot }
+import ./shot { Action, ChangeStrides, Part, PartStrides, Shot }
 
 // The lists give the left hind, left fore, right hind and right fore.
 pub fn gait_of(frames: Frames, starts: [Int], planted: [Int], stride: Stride = 1600) -> Gait {
@@ -34,13 +38,41 @@ pub fn shot_of(actions: [Action], changes: [ChangeStrides] = []) -> Shot {
   }
 }
 
-// The ticket's shot: she walks, goes lame and stops.
-pub const going_lame = shot_of([:strides(:cow(:daisy), 4), :strides(:cow(:clover), 5), :stand(48)])
-
-// Daisy's schedule, with the cows as they first are. `changes` has a number for each part.
-pub fn schedule_of(actions: [Action], changes: [ChangeStrides] = []) -> Schedule {
-  Schedule(Film().with_shot(:daisy, shot_of(actions, changes)), :daisy)
+// The cows as they first are, except for Daisy's shot, and her gait if that's given. `changes` has
+// a number for each part.
+pub fn film_of(
+  actions: [Action],
+  changes: [ChangeStrides] = [],
+  gait: Gait = Film().gait(:daisy),
+) -> Film {
+  Film().with_gait(:daisy, gait).with_shot(:daisy, shot_of(actions, changes))
 }
+
+// Daisy walks, takes on Clover's limp and stops.
+pub const going_lame = film_of([:strides(:cow(:daisy), 4), :strides(:cow(:clover), 5), :stand(48)])
+
+// It has the most parts, strides, changes and frames that there can be.
+pub const longest_shot = film_of(
+  List.filled(10, :strides(:cow(:daisy), 20)),
+  List.filled(10, 8),
+  gait: Preset.walk.gait().retimed(64),
+)
+
+// Daisy takes some strides of a gait, and changes into as many of a preset.
+pub fn changing(from: Gait, to: Preset, strides: PartStrides, change: ChangeStrides) -> Film {
+  film_of(
+    [:strides(:cow(:daisy), strides), :strides(:preset(to), strides)],
+    [3, change],
+    gait: from,
+  )
+}
+
+// The film after a cow's bottom lane is dragged.
+pub fn shifted(film: Film, cow: Cow, frames: Int) -> Film {
+  film.with_grip_moved(cow, film.gait(cow), :all_four, frames)
+}
+
+pub fn footage_of(film: Film, cow: Cow = :daisy) -> Footage { Footage(Schedule(film, cow)) }
 
 // Any three gaits, one of them blended, and any shot of them for Daisy.
 pub data AnyFilm {
@@ -70,3 +102,6 @@ pub fn stances(is_down: [Bool]) -> Text {
 
 // Whether it's ever down or up for one frame alone, other than at either end.
 pub fn stutters(drawn: Str) -> Bool { drawn.contains(".#.") or drawn.contains("#.#") }
+
+// A short hash, which pins an answer that's too long to write out.
+pub fn fingerprint(text: Str) -> Text { codec.hex(sha256.sha256(text))[..16] }

@@ -1,6 +1,6 @@
 import ./film { Role }
 import ./presets { Preset }
-import ./samples { AnyFilm, AnyGait, going_lame, schedule_of, shot_of }
+import ./samples { AnyFilm, AnyGait, film_of, going_lame, shifted }
 import ./shot { Action }
 
 // Each part's first frame, counting from 1, and the body's distance there.
@@ -14,10 +14,6 @@ fn cues_of(schedule: Schedule) -> List<(Int, Int)> {
 
 fn names_of(schedule: Schedule) -> List<Text> { schedule.stretches.map(it => it.name()) }
 
-fn shifted(film: Film, cow: Cow, frames: Int) -> Film {
-  film.with_grip_moved(cow, film.gait(cow), :all_four, frames)
-}
-
 test "the first shots stand, start, walk, stop and stand" {
   daisy = Schedule(Film(), :daisy)
   expect (daisy.frames(), daisy.distance()) == (240, 7500)
@@ -29,7 +25,7 @@ test "the first shots stand, start, walk, stop and stand" {
 }
 
 test "she goes lame over a change of three strides" {
-  schedule = Schedule(Film().with_shot(:daisy, going_lame), :daisy)
+  schedule = Schedule(going_lame, :daisy)
   expect schedule.stretches[4..7].map(it => (it.frames(), it.length()))
     == [(33, 1450), (34, 1400), (35, 1350)]
   lame = "Walk with a slight limp on the left hind"
@@ -38,9 +34,8 @@ test "she goes lame over a change of three strides" {
 }
 
 test "a shot follows an edit to another cow's stride, and isn't changed by shifts" {
-  film = Film().with_shot(:daisy, going_lame)
-  moved = shifted(shifted(film, :clover, 5), :daisy, 11)
-  expect names_of(Schedule(moved, :daisy)) == names_of(Schedule(film, :daisy))
+  moved = shifted(shifted(going_lame, :clover, 5), :daisy, 11)
+  expect names_of(Schedule(moved, :daisy)) == names_of(Schedule(going_lame, :daisy))
   expect cues_of(Schedule(moved, :daisy)) == [(1, 0), (231, 10200), (447, 17350)]
   shorter = moved.with_gait(:clover, Gait { ..moved.gait(:clover), stride: 1200 })
   expect cues_of(Schedule(shorter, :daisy)) == [(1, 0), (231, 10050), (447, 16650)]
@@ -48,7 +43,7 @@ test "a shot follows an edit to another cow's stride, and isn't changed by shift
 
 test "a change's percents are rounded with halves up" {
   (walk, gallop) = (Action.strides(:preset(:walk), 1), Action.strides(:preset(:gallop), 1))
-  schedule = schedule_of([walk, gallop, walk], [3, 7, 1])
+  schedule = Schedule(film_of([walk, gallop, walk], [3, 7, 1]), :daisy)
   expect schedule.stretches[1..8].map(it => it.gait)
     == [13, 25, 38, 50, 63, 75, 88].map(it => blend(Preset.walk.gait(), Preset.gallop.gait(), it))
   expect schedule.stretches[1..8].map(it => it.frames()) == [30, 28, 25, 23, 21, 19, 16]
@@ -57,9 +52,12 @@ test "a change's percents are rounded with halves up" {
 }
 
 test "two stands have nothing between them, and a stand of one frame has both its joins" {
-  schedule = schedule_of([
-    :stand(10), :stand(5), :strides(:preset(:trot), 1), :stand(1), :strides(:preset(:walk), 1),
-  ])
+  schedule = Schedule(
+    film_of([
+      :stand(10), :stand(5), :strides(:preset(:trot), 1), :stand(1), :strides(:preset(:walk), 1),
+    ]),
+    :daisy,
+  )
   expect cues_of(schedule) == [(1, 0), (11, 0), (34, 1050), (70, 4200), (103, 4950)]
   expect (schedule.frames(), schedule.distance()) == (134, 6450)
 }
@@ -73,12 +71,12 @@ test "a cow's gait comes with her blend, and half of an odd stride is rounded do
 }
 
 test "each gait lines up with the one before as that was played, until she stands" {
-  film = shifted(shifted(Film(), :daisy, 16), :bess, 3)
   actions: List<Action> = [
     :strides(:cow(:daisy), 1), :strides(:cow(:clover), 1), :strides(:cow(:bess), 1), :stand(1),
     :strides(:cow(:bess), 1),
   ]
-  schedule = Schedule(film.with_shot(:daisy, shot_of(actions)), :daisy)
+  film = shifted(shifted(film_of(actions), :daisy, 16), :bess, 3)
+  schedule = Schedule(film, :daisy)
   expect [0, 1, 2, 4].map(part => schedule.stretches[schedule.beginning_of(part)].gait) == [
     film.gait(:daisy),
     Preset.hind_limp.gait().shifted(18),

@@ -1,7 +1,6 @@
 import test_tabs { BoundingBox, BrowserTab, css }
-import ./film { Film }
 import ./pages { choose_cow, clips_of, open_shot, text_of }
-import ./samples { gait_of, going_lame, shot_of }
+import ./samples { film_of, gait_of, going_lame }
 
 with test_tabs
 
@@ -81,7 +80,7 @@ test "parts are added, and each change has its own length" {
 }
 
 test "a number that's out of range is refused, with its range, and nothing is saved" {
-  tab = open_shot(Film().with_shot(:daisy, going_lame))
+  tab = open_shot(going_lame)
   (field, refused, longest, range) = each(
     ("Part 3's frames", "601", "600", "A stand is 1 to 600 frames."),
     ("Part 1's strides", "21", "20", "A part is 1 to 20 strides."),
@@ -119,7 +118,7 @@ test "a part is moved by the keys, as one step" {
 }
 
 test "an edit keeps the frame's number, or goes to the last frame and stays there" {
-  tab = open_shot(Film().with_shot(:daisy, shot_of([:stand(20)])))
+  tab = open_shot(film_of([:stand(20)]))
   for _ in 0..9 { tab.click("Next frame") }
   enter(tab, "Part 1's frames", "15")
   expect text_of(tab, "#frame") == "Frame 10 of 15"
@@ -200,8 +199,8 @@ fn places_of_controls(tab: BrowserTab) -> List<List<BoundingBox>> {
 test "no control moves as any number in the list is taken or refused" {
   set_time_limit(180s)
   lame_gallop = gait_of(14, [0, 5, 2, 8], [1, 6, 6, 3], stride: 3600)
-  shot = shot_of([:stand(9), :strides(:preset(:walk), 20), :strides(:cow(:daisy), 20)])
-  tab = open_shot(Film().with_gait(:daisy, lame_gallop).with_shot(:daisy, shot))
+  actions: List<Action> = [:stand(9), :strides(:preset(:walk), 20), :strides(:cow(:daisy), 20)]
+  tab = open_shot(film_of(actions, gait: lame_gallop))
 
   // The card and the frame's number change too, as the shot grows and shrinks under the playhead.
   tab.press_in("Whole shot", "end")

@@ -1,9 +1,8 @@
 import test_tabs { BrowserTab, css, wait }
-import ./film { Film }
 import ./gait { Gait }
-import ./pages { choose_cow, clips_of, go_to_frame, open_paused, open_shot, text_of }
+import ./pages { choose_cow, clips_of, go_to_frame, open_paused, open_shot, status_of, text_of }
 import ./presets { Preset }
-import ./samples { shot_of }
+import ./samples { film_of }
 
 with test_tabs
 
@@ -12,8 +11,6 @@ fn step_by_keys(tab: BrowserTab, frames: Int) {
     tab.press(if frames < 0 { "," } else { "." })
   }
 }
-
-fn status_of(tab: BrowserTab) -> Text { text_of(tab, ".play, #frame, #gait-name") }
 
 test "a shot plays once, pauses on its last frame, and then plays from its first" {
   set_time_limit(120s)
@@ -49,7 +46,7 @@ test "the card and the lanes follow her from a stand into her stride" {
 }
 
 test "a shot of a single frame stays on it" {
-  tab = open_shot(Film().with_shot(:daisy, shot_of([:stand(1)])))
+  tab = open_shot(film_of([:stand(1)]))
   tab.click("Hoof paths")
   tab.click("Play")
   wait(200ms)
@@ -57,8 +54,8 @@ test "a shot of a single frame stays on it" {
 }
 
 test "her gait can't be edited while her shot is showing, and the page leads back" {
-  too_long = Film().with_gait(:daisy, Gait { ..Preset.walk.gait(), stride: 3000 })
-  tab = open_shot(too_long.with_shot(:daisy, shot_of([:strides(:cow(:daisy), 2)])))
+  too_long = Gait { ..Preset.walk.gait(), stride: 3000 }
+  tab = open_shot(film_of([:strides(:cow(:daisy), 2)], gait: too_long))
   controls = css(".presets, input[type=range], .lane[tabindex], [aria-label=Blend], .reach button")
   expect tab.count(controls) == 0 and text_of(tab, ".reach") == "Her legs can't reach this far."
   expect tab.is_visible("To edit her clips, stride or blend, choose Loop.")

@@ -1,7 +1,7 @@
 import ./film { Cow, Film }
 import ./presets { Preset }
 import ./reach { longest_stride }
-import ./samples { AnyFilm, AnyGait, schedule_of, shot_of }
+import ./samples { AnyFilm, AnyGait, changing, film_of, footage_of, shot_of }
 import ./shot { Action, ChangeStrides }
 import ./walk { Walk }
 
@@ -55,20 +55,20 @@ test "a lame cow arches her back, and lifts her head over a sore fore leg" {
 }
 
 test "a lame cow keeps her arched back as she stands, and a sound one has none" {
-  clover = Footage(Schedule(Film(), :clover))
+  clover = footage_of(Film(), :clover)
   walking = skeleton_at(Preset.hind_limp.gait(), 0).arch
   for frame in 0..264 {
     expect skeleton_in(clover, frame).arch.is_near(walking, 0.001)
   }
 
-  expect walking > 50.0 and skeleton_in(Footage(Schedule(Film(), :daisy)), 0).arch == 0.0
+  expect walking > 50.0 and skeleton_in(footage_of(Film()), 0).arch == 0.0
 
   only_standing = Film().with_shot(:clover, shot_of([:stand(5)]))
-  expect skeleton_in(Footage(Schedule(only_standing, :clover)), 0).arch == walking
+  expect skeleton_in(footage_of(only_standing, :clover), 0).arch == walking
 }
 
 test "a cow that has gone lame stands lame, and straightens as she walks off sound" {
-  footage = Footage(schedule_of([
+  footage = footage_of(film_of([
     :stand(1), :strides(:cow(:daisy), 1), :strides(:cow(:clover), 1), :stand(1),
     :strides(:cow(:daisy), 1),
   ]))
@@ -79,7 +79,7 @@ test "a cow that has gone lame stands lame, and straightens as she walks off sou
 }
 
 test "she stands still and level, with her heels down" {
-  footage = Footage(Schedule(Film(), each(Cow.all)))
+  footage = footage_of(Film(), each(Cow.all))
   standing = skeleton_in(footage, 0)
   expect standing.hips == 0.0 and Leg.all.all(leg => standing.limbs.at(leg).tilt == 0.0)
   for frame in 0..24 {
@@ -91,7 +91,7 @@ test "she stands still and level, with her heels down" {
 test "no preset stretches a bone as she starts or stops, however it's shifted" {
   gait = each(Preset.all).gait()
   for shift in 0..gait.frames {
-    footage = Footage(Schedule(Film().with_gait(:daisy, gait.shifted(shift)), :daisy))
+    footage = footage_of(Film().with_gait(:daisy, gait.shifted(shift)))
     for frame in 0..footage.poses.size {
       expect not Leg.all.any(leg => has_stretched(skeleton_in(footage, frame), leg))
     }
@@ -100,7 +100,7 @@ test "no preset stretches a bone as she starts or stops, however it's shifted" {
 
 test "nor does a change between two presets, even in one stride" {
   actions = [each(Preset.all), each(Preset.all)].map(preset => Action.strides(:preset(preset), 2))
-  footage = Footage(schedule_of(actions, [3, each(1, 3)]))
+  footage = footage_of(film_of(actions, [3, each(1, 3)]))
   for frame in 0..footage.poses.size {
     expect not Leg.all.any(leg => has_stretched(skeleton_in(footage, frame), leg))
   }
@@ -110,10 +110,8 @@ test "nor does a short one whose steps are lengthened, however it's shifted" {
   set_time_limit(120s)
   (from, change) = (each(Preset.all), ChangeStrides(each(1, 2)))
   for to in Preset.all {
-    shot = shot_of([:strides(:cow(:daisy), 1), :strides(:preset(to), 1)], [3, change])
     for shift in 0..from.frames {
-      film = Film().with_gait(:daisy, from.gait().shifted(shift)).with_shot(:daisy, shot)
-      footage = Footage(Schedule(film, :daisy))
+      footage = footage_of(changing(from.gait().shifted(shift), to, 1, change))
       for frame in 0..footage.poses.size {
         skeleton = skeleton_in(footage, frame)
         expect not Leg.all.any(leg => has_stretched(skeleton, leg))
@@ -128,7 +126,7 @@ fn drawn_x(schedule: Schedule, pose: Pose, leg: Leg) -> Int {
 
 test "her far legs are drawn apart in every stand, and never slide or go back" (sample: AnyFilm) {
   set_time_limit(120s)
-  footage = Footage(Schedule(sample.film(), :daisy))
+  footage = footage_of(sample.film())
   (schedule, standing) = (footage.schedule, footage.standing())
   var before = Leg.all.map(leg => drawn_x(schedule, footage.poses[0], leg))
   for frame, pose in footage.poses {
@@ -148,7 +146,7 @@ test "her far legs are drawn apart in every stand, and never slide or go back" (
 }
 
 test "between her stands, she's drawn just as in her loop" {
-  footage = Footage(Schedule(Film(), :daisy))
+  footage = footage_of(Film())
   for frame in 88..152 {
     expect skeleton_in(footage, frame) == skeleton_at(Preset.walk.gait(), frame - 56)
   }

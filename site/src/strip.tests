@@ -1,14 +1,11 @@
 import test_tabs { BrowserTab, css }
-import ./film { Film }
-import ./pages { attribute_of, open_shot, text_of }
-import ./samples { going_lame, shot_of }
+import ./pages { attribute_of, open_shot, status_of, text_of }
+import ./samples { film_of, going_lame }
 
 with test_tabs
 
-fn status_of(tab: BrowserTab) -> Text { text_of(tab, "#frame, #gait-name") }
-
 test "the strip shows the parts, the joins and the playhead to scale" {
-  tab = open_shot(Film().with_shot(:daisy, going_lame))
+  tab = open_shot(going_lame)
   expect text_of(tab, ".sections span") == "Daisy × 4 | Change | Clover × 5 | Stop | Stand"
   strip = tab.bounding_box("Whole shot")
   expect tab.bounding_boxes(css(".sections span"))
@@ -22,7 +19,7 @@ test "the strip shows the parts, the joins and the playhead to scale" {
 }
 
 test "it shows when each hoof is down" {
-  tab = open_shot(Film().with_shot(:daisy, shot_of([:strides(:preset(:trot), 1), :stand(5)])))
+  tab = open_shot(film_of([:strides(:preset(:trot), 1), :stand(5)]))
   expect attribute_of(tab, ".strip .leg-left_hind", "d") == "M 0 0.5 h 8 M 18 0.5 h 8 M 36 0.5 h 5"
   expect attribute_of(tab, ".strip .leg-left_fore", "d") == "M 9 1.5 h 8 M 27 1.5 h 14"
 }
@@ -41,7 +38,7 @@ test "it's scrubbed by the keys" {
     ("home", "Frame 1 of 240 | Standing"),
   ] {
     tab.press_in("Whole shot", key)
-    expect status_of(tab) == status
+    expect status_of(tab) == "Play | {status}"
   }
 }
 
@@ -52,19 +49,19 @@ test "it's scrubbed by the mouse, which pauses her, and the ruler stays within h
   tab.point_at("Whole shot", 20.0, 10.0)
   tab.pointer_down()
   tab.point_at("Whole shot", width + 50.0, 10.0)
-  expect status_of(tab) == "Frame 240 of 240 | Standing"
+  expect status_of(tab) == "Play | Frame 240 of 240 | Standing"
   tab.point_at("Whole shot", width * 99.5 / 240.0, 10.0)
   tab.pointer_up()
   tab.point_at("Whole shot", 10.0, 10.0)
-  expect status_of(tab) == "Frame 100 of 240 | Walk" and tab.is_visible("Play")
+  expect status_of(tab) == "Play | Frame 100 of 240 | Walk"
   tab.point_at("Playhead", 1.0, 10.0)
   tab.pointer_down()
   tab.point_at("Playhead", -40.0, 10.0)
-  expect status_of(tab) == "Frame 89 of 240 | Walk"
+  expect status_of(tab) == "Play | Frame 89 of 240 | Walk"
 }
 
 test "on a phone, the shot fits, and a finger scrubs it and moves a part" {
-  tab = open_shot(Film().with_shot(:daisy, going_lame))
+  tab = open_shot(going_lame)
   tab.resize(360, 1500)
   expect not tab.overflows_horizontally(css("html"))
   width = tab.bounding_box("Whole shot").width

@@ -1,31 +1,21 @@
-import ./samples { AnyGait, gait_of }
+import ./samples { AnyGait, gait_of, stances }
 import ./stretch { Motion }
 
-// The left hind's frames in a stride, with # for down.
-fn drawn(before: Gait, motion: Motion, gait: Gait, after: Gait) -> Text {
+// The left hind's frames in a stride that lies between two others.
+fn stride_between(before: Gait, motion: Motion, gait: Gait, after: Gait) -> Text {
   now = Stretch { part: 0, motion, gait }
-  List
-    .filled_by(gait.frames, at => {
-      down = is_down(
-        Stretch { ..now, gait: before },
-        now,
-        Stretch { ..now, gait: after },
-        :left_hind,
-        at,
-      )
-      if down { "#" } else { "." }
-    })
-    .join("")
+  (last, next) = (Stretch { ..now, gait: before }, Stretch { ..now, gait: after })
+  stances(List.filled_by(gait.frames, at => is_down(last, now, next, :left_hind, at)))
 }
 
 fn clip(start: Int, planted: Int) -> Gait { gait_of(10, [start; 4], [planted; 4]) }
 
 // A stride of one gait, and then one of another.
 fn seam(first: Gait, second: Gait) -> Text {
-  "{drawn(first, :steady, first, second)}|{drawn(first, :changing, second, second)}"
+  "{stride_between(first, :steady, first, second)}|{stride_between(first, :changing, second, second)}"
 }
 
-fn alone(motion: Motion, gait: Gait) -> Text { drawn(gait, motion, gait, gait) }
+fn alone(motion: Motion, gait: Gait) -> Text { stride_between(gait, motion, gait, gait) }
 
 test "each stride keeps its own clip where the two meet cleanly" {
   expect seam(clip(6, 6), clip(7, 6)) == "##....####|###....###"
