@@ -227,114 +227,172 @@ fn is_crowded_by(quick: [Int], frame: Int) -> Bool {
   [1, 2].any(n => quick.count(it => (it - frame).abs() <= 5 * n) >= n)
 }
 
-// The ticket's rules, row by row. `page` has the page's frames, and goes on past the file's `end`.
-fn expect_the_rules(file: Export, page: [ExportedRow], end: Int, rates: Rates) {
-  frames_a_row = F64(rates.page) / F64(rates.export)
-  rows = file.frames
-  expect file.strides.sum(it => it.frames) == rows.size
-  expect (rows.size - 1) * rates.page < end * rates.export <= rows.size * rates.page
-  for leg in Leg.all {
-    // She takes the same steps. One that's too quick for a row may be under way on the first.
-    (taken, all) = (events_of(rows, leg), events_of(page, leg))
-    is_ahead = print_of(rows[0], leg) != print_of(page[0], leg)
-    wanted = all[if is_ahead { 1 } else { 0 }..]
-    expect taken.map(it => it.print) == wanted[..taken.size].map(it => it.print)
-    if is_ahead { expect print_of(rows[0], leg) == all[0].print }
-    if wanted.get(taken.size) is some(next) { expect F64(next.row) > F64(end) - 2.0 * frames_a_row }
+// A file beside what the page shows. `page` has a row for each of the page's frames, and goes on
+// past the frame `end`, where the file stops.
+data Comparison { file: Export, page: List<ExportedRow>, end: Int, rates: Rates }
 
-    quick = List
-      .filled_by(max(0, all.size - 1), i => (all[i].row, all[i + 1].row))
-      .filter(it => F64(it.1 - it.0) < frames_a_row)
-      .map(it => it.0)
-    for i, event in taken {
-      rows_late = F64(event.row) - F64(wanted[i].row) / frames_a_row
-      is_crowded = is_crowded_by(quick, wanted[i].row)
+fn Comparison.frames_a_row(self) -> F64 { F64(@rates.page) / F64(@rates.export) }
 
-      // A stand can hold back a lift, and so the landing if that's on the very next row.
-      first_moving = if taken.get(i - 1)?.row == event.row - 1 { event.row - 1 } else { event.row }
-      stood = file.strides.any(
-        it => it.gait == "Standing" and it.first_frame + it.frames == first_moving + 1
-      )
-      expect if is_crowded {
-        rows_late.abs() < 2.0
-      } else if rates.export < rates.page or stood {
-        -0.5 < rows_late < 1.0
-      } else {
-        rows_late.abs() < 0.5001
-      }
-    }
+// The frame at or before a row, and the share of a frame that the row is past it.
+fn Comparison.moment_of(self, row: Int) -> (Int, F64) {
+  frame = row * @rates.page / @rates.export
+  (frame, F64(row) * @frames_a_row() - F64(frame))
+}
 
-    for i, row in rows {
-      frame = i * rates.page / rates.export
-      share = F64(i) * frames_a_row - F64(frame)
-      expect row.frame == i + 1 and row.seconds.is_near(F64(i) / F64(rates.export), 0.00005)
-      expect is_in_proportion(row.body_x, page[frame].body_x, page[frame + 1].body_x, share)
+// A step that's too quick for a row may be under way on the first.
+fn Comparison.starts_ahead(self, leg: Leg) -> Bool {
+  print_of(@file.frames[0], leg) != print_of(@page[0], leg)
+}
 
-      (hoof, from, to) =
-        (row.hooves.at(leg), page[frame].hooves.at(leg), page[frame + 1].hooves.at(leg))
-      expect hoof.planted == (hoof.z == 0.000)
-      if is_crowded_by(quick, frame) { continue }
-      if from.planted == to.planted { expect hoof.planted == from.planted }
-      if not hoof.planted {
-        expect is_in_proportion(hoof.x, from.x, to.x, share)
-        expect is_in_proportion(hoof.z, from.z, to.z, share)
-      }
+// The page's landings and lifts that are still to come after the file's first row.
+fn Comparison.events_to_come(self, leg: Leg) -> List<Event> {
+  events_of(@page, leg)[if @starts_ahead(leg) { 1 } else { 0 }..]
+}
+
+// The frames on which a swing or a stance begins that's quicker than a row.
+fn Comparison.quick_steps(self, leg: Leg) -> List<Int> {
+  all = events_of(@page, leg)
+  List
+    .filled_by(max(0, all.size - 1), i => (all[i].row, all[i + 1].row))
+    .filter(it => F64(it.1 - it.0) < @frames_a_row())
+    .map(it => it.0)
+}
+
+fn Comparison.expect_a_row_for_each_moment(self) {
+  rows = @file.frames
+  expect @file.strides.sum(it => it.frames) == rows.size
+  expect (rows.size - 1) * @rates.page < @end * @rates.export <= rows.size * @rates.page
+  for i, row in rows {
+    expect row.frame == i + 1 and row.seconds.is_near(F64(i) / F64(@rates.export), 0.00005)
+  }
+}
+
+fn Comparison.expect_her_body_in_proportion(self) {
+  for i, row in @file.frames {
+    (frame, share) = @moment_of(i)
+    expect is_in_proportion(row.body_x, @page[frame].body_x, @page[frame + 1].body_x, share)
+  }
+}
+
+fn Comparison.expect_the_same_prints(self, leg: Leg) {
+  (taken, wanted) = (events_of(@file.frames, leg), @events_to_come(leg))
+  expect taken.map(it => it.print) == wanted[..taken.size].map(it => it.print)
+  if @starts_ahead(leg) {
+    expect print_of(@file.frames[0], leg) == events_of(@page, leg)[0].print
+  }
+
+  if wanted.get(taken.size) is some(next) {
+    expect F64(next.row) > F64(@end) - 2.0 * @frames_a_row()
+  }
+}
+
+fn Comparison.expect_each_event_on_time(self, leg: Leg) {
+  (taken, wanted, quick) = (events_of(@file.frames, leg), @events_to_come(leg), @quick_steps(leg))
+  for i, event in taken {
+    rows_late = F64(event.row) - F64(wanted[i].row) / @frames_a_row()
+
+    // A stand can hold back a lift, and so the landing if that's on the very next row.
+    first_moving = if taken.get(i - 1)?.row == event.row - 1 { event.row - 1 } else { event.row }
+    stood = @file.strides.any(
+      it => it.gait == "Standing" and it.first_frame + it.frames == first_moving + 1
+    )
+    expect if is_crowded_by(quick, wanted[i].row) {
+      rows_late.abs() < 2.0
+    } else if @rates.export < @rates.page or stood {
+      -0.5 < rows_late < 1.0
+    } else {
+      rows_late.abs() < 0.5001
     }
   }
 }
 
-fn expect_the_rules_of_a_walk(walk: Walk, strides: StrideCount, rates: Rates) {
-  page =
-    List.filled_by(walk.route.first_frame(strides + 1), at => row_of(at, walk.pose(at), rates.page))
-  expect_the_rules(export_walk(walk, strides, rates), page, walk.route.first_frame(strides), rates)
+fn Comparison.expect_the_hoof_in_proportion(self, leg: Leg) {
+  quick = @quick_steps(leg)
+  for i, row in @file.frames {
+    (frame, share) = @moment_of(i)
+    (hoof, from, to) =
+      (row.hooves.at(leg), @page[frame].hooves.at(leg), @page[frame + 1].hooves.at(leg))
+    expect hoof.planted == (hoof.z == 0.000)
+    if is_crowded_by(quick, frame) { continue }
+    if from.planted == to.planted { expect hoof.planted == from.planted }
+    if not hoof.planted {
+      expect is_in_proportion(hoof.x, from.x, to.x, share)
+      expect is_in_proportion(hoof.z, from.z, to.z, share)
+    }
+  }
 }
 
-fn expect_the_rules_of_a_shot(film: Film, rates: Rates) {
-  footage = footage_of(film)
-  (file, poses) = (Export(Reel.of_shot(footage), rates), footage.poses + footage.beyond)
-  page = List.filled_by(poses.size, at => row_of(at, poses[at], rates.page))
-  expect_the_rules(file, page, footage.poses.size, rates)
+// The poses come from the walk or the footage and not from the reel, which is being tested too.
+fn expect_to_follow_the_page(file: Export, poses: [Pose], end: Int, rates: Rates) {
+  page = List.filled_by(poses.size, frame => row_of(frame, poses[frame], rates.page))
+  comparison = Comparison { file, page, end, rates }
+  comparison.expect_a_row_for_each_moment()
+  comparison.expect_her_body_in_proportion()
+  for leg in Leg.all {
+    comparison.expect_the_same_prints(leg)
+    comparison.expect_each_event_on_time(leg)
+    comparison.expect_the_hoof_in_proportion(leg)
+  }
+}
 
-  // She stands square, having come as far as the strides say, and no hoof goes backward.
+// She has come as far as the strides before each stand say.
+fn expect_square_stands(file: Export) {
   var distance = 0
   for stride in file.strides {
     for row in file.frames[stride.first_frame - 1..][..stride.frames] {
       if stride.gait == "Standing" {
         expect positions(row, distance) == [0, -560, 0, 560, 0, -560, 0, 560, 0]
       }
-
-      before = file.frames[max(0, row.frame - 2)]
-      expect Leg.all.all(leg => before.hooves.at(leg).x <= row.hooves.at(leg).x)
     }
 
     distance += stride.length.units
   }
 }
 
+fn expect_no_hoof_to_go_back(rows: [ExportedRow]) {
+  for i in 1..rows.size {
+    expect Leg.all.all(leg => rows[i - 1].hooves.at(leg).x <= rows[i].hooves.at(leg).x)
+  }
+}
+
+fn expect_a_faithful_walk(walk: Walk, strides: StrideCount, rates: Rates) {
+  poses = List.filled_by(walk.route.first_frame(strides + 1), frame => walk.pose(frame))
+  file = export_walk(walk, strides, rates)
+  expect_to_follow_the_page(file, poses, walk.route.first_frame(strides), rates)
+}
+
+fn expect_a_faithful_shot(film: Film, rates: Rates) {
+  footage = footage_of(film)
+  file = Export(Reel.of_shot(footage), rates)
+  expect_to_follow_the_page(file, footage.poses + footage.beyond, footage.poses.size, rates)
+  expect_square_stands(file)
+  expect_no_hoof_to_go_back(file.frames)
+}
+
 test "any transition keeps the rules at any rate" (from: AnyGait, to: AnyGait, rates: Rates) {
   set_time_limit(120s)
-  expect_the_rules_of_a_walk(Walk.transition(from.gait(), to.gait()), 16, rates)
+  expect_a_faithful_walk(Walk.transition(from.gait(), to.gait()), 16, rates)
 }
 
 test "so does any shot" (sample: AnyFilm, rates: Rates) {
   set_time_limit(180s)
-  expect_the_rules_of_a_shot(sample.film(), rates)
+  expect_a_faithful_shot(sample.film(), rates)
 }
 
 test "so does each preset, between any two rates" {
   rates = Rates { page: each(frame_rates), export: each(export_rates) }
-  expect_the_rules_of_a_walk(Walk.steady(each(Preset.all).gait()), 3, rates)
+  expect_a_faithful_walk(Walk.steady(each(Preset.all).gait()), 3, rates)
 }
 
 test "so do the quickest steps, in a loop and between the shortest stands" {
   rates = Rates { page: each(frame_rates), export: each(export_rates) }
   gait = gait_of(8, [0, 0, 0, 0], [1, 2, 6, 7]).shifted(each(0..8))
-  expect_the_rules_of_a_walk(Walk.steady(gait), 5, rates)
+  expect_a_faithful_walk(Walk.steady(gait), 5, rates)
   expect_to_join_up(gait, rates)
 
   (stand, stride) = (Action.stand(1), Action.strides(:cow(:daisy), 1))
   actions = [stand, stride, stand, stride, stand, stride, stand, stride, stand, stride]
-  expect_the_rules_of_a_shot(film_of(actions, gait: gait), rates)
+  expect_a_faithful_shot(film_of(actions, gait: gait), rates)
 }
 
 test "and any shot of the shortest cycles, with the fewest rows" (sample: AnyFilm) {
@@ -349,5 +407,5 @@ test "and any shot of the shortest cycles, with the fewest rows" (sample: AnyFil
     later,
   }
 
-  expect_the_rules_of_a_shot(hurried.film(), Rates { page: 30, export: 12 })
+  expect_a_faithful_shot(hurried.film(), Rates { page: 30, export: 12 })
 }

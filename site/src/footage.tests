@@ -14,50 +14,59 @@ fn is_square(pose: Pose) -> Bool {
   })
 }
 
-// The ticket's rules, frame by frame.
-fn expect_the_rules(footage: Footage) {
+fn expect_no_slide_or_step_back(poses: [Pose]) {
+  for frame in 1..poses.size {
+    (before, pose) = (poses[frame - 1], poses[frame])
+    expect before.body <= pose.body
+    for leg in Leg.all {
+      (last, hoof) = (before.hooves.at(leg), pose.hooves.at(leg))
+      expect if last.height == 0 and hoof.height == 0 { last.x == hoof.x } else { last.x <= hoof.x }
+    }
+  }
+}
+
+// Each stretch begins where the last ends. A stand is square, and a part's stride follows its clips
+// unless it's next to a change.
+fn expect_each_stretch_as_scheduled(footage: Footage) {
   stretches = footage.schedule.stretches
-  var frame = 0, distance = 0
+  var first = 0, distance = 0
   for i, stretch in stretches {
-    is_settled = stretches.get(i - 1)?.motion != some(:changing)
+    follows_its_clips = stretch.motion == :steady
+      and stretches.get(i - 1)?.motion != some(:changing)
       and stretches.get(i + 1)?.motion != some(:changing)
-    expect footage.poses[frame].body == distance
-    for at in 0..stretch.frames() {
-      (before, pose) = (footage.poses[max(0, frame - 1)], footage.poses[frame])
-      expect before.body <= pose.body
+    expect footage.poses[first].body == distance
+    for at, pose in footage.poses[first..first + stretch.frames()] {
       if stretch.is_stand() { expect is_square(pose) and pose.body == distance }
+      if not follows_its_clips { continue }
       for leg in Leg.all {
-        (last, hoof) = (before.hooves.at(leg), pose.hooves.at(leg))
-        expect if last.height == 0 and hoof.height == 0 {
-          last.x == hoof.x
-        } else {
-          last.x <= hoof.x
-        }
-
-        if stretch.motion == :steady and is_settled {
-          expect hoof.is_planted() == stretch.gait.is_planted(leg, at)
-        }
+        expect pose.hooves.at(leg).is_planted() == stretch.gait.is_planted(leg, at)
       }
-
-      frame += 1
     }
 
+    first += stretch.frames()
     distance += stretch.length()
   }
 
-  expect footage.poses.size == frame
+  expect footage.poses.size == first
+}
+
+fn expect_faithful_footage(footage: Footage) {
+  expect_no_slide_or_step_back(footage.poses)
+  expect_each_stretch_as_scheduled(footage)
 }
 
 test "any shot keeps the rules" (sample: AnyFilm) {
   set_time_limit(120s)
-  expect_the_rules(footage_of(sample.film()))
+  expect_faithful_footage(footage_of(sample.film()))
 }
 
 test "so does a shot whose changes take a leg round and round the loop" {
   round: List<Preset> = [:walk, :trot, :bound, :pace, :gallop]
   presets = each(round + round, round.reversed() + round.reversed())
   actions = presets.map(preset => Action.strides(:preset(preset), 5))
-  expect_the_rules(footage_of(film_of(actions, List.filled(10, ChangeStrides(each(1, 3, 8))))))
+  expect_faithful_footage(
+    footage_of(film_of(actions, List.filled(10, ChangeStrides(each(1, 3, 8)))))
+  )
 }
 
 test "Daisy's first shot stands at each end, and always has two hooves down" {
@@ -79,7 +88,7 @@ test "she stands square for a stand of a single frame" {
     :stand(10), :stand(5), :strides(:preset(:trot), 1), :stand(1), :strides(:preset(:walk), 1),
   ]))
   expect is_square(footage.poses[69]) and footage.poses[69].body == 4200
-  expect_the_rules(footage)
+  expect_faithful_footage(footage)
 }
 
 test "a shot of one gait is her loop" (sample: AnyGait, count: PartStrides) {
