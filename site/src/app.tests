@@ -33,14 +33,14 @@ test "the sliders stay where they are, whatever the gait is called" with test_ta
   }
 }
 
-test "nothing that's done at random breaks the page" with test_tabs {
+test "nothing that's done at random to her loop breaks the page" with test_tabs {
   set_time_limit(180s)
   tab = open_paused()
   tab.set_frame_rate(4)
   tab.run_random_steps(120)
 }
 
-test "nor does anything that's done at random to a shot" with test_tabs {
+test "nothing that's done at random to a shot breaks the page" with test_tabs {
   set_time_limit(180s)
   tab = open_shot()
   tab.set_frame_rate(4)

@@ -98,7 +98,7 @@ fn stuttering_legs(file: Export) -> List<Leg> {
   Leg.all.filter(leg => stutters(stances(file.frames.map(row => row.hooves.at(leg).planted))))
 }
 
-test "no hoof stutters in one stride between Pace and Bound, and the strides are as they were" {
+test "one stride between Pace and Bound has its blend's length, and no hoof stutters in it" {
   (pace, bound) = (Action.strides(:preset(:pace), 4), Action.strides(:preset(:bound), 4))
   file = export_shot(film_of([pace, bound], [3, 1]), from_24(24))
   expect file.frames.size == 153 and file.strides.sum(it => it.length) == 21.150
@@ -111,13 +111,22 @@ fn late_trot_to_gallop(change: ChangeStrides) -> Export {
   export_shot(changing(Preset.trot.gait().shifted(2), :gallop, 4, change), from_24(24))
 }
 
-test "nor from a shifted Trot to Gallop, whose change of three strides is as it was" {
-  file = late_trot_to_gallop(3)
-  expect fingerprint(file.as_csv() + file.as_json()) == "418a3941e767289a"
+test "from a shifted Trot to Gallop, no hoof stutters in a change of one stride" {
   expect stuttering_legs(late_trot_to_gallop(1)) == []
 }
 
-test "at the page's rate, the files are those that were written before there was an export rate" {
+// The hash pins every byte of the CSV and the JSON. This change has no stutter to mend, so mending
+// one elsewhere mustn't touch it. Replace the hash only when her movement or a file's format is
+// meant to change.
+test "from a shifted Trot to Gallop, a change of three strides is exported as its pinned bytes" {
+  file = late_trot_to_gallop(3)
+  expect fingerprint(file.as_csv() + file.as_json()) == "418a3941e767289a"
+}
+
+// Each hash pins every byte of three exports, as CSV and as JSON, since an animator's scripts read
+// them. Replace one only when her movement or a file's format is meant to change. A change to the
+// resampling must leave them alone.
+test "at the page's rate, a loop, a transition and a shot are exported as their pinned bytes" {
   (rate, hash) = each(
     (FrameRate(12), "f1f85cf18a17831d"),
     (FrameRate(24), "13c5c3910b6fff09"),
@@ -145,7 +154,7 @@ test "one stride of Daisy has 80 rows at 60 fps" {
   expect rows[5] == ExportedRow { ..third, frame: 6, seconds: 0.0833 }
 }
 
-test "and 16 at 12 fps" {
+test "one stride of Daisy has 16 rows at 12 fps" {
   rows = export_walk(loop_of(:daisy), 1, from_24(12)).frames
   expect rows.size == 16 and rows[15].body_x == 1.406
   expect rows[1].seconds == 0.0833 and rows[1].body_x == 0.093
@@ -369,22 +378,26 @@ fn expect_a_faithful_shot(film: Film, rates: Rates) {
   expect_no_hoof_to_go_back(file.frames)
 }
 
-test "any transition keeps the rules at any rate" (from: AnyGait, to: AnyGait, rates: Rates) {
+test "any transition's export follows the page, at any rate" (
+  from: AnyGait,
+  to: AnyGait,
+  rates: Rates,
+) {
   set_time_limit(120s)
   expect_a_faithful_walk(Walk.transition(from.gait(), to.gait()), 16, rates)
 }
 
-test "so does any shot" (sample: AnyFilm, rates: Rates) {
+test "any shot's export follows the page, at any rate" (sample: AnyFilm, rates: Rates) {
   set_time_limit(180s)
   expect_a_faithful_shot(sample.film(), rates)
 }
 
-test "so does each preset, between any two rates" {
+test "each preset's export follows the page, between any two rates" {
   rates = Rates { page: each(frame_rates), export: each(export_rates) }
   expect_a_faithful_walk(Walk.steady(each(Preset.all).gait()), 3, rates)
 }
 
-test "so do the quickest steps, in a loop and between the shortest stands" {
+test "an export follows the quickest steps, in a loop and between the shortest stands" {
   rates = Rates { page: each(frame_rates), export: each(export_rates) }
   gait = gait_of(8, [0, 0, 0, 0], [1, 2, 6, 7]).shifted(each(0..8))
   expect_a_faithful_walk(Walk.steady(gait), 5, rates)
@@ -395,7 +408,7 @@ test "so do the quickest steps, in a loop and between the shortest stands" {
   expect_a_faithful_shot(film_of(actions, gait: gait), rates)
 }
 
-test "and any shot of the shortest cycles, with the fewest rows" (sample: AnyFilm) {
+test "an export follows any shot of 8-frame cycles, from 30 fps to 12" (sample: AnyFilm) {
   set_time_limit(120s)
   later =
     sample.later.map(it => (it.0.with_amount(1) else panic("1 is in range"), ChangeStrides(1)))

@@ -74,7 +74,7 @@ fn close(tab: BrowserTab, is_by_escape: Bool) {
   if is_by_escape { tab.press("escape") } else { tab.click("Close") }
 }
 
-test "a refused number of strides goes with the dialog, and leaves the page as it was" {
+test "a refused number of strides leaves no notice on the page once the dialog is closed" {
   set_time_limit(120s)
   tab = open_paused()
   before = tab.screen()
@@ -85,7 +85,7 @@ test "a refused number of strides goes with the dialog, and leaves the page as i
   expect tab.screen() == before
 }
 
-test "so does anything that's typed there, whatever is done before it's closed" {
+test "no refused text for Strides outlasts the dialog, however the field is left" {
   set_time_limit(180s)
   tab = open_paused()
   before = tab.screen()
@@ -200,7 +200,7 @@ test "she covers the same ground in the same time, even if the last row runs pas
   expect text_of(tab, "#export-summary") == "75 frames at 25 fps: 8.400 m in 3.00 s"
 }
 
-test "so she does in a transition, there and back" {
+test "a transition there and back covers the same ground in the same time at 24 and 60 fps" {
   set_time_limit(120s)
   tab = open_paused()
   tab.click("Play as a transition")

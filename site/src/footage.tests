@@ -55,12 +55,12 @@ fn expect_faithful_footage(footage: Footage) {
   expect_each_stretch_as_scheduled(footage)
 }
 
-test "any shot keeps the rules" (sample: AnyFilm) {
+test "any shot follows its schedule, and no hoof slides or goes back" (sample: AnyFilm) {
   set_time_limit(120s)
   expect_faithful_footage(footage_of(sample.film()))
 }
 
-test "so does a shot whose changes take a leg round and round the loop" {
+test "a shot follows its schedule even if its changes take a leg round and round the loop" {
   round: List<Preset> = [:walk, :trot, :bound, :pace, :gallop]
   presets = each(round + round, round.reversed() + round.reversed())
   actions = presets.map(preset => Action.strides(:preset(preset), 5))
@@ -168,7 +168,7 @@ test "no hoof stutters between any two presets, at any shift, over any number of
     == []
 }
 
-test "nor in a shot of several presets, however short its parts are" (
+test "no hoof stutters in a shot of several presets, however short its parts are" (
   first: Preset,
   shift: u8,
   later: List<(Preset, Bool, Bool)>,
@@ -185,7 +185,10 @@ test "nor in a shot of several presets, however short its parts are" (
   expect stances_in(film).filter(it => stutters(it)) == []
 }
 
-test "a change of three strides or more between presets has the steps that it always had" {
+// Each hash pins the frames on which each hoof is down, between every two presets at every shift.
+// These changes have no stutter to mend, so mending one in a shorter change mustn't touch them.
+// Replace a hash only when a preset, the blend or the timing of these changes is meant to change.
+test "a change of three strides or more between presets has its pinned steps" {
   set_time_limit(120s)
   (change, hash) = each(
     (ChangeStrides(3), "2ccbdeae29efac9f"),

@@ -21,7 +21,7 @@ test "each preset is what its label says" {
   ]
 }
 
-test "the patterns that have no preset" {
+test "each pattern that has no preset is given its name" {
   expect title([0, 37, 25, 12], 30) == "Diagonal walk"
   expect title([0, 37, 25, 12], 20) == "Diagonal amble"
   expect title([12, 24, 0, 12], 18) == "Canter, left lead"
@@ -34,7 +34,7 @@ test "the patterns that have no preset" {
   expect title([0, 49, 25, 30], 33) == "Irregular"
 }
 
-test "the borders between patterns" {
+test "a gait's name changes at each border between two patterns" {
   expect title([0, 21, 25, 46], 30) == "Trot" and title([0, 20, 25, 45], 30) == "Walk"
   expect title([0, 46, 25, 21], 30) == "Pace" and title([0, 45, 25, 20], 30) == "Diagonal walk"
   expect title([0, 12, 25, 37], 25) == "Walk" and title([0, 12, 25, 37], 24) == "Amble"

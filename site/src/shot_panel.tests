@@ -178,7 +178,7 @@ test "the first click works after a refused number is corrected" {
   expect tab.count(css(".part")) == 4 and tab.value("Part 2's strides") == "20"
 }
 
-test "so does a click that has the number refused, which still says why" {
+test "a click that has a number refused still works, and the part says why" {
   tab = open_shot()
   tab.resize(1300, 850)
   tab.type("Part 2's strides", "30")

@@ -98,7 +98,7 @@ test "no preset stretches a bone as she starts or stops, however it's shifted" {
   }
 }
 
-test "nor does a change between two presets, even in one stride" {
+test "no change between two presets stretches a bone, even in one stride" {
   actions = [each(Preset.all), each(Preset.all)].map(preset => Action.strides(:preset(preset), 2))
   footage = footage_of(film_of(actions, [3, each(1, 3)]))
   for frame in 0..footage.poses.size {
@@ -106,7 +106,7 @@ test "nor does a change between two presets, even in one stride" {
   }
 }
 
-test "nor does a short one whose steps are lengthened, however it's shifted" {
+test "no change of one or two strides between presets stretches a bone, at any shift" {
   set_time_limit(120s)
   (from, change) = (each(Preset.all), ChangeStrides(each(1, 2)))
   for to in Preset.all {

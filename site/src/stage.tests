@@ -64,7 +64,7 @@ test "a hoof that's waiting after an edit stays put as she's paused, stepped and
   }
 }
 
-test "it stays put as she's scrubbed too, until she has lifted it" {
+test "a hoof that's waiting after an edit stays put as she's scrubbed, until she has lifted it" {
   tab = open_with_a_hoof_held()
   hold_lane(tab, "Playhead", 1.5, 19.5)
   expect tab.is_visible("Frame 20 of 32") and footing_of(tab, :left_hind) == 978

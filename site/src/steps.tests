@@ -57,7 +57,7 @@ test "in a transition, a hoof is down just when a stride's clip covers the frame
   for leg in Leg.all { expect follows_the_model(walk, leg) }
 }
 
-test "that holds between any two presets, and for the shortest and longest clips" {
+test "a transition follows its clips between any presets, and with the most extreme clips" {
   extremes = [gait_of(8, [7, 0, 4, 3], [1, 7, 7, 1]), gait_of(64, [0, 63, 31, 1], [1, 63, 63, 1])]
   gaits = Preset.all.map(preset => preset.gait()) + extremes
   walk = Walk.transition(each(gaits), each(gaits))
@@ -113,7 +113,7 @@ test "a transition's steps are centered" (from: AnyGait, to: AnyGait, leg: Leg) 
   expect steps_are_centered(Walk.transition(from.gait(), to.gait()), leg)
 }
 
-test "so is a step that's cut short to leave a frame in the air" {
+test "a step that's cut short to leave a frame in the air is still centered" {
   from = gait_of(8, [0; 4], [1, 7, 1, 1], stride: 400)
   to = gait_of(15, [0, 2, 0, 0], [1, 13, 1, 1], stride: 400)
   expect steps_are_centered(Walk.transition(from, to), :left_fore)

@@ -18,13 +18,13 @@ test "the strip shows the parts, the joins and the playhead to scale" {
   )
 }
 
-test "it shows when each hoof is down" {
+test "the strip shows when each hoof is down" {
   tab = open_shot(film_of([:strides(:preset(:trot), 1), :stand(5)]))
   expect attribute_of(tab, ".strip .leg-left_hind", "d") == "M 0 0.5 h 8 M 18 0.5 h 8 M 36 0.5 h 5"
   expect attribute_of(tab, ".strip .leg-left_fore", "d") == "M 9 1.5 h 8 M 27 1.5 h 14"
 }
 
-test "it's scrubbed by the keys" {
+test "the strip is scrubbed by the keys" {
   tab = open_shot()
   for (key, status) in [
     ("left", "Frame 1 of 240 | Standing"),
@@ -42,7 +42,7 @@ test "it's scrubbed by the keys" {
   }
 }
 
-test "it's scrubbed by the mouse, which pauses her, and the ruler stays within her stride" {
+test "scrubbing the strip by the mouse pauses her, and the ruler stays within her stride" {
   tab = open_shot()
   tab.click("Play")
   width = tab.bounding_box("Whole shot").width

@@ -4,7 +4,7 @@ import ./pages { attribute_of, clips_of, drag_lane, open_paused, text_of }
 
 with test_tabs
 
-test "it plays 24 frames a second, loops, slows down and pauses" {
+test "her loop plays 24 frames a second, goes round, slows down and pauses" {
   tab = open_paused()
   tab.click("Play")
   wait(2035ms)
@@ -17,7 +17,7 @@ test "it plays 24 frames a second, loops, slows down and pauses" {
   expect text_of(tab, "#frame") == "Frame 23 of 32"
 }
 
-test "it starts paused for someone who has asked for less motion" {
+test "the page starts paused for someone who has asked for less motion" {
   tab = open_blank_tab()
   tab.set_reduced_motion(true)
   tab.visit("/")
@@ -51,7 +51,7 @@ test "scrubbing pauses, follows the pointer, and stops at the end of the ruler" 
   expect text_of(tab, "#frame") == "Frame 32 of 32"
 }
 
-test "it plays at the film's frame rate" {
+test "her loop plays at the film's frame rate" {
   tab = open_paused()
   tab.type("Frame rate", "12 fps")
   tab.click("Play")

@@ -41,7 +41,7 @@ test "a stance of one frame stays down for two, and a swing of one lifts a frame
   expect seam(clip(3, 7), clip(9, 4)) == "...#####..|###......#"
 }
 
-test "but a clip that's down or up for one frame is followed" {
+test "a clip that's itself down or up for one frame is followed where two strides meet" {
   expect seam(clip(9, 1), clip(5, 4)) == ".........#|.....####."
   expect seam(clip(1, 9), clip(1, 6)) == ".#########|.######..."
 }

@@ -89,7 +89,7 @@ test "tracking is the distance from the print of the fore hoof's last landing" (
 }
 
 // A blend's stride can be any number of millimeters, so this tries them all.
-test "once she falls short, she does at every shorter stride" (sample: AnyGait) {
+test "once she falls short of the fore print, she does at every shorter stride" (sample: AnyGait) {
   set_time_limit(120s)
   for (hind, fore) in sides {
     var was_short = false
