@@ -12,7 +12,8 @@ fn clip(start: Int, planted: Int) -> Gait { gait_of(10, [start; 4], [planted; 4]
 
 // A stride of one gait, and then one of another.
 fn seam(first: Gait, second: Gait) -> Text {
-  "{stride_between(first, :steady, first, second)}|{stride_between(first, :changing, second, second)}"
+  earlier = stride_between(first, :steady, first, second)
+  "{earlier}|{stride_between(first, :changing, second, second)}"
 }
 
 fn alone(motion: Motion, gait: Gait) -> Text { stride_between(gait, motion, gait, gait) }
